@@ -8,9 +8,14 @@ pub data Limits { entry: Yards, far: Yards } where entry != far
 pub data Possession { name: Text, line: Text, limits: Limits, protection: Yards }
 pub data Worksite { name: Text, stretch: Stretch }
 
+// Once it's in, a train occupies all of its worksites.
+pub data Train { name: Text, worksites: List<Id<Worksite>> } where worksites.size > 0
+
+// The trains are in the order in which they enter.
 pub type Booking {
   pub readonly possession: Possession,
   pub readonly worksites: IdMap<Worksite> = IdMap.new(),
+  pub readonly trains: List<Train> = [],
 }
   // Every worksite is inside the possession, and the protection distance from each limit.
   claim every site in @worksites.values { @possession.protects(site.stretch) }
@@ -20,6 +25,19 @@ pub type Booking {
       not @worksites.values[i].stretch.overlaps(@worksites.values[j].stretch)
     }
   }
+  // Each train's worksites are in this booking.
+  claim every train in @trains {
+    every id in train.worksites { @worksites.has(id) }
+  }
+  // No train has to pass through a worksite that an earlier one occupies.
+  claim every later in 0..@trains.size {
+    every earlier in 0..later {
+      not blocks(@possession.limits, @worksites, @trains[earlier], @trains[later])
+    }
+  }
+
+// Whichever of `train` and `other` went in first would be in the way of the second.
+pub data NoEntryOrder { train: Train, other: Train }
 
 pub type WorksiteRefusal =
   | outside_limits
@@ -43,6 +61,19 @@ pub fn Limits.distance_from_far(self, stretch: Stretch) -> Int {
 fn Possession.protects(self, stretch: Stretch) -> Bool {
   min(@limits.entry, @limits.far) + @protection <= stretch.low
     and stretch.high + @protection <= max(@limits.entry, @limits.far)
+}
+
+// True if `earlier` occupies a worksite that `later` has to pass through to reach one of its own.
+// Sharing a worksite doesn't count, since the later train stops in it.
+fn blocks(limits: Limits, worksites: IdMap<Worksite>, earlier: Train, later: Train) -> Bool {
+  earlier.worksites.any(occupied => {
+    later.worksites.any(goal => {
+      worksites.has(occupied)
+        and worksites.has(goal)
+        and limits.distance_from_entry(worksites.at(occupied).stretch)
+          < limits.distance_from_entry(worksites.at(goal).stretch)
+    })
+  })
 }
 
 pub fn Booking.new(take possession: Possession) -> Booking { Booking { possession } }
@@ -71,6 +102,37 @@ pub fn Booking.add_worksite(edit self, take site: Worksite) -> Id<Worksite> {
   @worksites.add(site)
 }
 
+// Puts the train as late in the entry order as it can go, and keeps the others in their order.
+pub fn Booking.add_train(edit self, take train: Train) {
+  require every id in train.worksites { @worksites.has(id) }
+
+  // A train is refused only if it and another are each in the other's way, so no order could work.
+  claim fails == any other in old @trains {
+    blocks(@possession.limits, @worksites, other, old train)
+      and blocks(@possession.limits, @worksites, old train, other)
+  }
+
+  claim if succeeds {
+    any at in 0..@trains.size {
+      @trains == (old @trains)[..at] + [old train] + (old @trains)[at..]
+    }
+  }
+
+  claim identical(self, Booking { ..old self, trains: @trains })
+  claim if fails { identical(self, old self) }
+
+  limits = @possession.limits
+  at = @trains.find_where(other => blocks(limits, @worksites, other, train)) else @trains.size
+
+  // The train has to go in ahead of this one. If that works, it's also clear of those behind,
+  // since none of them goes further in than this one does.
+  if @trains.get(at) is some(other) and blocks(limits, @worksites, train, other) {
+    fail NoEntryOrder { train, other }
+  }
+
+  @trains.insert(at, train)
+}
+
 // Harm: wherever a worker stands in a worksite, both limits are the protection distance away, on
 // either side, and no other gang has been given that yard of track.
 pub proof fn workers_are_safe(booking: Booking, index: Size, yard: Int) {
@@ -86,5 +148,21 @@ pub proof fn workers_are_safe(booking: Booking, index: Size, yard: Int) {
   claim (yard - limits.far).abs() >= booking.possession.protection
   claim every i, other in booking.worksites.values {
     if other.stretch.low <= yard < other.stretch.high { i == index }
+  }
+}
+
+// Harm: on its way from the entry limit to any of its worksites, a train never runs over a yard of
+// track in a worksite where an earlier train is standing.
+pub proof fn trains_never_meet(booking: Booking, earlier: Size, later: Size, yard: Int) {
+  require earlier < later < booking.trains.size
+
+  spec entry = booking.possession.limits.entry
+  claim every goal in booking.trains[later].worksites {
+    every occupied in booking.trains[earlier].worksites {
+      destination = booking.worksites.at(goal).stretch
+      standing = booking.worksites.at(occupied).stretch
+      is_on_the_way = entry <= yard < destination.low or destination.high <= yard < entry
+      not (is_on_the_way and standing.low <= yard < standing.high)
+    }
   }
 }

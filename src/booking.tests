@@ -33,3 +33,44 @@ test "worksites may touch but not overlap" {
   _ = booking.add_worksite(site(1500, 1600))
   expect booking.worksites.size() == 3
 }
+
+// Returns a booking with four worksites, in rising mileage.
+fn four_worksites(entry: Yards, far: Yards) -> Booking {
+  var booking = empty_booking(entry, far)
+  for low in [1200, 1300, 1500, 1700] { _ = booking.add_worksite(site(low, low + 100)) }
+  booking
+}
+
+fn Booking.add_train_at(edit self, name: Str, positions: [Size]) {
+  @add_train(Train { name, worksites: positions.map(at => @worksites.id_at(at)) })
+}
+
+fn Booking.order(self) -> Text { @trains.map(train => train.name).join(" ") }
+
+test "the train that goes furthest enters first, from either end" {
+  (entry, far, expected) = each((1000, 2000, "d c a"), (2000, 1000, "a c d"))
+  var booking = four_worksites(entry, far)
+  booking.add_train_at("c", [2])
+  booking.add_train_at("a", [0])
+  booking.add_train_at("d", [3])
+  expect booking.order() == expected
+}
+
+test "trains that share a worksite enter as they were added, unless one goes further" {
+  var booking = four_worksites(1000, 2000)
+  booking.add_train_at("first", [1])
+  booking.add_train_at("nearer", [0, 1])
+  booking.add_train_at("second", [1])
+  booking.add_train_at("further", [2, 1])
+  expect booking.order() == "further first second nearer"
+}
+
+test "two trains that would each be in the other's way have no order" {
+  (entry, far) = each((1000, 2000), (2000, 1000))
+  var booking = four_worksites(entry, far)
+  booking.add_train_at("long", [0, 2])
+  expect booking.add_train_at("between", [1]) fails NoEntryOrder { .. }
+  expect booking.add_train_at("same", [0, 2]) fails NoEntryOrder { .. }
+  expect booking.add_train_at("interleaved", [1, 3]) fails NoEntryOrder { .. }
+  expect booking.order() == "long"
+}
