@@ -39,6 +39,8 @@ pub type Booking {
 // Whichever of `train` and `other` went in first would be in the way of the second.
 pub data NoEntryOrder { train: Train, other: Train }
 
+pub data StillNeeded { by: Train }
+
 pub type WorksiteRefusal =
   | outside_limits
   | too_close(limit: Yards, distance: Int)
@@ -133,6 +135,26 @@ pub fn Booking.add_train(edit self, take train: Train) {
   @trains.insert(at, train)
 }
 
+// Returns the train that was at this position in the entry order.
+pub fn Booking.remove_train(edit self, position: Size) -> Train {
+  require position < @trains.size
+  claim @trains == (old @trains)[..position] + (old @trains)[position + 1..]
+
+  @trains.remove(position)
+}
+
+pub fn Booking.remove_worksite(edit self, id: Id<Worksite>) {
+  claim fails == (old @trains).any(train => train.worksites.has(id))
+  claim if succeeds { not @worksites.has(id) }
+  claim if fails { identical(self, old self) }
+
+  if @trains.first_where(train => train.worksites.has(id)) is some(train) {
+    fail StillNeeded { by: train }
+  }
+
+  _ = @worksites.remove(id)
+}
+
 // Harm: wherever a worker stands in a worksite, both limits are the protection distance away, on
 // either side, and no other gang has been given that yard of track.
 pub proof fn workers_are_safe(booking: Booking, index: Size, yard: Int) {
@@ -165,4 +187,28 @@ pub proof fn trains_never_meet(booking: Booking, earlier: Size, later: Size, yar
       not (is_on_the_way and standing.low <= yard < standing.high)
     }
   }
+}
+
+// Harm: a planner is never told that one train is in another's way unless a whole worksite of the
+// first lies between the entry limit and a worksite of the second.
+pub proof fn only_real_obstacles_count(booking: Booking, earlier: Train, later: Train) {
+  require blocks(booking.possession.limits, booking.worksites, earlier, later)
+
+  spec entry = booking.possession.limits.entry
+  claim any occupied in earlier.worksites {
+    any goal in later.worksites {
+      booking.worksites.has(occupied)
+        and booking.worksites.has(goal)
+        and lies_between(
+          booking.worksites.at(occupied).stretch,
+          entry,
+          booking.worksites.at(goal).stretch,
+        )
+    }
+  }
+}
+
+spec fn lies_between(stretch: Stretch, entry: Yards, destination: Stretch) -> Bool {
+  (entry <= stretch.low and stretch.high <= destination.low)
+    or (destination.high <= stretch.low and stretch.high <= entry)
 }

@@ -74,3 +74,21 @@ test "two trains that would each be in the other's way have no order" {
   expect booking.add_train_at("interleaved", [1, 3]) fails NoEntryOrder { .. }
   expect booking.order() == "long"
 }
+
+test "a worksite can be removed only once no train works there" {
+  var booking = four_worksites(1000, 2000)
+  booking.add_train_at("tamper", [1])
+  id = booking.worksites.id_at(1)
+  expect booking.remove_worksite(id) fails StillNeeded { by: Train { name: "tamper", .. } }
+  expect booking.remove_train(0).name == "tamper"
+  booking.remove_worksite(id)
+  expect booking.worksites.size() == 3
+}
+
+test "a train keeps its worksite when another worksite is removed" {
+  var booking = four_worksites(1000, 2000)
+  booking.add_train_at("tamper", [3])
+  booking.remove_worksite(booking.worksites.id_at(0))
+  _ = booking.add_worksite(site(1100, 1150))
+  expect booking.worksites.at(booking.trains[0].worksites[0]).name == "W1700"
+}
