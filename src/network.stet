@@ -1,0 +1,100 @@
+// The railway's lines and mileage markers, as the network file gives them.
+import ./mileage { Yards }
+import ./names
+import ./words { Rejection }
+
+pub data Marker { name: Text, position: Yards }
+pub data Line { name: Text, protection: Yards, markers: List<Marker> = [] }
+pub type Network { pub readonly lines: List<Line> = [] }
+
+pub fn parse(text: Str) -> Network {
+  var network = Network {}
+  for index, row in text.trim_prefix("\u{feff}").lines() {
+    network.add_row(words.split(row)) catch e {
+      fail Rejection { reason: "line {index + 1}: {e.reason}" }
+    }
+  }
+
+  if network.lines.is_empty() { fail Rejection { reason: "it has no railway lines" } }
+  for line in network.lines {
+    if line.markers.all(marker => marker.position == line.markers[0].position) {
+      fail Rejection { reason: "{words.quote(line.name)} needs a marker at each of its ends" }
+    }
+  }
+
+  network
+}
+
+fn Network.add_row(edit self, row: [Text]) {
+  match row {
+    [] => {}
+    ["line", name, distance] => {
+      names.check_unused(@line_names(), name, "line")
+      protection = read_yards(distance)
+      if protection == 0 {
+        fail Rejection { reason: "the protection distance can't be zero" }
+      }
+
+      @lines.push(Line { name, protection })
+    }
+    ["marker", name, position] => {
+      edit line = @lines.last() else fail Rejection { reason: "a marker has to follow its line" }
+      names.check_unused(line.marker_names(), name, "marker")
+      if mileage.parse(name) is not none {
+        fail Rejection { reason: "the name {name} would be mistaken for a mileage" }
+      }
+
+      line.markers.push(Marker { name, position: read_yards(position) })
+    }
+    else => fail Rejection { reason: "expected `line NAME PROTECTION` or `marker NAME MILEAGE`" }
+  }
+}
+
+fn read_yards(text: Str) -> Yards {
+  mileage.parse(text) else fail Rejection {
+    reason: "{words.quote(text)} isn't in miles, chains and yards, as 12m34ch and 220y are",
+  }
+}
+
+pub fn Network.line_names(self) -> List<Text> { @lines.map(line => line.name) }
+
+pub fn Network.line(self, name: Str) -> read Line {
+  @lines[names.find(@line_names(), name, "line")]
+}
+
+pub fn Line.marker_names(self) -> List<Text> { @markers.map(marker => marker.name) }
+
+// A place is a marker, a mileage such as 12m34ch, or a marker with an offset such as Quarry-110y.
+// It has to be on the line, which runs from its lowest marker to its highest.
+pub fn Line.locate(self, place: Str) -> Yards {
+  position = @position_of(place)
+  if not @markers.any(marker => marker.position <= position)
+      or not @markers.any(marker => marker.position >= position) {
+    fail Rejection { reason: "{words.quote(place)} is beyond the end of {words.quote(@name)}" }
+  }
+
+  position
+}
+
+fn Line.position_of(self, place: Str) -> Int {
+  if mileage.parse(place) is some(position) { return position }
+
+  known = @marker_names()
+  if names.position(known, place) is some(at) { return @markers[at].position }
+
+  (name, offset) = split_offset(place)
+  @markers[names.find(known, name, "marker")].position + offset
+}
+
+// Returns the marker's name and the yards to add. The offset is 0 if the place doesn't end in one.
+fn split_offset(place: Str) -> (Str, Int) {
+  if place.cut_last('+') is (name, some(text)) and mileage.parse(text) is some(yards) {
+    return (name, yards)
+  }
+
+  if place.cut_last('-') is (name, some(text)) and mileage.parse(text) is some(yards) {
+    return (name, -yards)
+  }
+
+  (place, 0)
+}
