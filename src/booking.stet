@@ -1,11 +1,12 @@
 // One possession and what's booked inside it. A Booking can't be made to break the safety rules.
 import idmap { Id, IdMap }
+import ./hours { Hours }
 import ./mileage { Stretch, Yards }
 
 // The two ends of a possession. Trains come in at `entry`, which may be the higher mileage.
 pub data Limits { entry: Yards, far: Yards } where entry != far
 
-pub data Possession { name: Text, line: Text, limits: Limits, protection: Yards }
+pub data Possession { name: Text, line: Text, limits: Limits, hours: Hours, protection: Yards }
 pub data Worksite { name: Text, stretch: Stretch }
 
 // Once it's in, a train occupies all of its worksites.

@@ -1,6 +1,12 @@
 // Returns an empty booking whose worksites have to be 100 yards from each limit.
 fn empty_booking(entry: Yards, far: Yards) -> Booking {
-  Booking.new(Possession { name: "P", line: "Up", limits: Limits { entry, far }, protection: 100 })
+  Booking.new(Possession {
+    name: "P",
+    line: "Up",
+    limits: Limits { entry, far },
+    hours: hours.parse("2027-01-11", "23:00", "05:30"),
+    protection: 100,
+  })
 }
 
 fn site(low: Yards, high: Yards) -> Worksite {
