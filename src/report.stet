@@ -1,0 +1,74 @@
+// What the desk prints about a booking.
+import unicode
+import ./booking { Booking, Possession, Train, Worksite }
+import ./mileage { Stretch }
+import ./words { quote }
+
+pub fn booking_text(booking: Booking) -> Text {
+  [heading(booking.possession), worksite_table(booking), entry_order(booking)].join("\n")
+}
+
+pub fn heading(possession: Possession) -> Text {
+  """
+    Possession {quote(possession.name)} on {quote(possession.line)}, {possession.hours.text()}
+    Entry limit {mileage.format(possession.limits.entry)}, far limit {mileage.format(possession.limits.far)}, protection distance {possession.protection}y
+    """
+}
+
+// Returns the worksites in the order in which a train comes to them.
+fn from_entry(booking: Booking) -> List<Worksite> {
+  booking.worksites.values.sorted_by(
+    site => booking.possession.limits.distance_from_entry(site.stretch)
+  )
+}
+
+fn worksite_table(booking: Booking) -> Text {
+  sites = from_entry(booking)
+  if sites.is_empty() { "No worksites" } else { worksite_rows(booking, sites, 0, sites.size) }
+}
+
+// Returns the table of worksites with just the row for this one.
+pub fn one_worksite(booking: Booking, site: Worksite) -> Text {
+  sites = from_entry(booking)
+  at = sites.find(site) else panic("the worksite is one of the booking's")
+  worksite_rows(booking, sites, at, at + 1)
+}
+
+fn worksite_rows(booking: Booking, sites: [Worksite], first: Size, end: Size) -> Text {
+  limits = booking.possession.limits
+  var rows: List<List<Text>> = [
+    ["Worksite", "Mileage", "To entry", "To far", "To previous", "To next"],
+  ]
+  for at in first..end {
+    stretch = sites[at].stretch
+    rows.push([
+      sites[at].name,
+      stretch.text(),
+      "{limits.distance_from_entry(stretch)}y",
+      "{limits.distance_from_far(stretch)}y",
+      neighbor(stretch, sites.get(at - 1)),
+      neighbor(stretch, sites.get(at + 1)),
+    ])
+  }
+
+  unicode.format_table(rows, [:left, :left, :right, :right]).trim_end()
+}
+
+fn neighbor(stretch: Stretch, site: read Worksite?) -> Text {
+  other = site else return "-"
+  gap = max(other.stretch.low - stretch.high, stretch.low - other.stretch.high)
+  "{gap}y ({other.name})"
+}
+
+pub fn entry_order(booking: Booking) -> Text {
+  if booking.trains.is_empty() { return "No trains" }
+
+  var text = "Trains enter at {mileage.format(booking.possession.limits.entry)} in this order:"
+  for at, train in booking.trains { text.add("\n  {at + 1}. {train_text(booking, train)}") }
+  text
+}
+
+pub fn train_text(booking: Booking, train: Train) -> Text {
+  sites = train.worksites.map(id => quote(booking.worksites.at(id).name))
+  "{quote(train.name)} at {sites.join(" and ")}"
+}
