@@ -81,6 +81,8 @@ fn blocks(limits: Limits, worksites: IdMap<Worksite>, earlier: Train, later: Tra
 
 pub fn Booking.new(take possession: Possession) -> Booking { Booking { possession } }
 
+pub fn Booking.worksite_names(self) -> List<Text> { @worksites.values.map(site => site.name) }
+
 pub fn Booking.add_worksite(edit self, take site: Worksite) -> Id<Worksite> {
   // A worksite is accepted exactly when it's protected and its track is free.
   claim succeeds

@@ -1,0 +1,29 @@
+// The commands that the desk understands.
+import unicode
+import ./names
+import ./words { Rejection }
+
+pub table Verb | operands: Str                        | summary: Str {
+  possession   | "NAME LINE ENTRY FAR DATE START END" | "start a booking"
+  worksite     | "NAME FROM TO"                       | "add a worksite"
+  show         | ""                                   | "show the booking"
+  discard      | ""                                   | "throw the booking away"
+  help         | ""                                   | "list the commands"
+  quit         | ""                                   | "leave the desk"
+}
+
+pub fn verb_names() -> List<Text> { Verb.all.map(verb => "{verb.name}") }
+
+pub fn find(word: Str) -> Verb { Verb.all[names.find(verb_names(), word, "command")] }
+
+fn Verb.usage(self) -> Text { "{@name} {@operands}".trim_end() }
+
+pub fn Verb.misused(self) -> Rejection { Rejection { reason: "expected `{@usage()}`" } }
+
+pub fn help() -> Text {
+  unicode.format_table(Verb.all.map(verb => [verb.usage(), "{verb.summary}"]), []) + """
+    ENTRY and FAR are the possession's limits, and trains come in at ENTRY.
+    A place is a marker, a mileage such as 12m34ch, or MARKER+110y or MARKER-5ch.
+    Hours are written as 2027-01-11 23:00 05:30. Put "quotes around" a name with spaces.
+    """
+}

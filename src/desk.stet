@@ -1,0 +1,101 @@
+// What each command does. This module reads and writes nothing itself.
+import ./booking { Booking, Limits, Possession, Worksite, WorksiteRefusal }
+import ./commands { Verb }
+import ./hours { Hours }
+import ./mileage { Stretch }
+import ./names
+import ./network { Network }
+import ./report
+import ./words { Rejection, quote }
+
+// `booking` is the one that's being worked on, which isn't in the plan yet.
+pub data Desk { network: Network, booking: Booking? = none }
+
+pub type Reply = nothing | say(Text) | quit
+
+pub fn Desk.run(edit self, line: Str) -> Reply {
+  // A rejected line leaves the booking, and all the rest of the desk, exactly as it was.
+  claim if fails { identical(self, old self) }
+
+  typed = words.split(line)
+  verb = commands.find(typed.first() else return :nothing)
+  match (verb, typed[1..]) {
+    (:possession, [name, line_name, entry, far, date, start, end]) => {
+      :say(@start_booking(name, line_name, entry, far, hours.parse(date, start, end)))
+    }
+    (:worksite, [name, from, to]) => :say(@add_worksite(name, from, to))
+    (:show, []) => :say(report.booking_text(@open_booking()))
+    (:discard, []) => :say(@discard())
+    (:help, []) => :say(commands.help())
+    (:quit, []) => :quit
+    else => fail verb.misused()
+  }
+}
+
+fn Desk.open_booking(self) -> edit Booking fails Rejection {
+  @booking else fail Rejection { reason: "no booking is open; start one with `possession`" }
+}
+
+fn Desk.start_booking(
+  edit self,
+  name: Str,
+  line_name: Str,
+  entry_place: Str,
+  far_place: Str,
+  hours: Hours,
+) -> Text {
+  if @booking is some(open) {
+    fail Rejection { reason: "{quote(open.possession.name)} is still open; confirm or discard it" }
+  }
+
+  line = @network.line(line_name)
+  entry = line.locate(entry_place)
+  far = line.locate(far_place)
+  if entry == far {
+    fail Rejection { reason: "its two limits are at the same mileage" }
+  }
+
+  possession = Possession {
+    name,
+    line: line.name,
+    limits: Limits { entry, far },
+    hours,
+    protection: line.protection,
+  }
+
+  @booking = Booking.new(possession)
+  report.heading(possession)
+}
+
+fn Desk.add_worksite(edit self, name: Str, from: Str, to: Str) -> Text {
+  line = @network.line(@open_booking().possession.line)
+  stretch = Stretch.between(line.locate(from), line.locate(to))
+    else fail Rejection { reason: "its two ends are at the same mileage" }
+
+  edit open = @open_booking()
+  names.check_unused(open.worksite_names(), name, "worksite")
+  site = Worksite { name, stretch }
+  _ = open.add_worksite(site) catch refusal {
+    fail Rejection { reason: explain(refusal, stretch, open.possession) }
+  }
+
+  report.one_worksite(open, site)
+}
+
+fn explain(refusal: WorksiteRefusal, stretch: Stretch, possession: Possession) -> Text {
+  why = match refusal {
+    :outside_limits => "isn't inside the possession, which is {possession.limits.stretch().text()}"
+    :too_close(limit, distance) => {
+      "is {distance}y from the limit at {mileage.format(limit)}, and the protection distance is {possession.protection}y"
+    }
+    :overlaps(other) => "overlaps {quote(other.name)}, which is {other.stretch.text()}"
+  }
+
+  "{stretch.text()} {why}"
+}
+
+fn Desk.discard(edit self) -> Text {
+  message = "Discarded {quote(@open_booking().possession.name)}"
+  @booking = none
+  message
+}
