@@ -83,6 +83,8 @@ pub fn Booking.new(take possession: Possession) -> Booking { Booking { possessio
 
 pub fn Booking.worksite_names(self) -> List<Text> { @worksites.values.map(site => site.name) }
 
+pub fn Booking.train_names(self) -> List<Text> { @trains.map(train => train.name) }
+
 pub fn Booking.add_worksite(edit self, take site: Worksite) -> Id<Worksite> {
   // A worksite is accepted exactly when it's protected and its track is free.
   claim succeeds

@@ -5,7 +5,9 @@ import ./words { Rejection }
 
 pub table Verb | operands: Str                        | summary: Str {
   possession   | "NAME LINE ENTRY FAR DATE START END" | "start a booking"
-  worksite     | "NAME FROM TO"                       | "add a worksite"
+  worksite     | "NAME FROM TO [TRAIN...]"            | "add a worksite, and send trains to it"
+  train        | "NAME WORKSITE..."                   | "add a train"
+  remove       | "worksite|train NAME"                | "take one out of the booking"
   show         | ""                                   | "show the booking"
   discard      | ""                                   | "throw the booking away"
   help         | ""                                   | "list the commands"

@@ -1,6 +1,7 @@
 // What each command does. This module reads and writes nothing itself.
-import ./booking { Booking, Limits, Possession, Worksite, WorksiteRefusal }
+import ./booking { Booking, Limits, Possession, Worksite }
 import ./commands { Verb }
+import ./edits
 import ./hours { Hours }
 import ./mileage { Stretch }
 import ./names
@@ -19,11 +20,24 @@ pub fn Desk.run(edit self, line: Str) -> Reply {
 
   typed = words.split(line)
   verb = commands.find(typed.first() else return :nothing)
-  match (verb, typed[1..]) {
+  operands = typed[1..]
+  match (verb, operands) {
     (:possession, [name, line_name, entry, far, date, start, end]) => {
       :say(@start_booking(name, line_name, entry, far, hours.parse(date, start, end)))
     }
-    (:worksite, [name, from, to]) => :say(@add_worksite(name, from, to))
+    (:worksite, [name, from, to, ..]) => :say(@add_worksite(name, from, to, operands[3..]))
+    (:train, [name, _, ..]) => {
+      edits.add_train(edit @open_booking(), name, operands[1..])
+      :say(report.entry_order(@open_booking()))
+    }
+    (:remove, [kind, name]) if names.are_same(kind, "worksite") => {
+      edits.remove_worksite(edit @open_booking(), name)
+      :say("Removed worksite {quote(name)}")
+    }
+    (:remove, [kind, name]) if names.are_same(kind, "train") => {
+      edits.remove_train(edit @open_booking(), name)
+      :say("Removed train {quote(name)}")
+    }
     (:show, []) => :say(report.booking_text(@open_booking()))
     (:discard, []) => :say(@discard())
     (:help, []) => :say(commands.help())
@@ -67,31 +81,16 @@ fn Desk.start_booking(
   report.heading(possession)
 }
 
-fn Desk.add_worksite(edit self, name: Str, from: Str, to: Str) -> Text {
+fn Desk.add_worksite(edit self, name: Str, from: Str, to: Str, trains: [Text]) -> Text {
   line = @network.line(@open_booking().possession.line)
   stretch = Stretch.between(line.locate(from), line.locate(to))
     else fail Rejection { reason: "its two ends are at the same mileage" }
 
   edit open = @open_booking()
-  names.check_unused(open.worksite_names(), name, "worksite")
   site = Worksite { name, stretch }
-  _ = open.add_worksite(site) catch refusal {
-    fail Rejection { reason: explain(refusal, stretch, open.possession) }
-  }
-
-  report.one_worksite(open, site)
-}
-
-fn explain(refusal: WorksiteRefusal, stretch: Stretch, possession: Possession) -> Text {
-  why = match refusal {
-    :outside_limits => "isn't inside the possession, which is {possession.limits.stretch().text()}"
-    :too_close(limit, distance) => {
-      "is {distance}y from the limit at {mileage.format(limit)}, and the protection distance is {possession.protection}y"
-    }
-    :overlaps(other) => "overlaps {quote(other.name)}, which is {other.stretch.text()}"
-  }
-
-  "{stretch.text()} {why}"
+  edits.add_worksite(edit open, site, trains)
+  row = report.one_worksite(open, site)
+  if trains.is_empty() { row } else { "{row}\n{report.entry_order(open)}" }
 }
 
 fn Desk.discard(edit self) -> Text {

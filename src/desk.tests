@@ -45,7 +45,7 @@ test "a worksite is rejected with the reason" {
     ("worksite X 11m 11m", "its two ends are at the same mileage"),
     ("worksite X 11m Quarry", "there's no marker called Quarry"),
     ("worksite relay 11m 11m1ch", "there's already a worksite called Relay"),
-    ("worksite X 11m", "expected `worksite NAME FROM TO`"),
+    ("worksite X 11m", "expected `worksite NAME FROM TO [TRAIN...]`"),
     ("wrk", "there's no command called wrk (did you mean worksite?)"),
   )
   desk.expect_rejected(line, reason)
@@ -63,4 +63,67 @@ test "one booking is open at a time" {
     "possession P Branch Ashby 0m 2027-01-11 23:00 05:30",
     "its two limits are at the same mileage",
   )
+}
+
+fn desk_with_trains() -> Desk {
+  desk_after([
+    start_night,
+    "worksite Near 10m20ch 10m40ch",
+    "worksite Middle 11m 11m10ch",
+    "train Crane Near",
+    "train Tamper Middle",
+  ])
+}
+
+test "adding a train shows the entry order" {
+  var desk = desk_with_trains()
+  expect desk.run("train Rails near middle NEAR") == :say("""
+    Trains enter at 10m00ch in this order:
+      1. Tamper at Middle
+      2. Rails at Near and Middle
+      3. Crane at Near
+    """)
+}
+
+const why_no_order =
+  "the second one in would have to pass through a worksite that the first occupies"
+
+test "a train is rejected with the reason" {
+  var desk = desk_with_trains()
+  _ = desk.run("worksite Far 11m40ch 11m60ch")
+  (line, reason) = each(
+    (
+      "train X Near Far",
+      "there's no entry order for X at Near and Far with Tamper at Middle: {why_no_order}",
+    ),
+    ("train X Near Mid", "there's no worksite called Mid (did you mean Middle?)"),
+    ("train crane Far", "there's already a train called Crane"),
+    ("train X", "expected `train NAME WORKSITE...`"),
+  )
+  desk.expect_rejected(line, reason)
+}
+
+test "a new worksite can be given to a train that's already booked" {
+  var desk = desk_with_trains()
+  expect desk.run("worksite Far 11m40ch 11m60ch tamper Tamper") is :say(text)
+    and text.ends_with("  1. Tamper at Middle and Far\n  2. Crane at Near")
+}
+
+test "a worksite that leaves its trains no entry order is rejected whole" {
+  var desk = desk_with_trains()
+  desk.expect_rejected(
+    "worksite Far 11m40ch 11m60ch Tamper Crane",
+    "there's no entry order for Crane at Near and Far with Tamper at Middle and Far: {why_no_order}",
+  )
+  desk.expect_rejected("worksite Far 11m40ch 11m60ch Tamper Zed", "there's no train called Zed")
+}
+
+test "trains and unused worksites can be removed" {
+  var desk = desk_with_trains()
+  desk.expect_rejected("remove worksite Near", "Crane works there; remove that train first")
+  desk.expect_rejected("remove marker Near", "expected `remove worksite|train NAME`")
+  expect desk.run("remove train Crane") == :say("Removed train Crane")
+  expect desk.run("remove worksite Near") == :say("Removed worksite Near")
+  expect desk.open_booking().worksite_names() == ["Middle"]
+  expect desk.open_booking().train_names() == ["Tamper"]
 }
