@@ -9,6 +9,7 @@ pub table Verb | operands: Str                        | summary: Str {
   train        | "NAME WORKSITE..."                   | "add a train"
   remove       | "worksite|train NAME"                | "take one out of the booking"
   show         | ""                                   | "show the booking"
+  rejected     | ""                                   | "list what was rejected, and why"
   discard      | ""                                   | "throw the booking away"
   help         | ""                                   | "list the commands"
   quit         | ""                                   | "leave the desk"

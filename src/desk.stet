@@ -1,4 +1,5 @@
 // What each command does. This module reads and writes nothing itself.
+import printf
 import ./booking { Booking, Limits, Possession, Worksite }
 import ./commands { Verb }
 import ./edits
@@ -10,7 +11,8 @@ import ./report
 import ./words { Rejection, quote }
 
 // `booking` is the one that's being worked on, which isn't in the plan yet.
-pub data Desk { network: Network, booking: Booking? = none }
+pub data Desk { network: Network, booking: Booking? = none, rejected: List<Rejected> = [] }
+pub data Rejected { line: Text, reason: Text }
 
 pub type Reply = nothing | say(Text) | quit
 
@@ -39,11 +41,31 @@ pub fn Desk.run(edit self, line: Str) -> Reply {
       :say("Removed train {quote(name)}")
     }
     (:show, []) => :say(report.booking_text(@open_booking()))
+    (:rejected, []) => :say(@rejected_text())
     (:discard, []) => :say(@discard())
     (:help, []) => :say(commands.help())
     (:quit, []) => :quit
     else => fail verb.misused()
   }
+}
+
+// Remembers that the line was rejected, and returns what to tell the planner.
+pub fn Desk.reject(edit self, line: Str, rejection: Rejection) -> Text {
+  claim identical(@booking, old @booking)
+
+  @rejected.push(Rejected { line: line.trim(), reason: rejection.reason })
+  "Rejected: {rejection.reason}"
+}
+
+fn Desk.rejected_text(self) -> Text {
+  if @rejected.is_empty() { return "Nothing has been rejected" }
+
+  var rows = List<Text>()
+  for at, entry in @rejected {
+    rows.push("{at + 1}. {printf.replace_control_chars(entry.line)}\n   {entry.reason}")
+  }
+
+  rows.join("\n")
 }
 
 fn Desk.open_booking(self) -> edit Booking fails Rejection {

@@ -2,7 +2,7 @@
 import cli
 import io
 import system
-import ./desk { Desk }
+import ./desk { Desk, Reply }
 import ./network
 import ./words { Rejection }
 
@@ -13,16 +13,18 @@ data Options {
 
 Options is cli.Cli { folder as "FOLDER" }
 
+fn answer(edit desk: Desk, typed: [u8]) -> Reply {
+  line = typed.utf8()
+    else return :say(desk.reject(typed.utf8_lossy(), Rejection { reason: "the line isn't UTF-8" }))
+  desk.run(line) catch rejection { :say(desk.reject(line, rejection)) }
+}
+
 // Returns how many lines were rejected.
 fn run(options: Options) -> Int {
   text = io.read_text("{options.folder.path()}/network.txt")
-  var desk = Desk { network: network.parse(text) }, input = io.stdin(), rejected = 0
+  var desk = Desk { network: network.parse(text) }, input = io.stdin()
   while input.read_line() is some(line) {
-    reply = desk.run(line.utf8_lossy()) catch e {
-      Console.print("Rejected: {e.reason}")
-      rejected += 1
-      continue
-    }
+    reply = answer(edit desk, line)
 
     match reply {
       :nothing => {}
@@ -31,7 +33,7 @@ fn run(options: Options) -> Int {
     }
   }
 
-  rejected
+  desk.rejected.size
 }
 
 fn main() -> u8 {

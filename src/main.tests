@@ -45,3 +45,22 @@ test "the desk doesn't open without a good network file" with scenarios {
     }
   })
 }
+
+test "what was rejected is listed with its reason, and is safe to print" with scenarios {
+  with_week(() => {
+    expect type_lines(["rejected"]).stdout == "Nothing has been rejected\n"
+    input = concat(["  show\nx\u{1b}[2J\n", [u8(0xff)], "\nrejected\n"])
+    expect run_command("week", input: input).stdout == """
+      Rejected: no booking is open; start one with `possession`
+      Rejected: the line has a control character in it
+      Rejected: the line isn't UTF-8
+      1. show
+         no booking is open; start one with `possession`
+      2. x\u{fffd}[2J
+         the line has a control character in it
+      3. \u{fffd}
+         the line isn't UTF-8
+
+      """
+  })
+}
