@@ -1,5 +1,6 @@
 // One possession and what's booked inside it. A Booking can't be made to break the safety rules.
 import idmap { Id, IdMap }
+import json { Json }
 import ./hours { Hours }
 import ./mileage { Stretch, Yards }
 
@@ -21,6 +22,7 @@ pub type Booking {
   // Every worksite is inside the possession, and the protection distance from each limit.
   claim every site in @worksites.values { @possession.protects(site.stretch) }
   // No two worksites overlap.
+  // allow(slow-guard): a possession has tens of worksites at most
   claim every i in 0..@worksites.values.size {
     every j in 0..i {
       not @worksites.values[i].stretch.overlaps(@worksites.values[j].stretch)
@@ -31,11 +33,14 @@ pub type Booking {
     every id in train.worksites { @worksites.has(id) }
   }
   // No train has to pass through a worksite that an earlier one occupies.
+  // allow(slow-guard): a possession has tens of trains at most
   claim every later in 0..@trains.size {
     every earlier in 0..later {
       not blocks(@possession.limits, @worksites, @trains[earlier], @trains[later])
     }
   }
+
+pub Booking is Json { is_saved = true }
 
 // Whichever of `train` and `other` went in first would be in the way of the second.
 pub data NoEntryOrder { train: Train, other: Train }

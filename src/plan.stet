@@ -1,0 +1,57 @@
+// The week's plan: the bookings that have been confirmed. It only ever grows.
+import idmap { Id, IdMap }
+import json { Json }
+import ./booking { Booking, Possession }
+import ./names
+import ./words { Rejection, quote }
+
+pub type Plan { pub readonly bookings: IdMap<Booking> = IdMap.new() }
+  // No track is handed over to two possessions at once.
+  // allow(slow-guard): a week has hundreds of possessions at most, and only the desk writes them
+  claim every i in 0..@bookings.values.size {
+    every j in 0..i {
+      not clash(@bookings.values[i].possession, @bookings.values[j].possession)
+    }
+  }
+
+// Reading a plan tests its claims and those of its bookings, so an unsafe one can't be loaded.
+pub Plan is Json { is_saved = true }
+
+// A possession has its line's name as the network spells it, whatever the planner typed.
+fn clash(one: Possession, other: Possession) -> Bool {
+  one.limits.stretch().overlaps(other.limits.stretch())
+    and one.hours.overlaps(other.hours)
+    and one.line == other.line
+}
+
+pub fn Plan.new() -> Plan { Plan {} }
+
+pub fn Plan.possession_names(self) -> List<Text> {
+  @bookings.values.map(booked => booked.possession.name)
+}
+
+pub fn Plan.find(self, name: Str) -> Id<Booking> {
+  @bookings.id_at(names.find(@possession_names(), name, "confirmed possession"))
+}
+
+// Fails if the possession's name is taken, or its track is in those hours.
+pub fn Plan.check_free(self, possession: Possession) {
+  names.check_unused(@possession_names(), possession.name, "confirmed possession")
+  if @bookings.values.first_where(booked => clash(possession, booked.possession)) is some(booked) {
+    other = booked.possession
+    fail Rejection {
+      reason: "{quote(other.name)} already has {other.limits.stretch().text()}, {other.hours.text()}",
+    }
+  }
+}
+
+pub fn Plan.add(edit self, take confirmed: Booking) {
+  claim if succeeds {
+    identical(@bookings.values, old @bookings.values + [old confirmed])
+  }
+
+  claim if fails { identical(self, old self) }
+
+  @check_free(confirmed.possession)
+  _ = @bookings.add(confirmed)
+}

@@ -1,0 +1,71 @@
+import ./booking { Limits, Train, Worksite }
+import ./hours
+import ./mileage { Stretch, Yards }
+import ./report
+
+fn booked(
+  name: Str,
+  line: Str,
+  entry: Yards,
+  far: Yards,
+  start: Str = "23:00",
+  end: Str = "05:30",
+) -> Booking {
+  Booking.new(Possession {
+    name,
+    line,
+    limits: Limits { entry, far },
+    hours: hours.parse("2027-01-11", start, end),
+    protection: 100,
+  })
+}
+
+fn plan_with_night() -> Plan {
+  var night = booked("Night", "Up", 1760, 3520), plan = Plan.new()
+  near = night.add_worksite(Worksite { name: "Near", stretch: Stretch { low: 2000, high: 2100 } })
+  far = night.add_worksite(Worksite { name: "Far", stretch: Stretch { low: 3000, high: 3100 } })
+  night.add_train(Train { name: "Crane", worksites: [near] })
+  night.add_train(Train { name: "Tamper", worksites: [far] })
+  plan.add(night)
+  plan
+}
+
+test "track that's taken in those hours can't be booked again, and nor can a name" {
+  var plan = plan_with_night()
+  expect plan.add(booked("Other", "Up", 5000, 3519)) fails Rejection {
+    reason: "Night already has 1m00ch to 2m00ch, 2027-01-11 23:00 to 05:30 next day",
+  }
+
+  expect plan.add(booked("night", "Down", 0, 1)) fails Rejection {
+    reason: "there's already a confirmed possession called Night",
+  }
+}
+
+test "another line, the next stretch and other hours are all free" {
+  var plan = plan_with_night()
+  plan.add(booked("Beside", "Down", 1760, 3520))
+  plan.add(booked("Next", "Up", 3520, 5000))
+  plan.add(booked("Before", "Up", 1760, 3520, "20:00", "23:00"))
+  expect plan.possession_names() == ["Night", "Beside", "Next", "Before"]
+}
+
+test "a saved plan reads back" {
+  plan = plan_with_night()
+  loaded = json.decode_saved<Plan>(json.encode(plan))
+  expect report.booking_text(loaded.bookings.values[0])
+    == report.booking_text(plan.bookings.values[0])
+}
+
+test "a saved plan that has been edited to break a rule isn't read" {
+  var plan = plan_with_night()
+  plan.add(booked("Beside", "Down", 1760, 3520))
+  (was, now) = each(
+    (`"low":2000`, `"low":1859`),                            // Too close to a limit.
+    (`"high":2100`, `"high":3001`),                          // Overlapping.
+    (`"entry":1760,"far":3520`, `"entry":3520,"far":1760`),  // The trains are in the wrong order.
+    (`"Down"`, `"Up"`),                                      // The same track twice.
+  )
+  saved = json.encode(plan)
+  expect saved.contains(was)
+  expect json.decode_saved<Plan>(saved.replace(was, now)) fails json.Error { .. }
+}
