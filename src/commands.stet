@@ -10,7 +10,9 @@ pub table Verb | operands: Str                        | summary: Str {
   remove       | "worksite|train NAME"                | "take one out of the booking"
   show         | ""                                   | "show the booking"
   rejected     | ""                                   | "list what was rejected, and why"
+  confirm      | ""                                   | "write the booking to the plan, after a yes"
   discard      | ""                                   | "throw the booking away"
+  plan         | "[POSSESSION]"                       | "list the plan, or show one possession"
   help         | ""                                   | "list the commands"
   quit         | ""                                   | "leave the desk"
 }

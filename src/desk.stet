@@ -7,14 +7,22 @@ import ./hours { Hours }
 import ./mileage { Stretch }
 import ./names
 import ./network { Network }
+import ./plan { Plan }
 import ./report
 import ./words { Rejection, quote }
 
 // `booking` is the one that's being worked on, which isn't in the plan yet.
-pub data Desk { network: Network, booking: Booking? = none, rejected: List<Rejected> = [] }
+pub data Desk {
+  network: Network,
+  plan: Plan = Plan.new(),
+  booking: Booking? = none,
+  rejected: List<Rejected> = [],
+}
+
 pub data Rejected { line: Text, reason: Text }
 
-pub type Reply = nothing | say(Text) | quit
+// After `confirm`, the caller asks the planner, and then writes the booking to the plan.
+pub type Reply = nothing | say(Text) | confirm | quit
 
 pub fn Desk.run(edit self, line: Str) -> Reply {
   // A rejected line leaves the booking, and all the rest of the desk, exactly as it was.
@@ -42,6 +50,9 @@ pub fn Desk.run(edit self, line: Str) -> Reply {
     }
     (:show, []) => :say(report.booking_text(@open_booking()))
     (:rejected, []) => :say(@rejected_text())
+    (:confirm, []) => :confirm
+    (:plan, []) => :say(report.plan_text(@plan))
+    (:plan, [name]) => :say(report.booking_text(@plan.bookings.at(@plan.find(name))))
     (:discard, []) => :say(@discard())
     (:help, []) => :say(commands.help())
     (:quit, []) => :quit
@@ -99,6 +110,7 @@ fn Desk.start_booking(
     protection: line.protection,
   }
 
+  @plan.check_free(possession)
   @booking = Booking.new(possession)
   report.heading(possession)
 }
@@ -113,6 +125,22 @@ fn Desk.add_worksite(edit self, name: Str, from: Str, to: Str, trains: [Text]) -
   edits.add_worksite(edit open, site, trains)
   row = report.one_worksite(open, site)
   if trains.is_empty() { row } else { "{row}\n{report.entry_order(open)}" }
+}
+
+// Returns the open booking, unless the plan has gained one that rules it out.
+pub fn Desk.ready_booking(self) -> Booking {
+  open = @open_booking()
+  @plan.check_free(open.possession)
+  open
+}
+
+// Returns a line that's in the plan but not in the network. If a line were renamed unnoticed, its
+// track could be booked a second time under the new name.
+pub fn Desk.unknown_line(self) -> Text? {
+  known = @network.line_names()
+  @plan.bookings.values
+    .map(booked => booked.possession.line)
+    .first_where(line => not known.has(line))
 }
 
 fn Desk.discard(edit self) -> Text {

@@ -2,49 +2,82 @@
 import cli
 import io
 import system
-import ./desk { Desk, Reply }
-import ./network
-import ./words { Rejection }
+import ./desk { Desk }
+import ./folder { Damaged, Folder }
+import ./keyboard { Keyboard }
+import ./report
+import ./words { Rejection, quote }
+
+// The plan is written only after a yes to the question that was asked about that booking.
+claim before Folder.add_to_plan(_, _) inside Session.confirm { last Keyboard.agrees returned true }
+claim never uses files except [files.read, Folder.add_to_plan]
 
 // Books railway possessions. Type `help` at the desk for its commands.
 data Options {
-  folder: cli.File,  // has network.txt
+  folder: cli.File,  // has network.txt, and gets plan.json
 }
 
 Options is cli.Cli { folder as "FOLDER" }
 
-fn answer(edit desk: Desk, typed: [u8]) -> Reply {
-  line = typed.utf8()
-    else return :say(desk.reject(typed.utf8_lossy(), Rejection { reason: "the line isn't UTF-8" }))
-  desk.run(line) catch rejection { :say(desk.reject(line, rejection)) }
-}
+type Session { desk: Desk, folder: Folder, keyboard: Keyboard, is_over: Bool = false }
 
-// Returns how many lines were rejected.
-fn run(options: Options) -> Int {
-  text = io.read_text("{options.folder.path()}/network.txt")
-  var desk = Desk { network: network.parse(text) }, input = io.stdin()
-  while input.read_line() is some(line) {
-    reply = answer(edit desk, line)
-
-    match reply {
-      :nothing => {}
-      :say(message) => Console.print(message)
-      :quit => break
-    }
+fn Session.open(options: Options) -> Session {
+  var folder = Folder.new(options.folder.path())
+  var desk = Desk { network: folder.read_network() }
+  folder.refresh(edit desk.plan)
+  if desk.unknown_line() is some(line) {
+    fail Damaged { file: "network.txt", reason: "it lacks {quote(line)}, which the plan uses" }
   }
 
-  desk.rejected.size
+  Session { desk, folder, keyboard: Keyboard.new() }
+}
+
+fn Session.run(edit self) {
+  while not @is_over and @keyboard.next_line() is some(line) {
+    @folder.refresh(edit @desk.plan)
+    @answer(line) catch Rejection(rejection) {
+      Console.print(@desk.reject(line.utf8_lossy(), rejection))
+    }
+  }
+}
+
+fn Session.answer(edit self, typed: [u8]) {
+  line = typed.utf8() else fail Rejection { reason: "the line isn't UTF-8" }
+  match @desk.run(line) {
+    :nothing => {}
+    :say(message) => Console.print(message)
+    :confirm => @confirm()
+    :quit => @is_over = true
+  }
+}
+
+fn Session.confirm(edit self) {
+  ready = @desk.ready_booking()
+  name = quote(ready.possession.name)
+  Console.print(report.booking_text(ready))
+  if not @keyboard.agrees("Write {name} to the plan?") {
+    return Console.print("{name} isn't confirmed, and is still open")
+  }
+
+  @folder.add_to_plan(ready)
+  @desk.booking = none
+  Console.print("{name} is in the plan")
+}
+
+fn run(options: Options) -> u8 {
+  var session = Session.open(options)
+  session.run()
+  if session.desk.rejected.is_empty() { 0 } else { 1 }
 }
 
 fn main() -> u8 {
   options = cli.read<Options>("desk") catch e { return cli.report(e) }
-  rejected = run(options) catch e {
-    return match e {
-      Rejection(mistake) =>
-        io.report(2, "desk: network.txt: {system.unquoted_line(mistake.reason)}")
-      io.Error(failure) => io.report(2, "desk: {failure}")
+  run(options) catch e {
+    message = match e {
+      Damaged(damaged) => "{damaged.file}: {damaged.reason}"
+      io.Error(failure) => "{failure}"
     }
-  }
 
-  if rejected > 0 { 1 } else { 0 }
+    io.report(2, "desk: {system.unquoted_line(message)}")
+  }
 }

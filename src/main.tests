@@ -1,5 +1,5 @@
 // These tests run the real main on a simulated machine.
-import server/scenarios { CommandResult, run_command }
+import server/scenarios { CommandResult, read_file, run_command, write_file }
 import ./samples { network_text, start_night }
 
 fn with_week(scene: fn()) {
@@ -62,5 +62,74 @@ test "what was rejected is listed with its reason, and is safe to print" with sc
          the line isn't UTF-8
 
       """
+  })
+}
+
+const book_night: [Str] = [start_night, "worksite Relay 10m20ch 10m40ch", "train Crane Relay"]
+const start_early = "possession Early Branch Quarry Ashby 2027-01-11 01:00 04:00"
+
+test "a confirmed booking is in the plan of the next session" with scenarios {
+  with_week(() => {
+    booked = type_lines(book_night + ["confirm", each("y", " YES "), start_early, "confirm", "y"])
+    expect booked.exit_code == 0
+    expect booked.stdout.contains(
+      "1. Crane at Relay\nWrite Night to the plan? [y/N]\nNight is in the plan\n"
+    )
+    expect type_lines(["plan", "plan night"]).stdout == """
+      Possession  Line       Mileage             Hours                               Worksites
+      Early       Branch     0m00ch to 2m00ch    2027-01-11 01:00 to 04:00
+      Night       Down Main  10m00ch to 12m00ch  2027-01-11 23:00 to 05:30 next day  Relay
+      {night_heading}
+      Worksite  Mileage             To entry  To far  To previous  To next
+      Relay     10m20ch to 10m40ch      440y   2640y  -            -
+      Trains enter at 10m00ch in this order:
+        1. Crane at Relay
+
+      """
+  })
+}
+
+test "without a yes, nothing is written and the booking stays open" with scenarios {
+  with_week(() => {
+    (answer, reply) = each(
+      ("no", "Night isn't confirmed, and is still open"),
+      ("", "Night isn't confirmed, and is still open"),
+      ("yes please", "Rejected: the line after `confirm` has to be yes or no"),
+    )
+    expect type_lines([start_night, "confirm", answer, "discard", start_night, "confirm"]).stdout
+      .contains("[y/N]\n{reply}\nDiscarded Night\n")
+    expect read_file("week/plan.json") is none
+  })
+}
+
+test "a possession on track that's taken is rejected as soon as it's named" with scenarios {
+  with_week(() => {
+    _ = type_lines([start_night, "confirm", "y"])
+    expect type_lines([`possession Dawn "down main" Dishley 11m 2027-01-12 05:00 08:00`]).stdout
+      == "Rejected: Night already has 10m00ch to 12m00ch, 2027-01-11 23:00 to 05:30 next day\n"
+  })
+}
+
+test "a damaged plan stops the desk, and is left as it is" with scenarios {
+  with_week(() => {
+    damaged = each("", "\{", `{"bookings":3}`, `{"newer":1}`)
+    write_file("week/plan.json", damaged)
+    refused = type_lines([start_night, "confirm", "y"])
+    expect refused.exit_code == 2 and refused.stderr.starts_with("desk: plan.json: ")
+    expect read_file("week/plan.json") == damaged
+  })
+}
+
+test "a line that the plan uses can't be renamed unnoticed" with scenarios {
+  with_week(() => {
+    _ = type_lines([start_night, "confirm", "y"])
+    write_file(
+      "week/network.txt",
+      network_text.replace("Down Main", each("Down Fast", "DOWN MAIN")),
+    )
+    expect type_lines([]) == CommandResult {
+      exit_code: 2,
+      stderr: "desk: network.txt: it lacks \"Down Main\", which the plan uses\n",
+    }
   })
 }

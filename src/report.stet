@@ -1,7 +1,8 @@
-// What the desk prints about a booking.
+// What the desk prints about a booking and about the plan.
 import unicode
 import ./booking { Booking, Possession, Train, Worksite }
 import ./mileage { Stretch }
+import ./plan { Plan }
 import ./words { quote }
 
 pub fn booking_text(booking: Booking) -> Text {
@@ -71,4 +72,22 @@ pub fn entry_order(booking: Booking) -> Text {
 pub fn train_text(booking: Booking, train: Train) -> Text {
   sites = train.worksites.map(id => quote(booking.worksites.at(id).name))
   "{quote(train.name)} at {sites.join(" and ")}"
+}
+
+// Lists the possessions in the order in which they're taken.
+pub fn plan_text(plan: Plan) -> Text {
+  if plan.bookings.size() == 0 { return "The plan is empty" }
+
+  var rows: List<List<Text>> = [["Possession", "Line", "Mileage", "Hours", "Worksites"]]
+  for booked in plan.bookings.values.sorted_by(booked => booked.possession.hours.start_ms()) {
+    rows.push([
+      booked.possession.name,
+      booked.possession.line,
+      booked.possession.limits.stretch().text(),
+      booked.possession.hours.text(),
+      from_entry(booked).map(site => site.name).join(", "),
+    ])
+  }
+
+  unicode.format_table(rows, []).trim_end()
 }
