@@ -8,7 +8,10 @@ import ./mileage { Stretch, Yards }
 pub data Limits { entry: Yards, far: Yards } where entry != far
 
 pub data Possession { name: Text, line: Text, limits: Limits, hours: Hours, protection: Yards }
-pub data Worksite { name: Text, stretch: Stretch }
+
+// `origin` is the worksite in the plan that this one was booked from, if there is one.
+pub data Worksite { name: Text, stretch: Stretch, origin: Origin? = none }
+pub data Origin { booking: Id<Booking>, worksite: Id<Worksite> }
 
 // Once it's in, a train occupies all of its worksites.
 pub data Train { name: Text, worksites: List<Id<Worksite>> } where worksites.size > 0

@@ -6,6 +6,7 @@ import ./words { Rejection }
 pub table Verb | operands: Str                        | summary: Str {
   possession   | "NAME LINE ENTRY FAR DATE START END" | "start a booking"
   worksite     | "NAME FROM TO [TRAIN...]"            | "add a worksite, and send trains to it"
+  reuse        | "POSSESSION WORKSITE [NEW-NAME]"     | "add a worksite that's in the plan"
   train        | "NAME WORKSITE..."                   | "add a train"
   remove       | "worksite|train NAME"                | "take one out of the booking"
   show         | ""                                   | "show the booking"

@@ -1,6 +1,6 @@
 // What each command does. This module reads and writes nothing itself.
 import printf
-import ./booking { Booking, Limits, Possession, Worksite }
+import ./booking { Booking, Limits, Origin, Possession, Worksite }
 import ./commands { Verb }
 import ./edits
 import ./hours { Hours }
@@ -36,6 +36,8 @@ pub fn Desk.run(edit self, line: Str) -> Reply {
       :say(@start_booking(name, line_name, entry, far, hours.parse(date, start, end)))
     }
     (:worksite, [name, from, to, ..]) => :say(@add_worksite(name, from, to, operands[3..]))
+    (:reuse, [possession, worksite]) => :say(@reuse(possession, worksite, none))
+    (:reuse, [possession, worksite, name]) => :say(@reuse(possession, worksite, name))
     (:train, [name, _, ..]) => {
       edits.add_train(edit @open_booking(), name, operands[1..])
       :say(report.entry_order(@open_booking()))
@@ -48,11 +50,11 @@ pub fn Desk.run(edit self, line: Str) -> Reply {
       edits.remove_train(edit @open_booking(), name)
       :say("Removed train {quote(name)}")
     }
-    (:show, []) => :say(report.booking_text(@open_booking()))
+    (:show, []) => :say(report.booking_text(@open_booking(), @plan))
     (:rejected, []) => :say(@rejected_text())
     (:confirm, []) => :confirm
     (:plan, []) => :say(report.plan_text(@plan))
-    (:plan, [name]) => :say(report.booking_text(@plan.bookings.at(@plan.find(name))))
+    (:plan, [name]) => :say(report.booking_text(@plan.bookings.at(@plan.find(name)), @plan))
     (:discard, []) => :say(@discard())
     (:help, []) => :say(commands.help())
     (:quit, []) => :quit
@@ -127,10 +129,31 @@ fn Desk.add_worksite(edit self, name: Str, from: Str, to: Str, trains: [Text]) -
   if trains.is_empty() { row } else { "{row}\n{report.entry_order(open)}" }
 }
 
+fn Desk.reuse(edit self, possession_name: Str, worksite_name: Str, new_name: Str?) -> Text {
+  booking_id = @plan.find(possession_name)
+  earlier = @plan.bookings.at(booking_id)
+  worksite_id = edits.find_worksite(earlier, worksite_name)
+  original = earlier.worksites.at(worksite_id)
+  if earlier.possession.line != @open_booking().possession.line {
+    fail Rejection {
+      reason: "{quote(original.name)} is on another line, {quote(earlier.possession.line)}",
+    }
+  }
+
+  site = Worksite {
+    name: new_name else original.name,
+    stretch: original.stretch,
+    origin: Origin { booking: booking_id, worksite: worksite_id },
+  }
+
+  edits.add_worksite(edit @open_booking(), site, [])
+  report.one_worksite(@open_booking(), site)
+}
+
 // Returns the open booking, unless the plan has gained one that rules it out.
 pub fn Desk.ready_booking(self) -> Booking {
   open = @open_booking()
-  @plan.check_free(open.possession)
+  @plan.check_fits(open)
   open
 }
 

@@ -6,7 +6,7 @@ fn desk_after(lines: [Str]) -> Desk {
   desk
 }
 
-fn Desk.shown(self) -> Text? { @booking.map(open => report.booking_text(open)) }
+fn Desk.shown(self) -> Text? { @booking.map(open => report.booking_text(open, @plan)) }
 
 fn Desk.expect_rejected(edit self, line: Str, reason: Str) {
   before = @shown()
@@ -126,4 +126,58 @@ test "trains and unused worksites can be removed" {
   expect desk.run("remove worksite Near") == :say("Removed worksite Near")
   expect desk.open_booking().worksite_names() == ["Middle"]
   expect desk.open_booking().train_names() == ["Tamper"]
+}
+
+// Returns a desk whose plan has Night, with the worksites Near and Middle, and starts this booking.
+fn next_night(line_and_limits: Str) -> Desk {
+  var desk = desk_with_trains()
+  desk.plan.add(desk.ready_booking())
+  desk.booking = none
+  _ = desk.run("possession Next {line_and_limits} 2027-01-12 23:00 05:30")
+  desk
+}
+
+test "a later possession reuses a worksite from the plan, under its own name or a new one" {
+  var desk = next_night(`"Down Main" Dishley Ashby`)
+  _ = desk.run("reuse night near")
+  _ = desk.run("reuse Night Middle Welding")
+  desk.plan.add(desk.ready_booking())
+  expect desk.run("plan Next") == :say("""
+    Possession Next on "Down Main", 2027-01-12 23:00 to 05:30 next day
+    Entry limit 14m00ch, far limit 10m00ch, protection distance 220y
+    Worksite  Mileage             To entry  To far  To previous     To next
+    Welding   11m00ch to 11m10ch     5060y   1760y  -               880y (Near)
+    Near      10m20ch to 10m40ch     6160y    440y  880y (Welding)  -
+    Welding reuses Middle from Night
+    Near reuses Near from Night
+    No trains
+    """)
+}
+
+test "a reused worksite has to meet the new possession's rules" {
+  (line_and_limits, reason) = each(
+    ("Branch Ashby Quarry", `Near is on another line, "Down Main"`),
+    (
+      `"Down Main" 11m 12m`,
+      "10m20ch to 10m40ch isn't inside the possession, which is 11m00ch to 12m00ch",
+    ),
+    (
+      `"Down Main" 10m15ch 12m`,
+      "10m20ch to 10m40ch is 110y from the limit at 10m15ch, and the protection distance is 220y",
+    ),
+  )
+  var desk = next_night(line_and_limits)
+  desk.expect_rejected("reuse Night Near", reason)
+  desk.expect_rejected("reuse Next Near", "there's no confirmed possession called Next")
+}
+
+test "a booking can't be confirmed into a plan that lacks what it reuses" {
+  var desk = next_night(`"Down Main" Dishley Ashby`)
+  _ = desk.run("reuse Night Near")
+  desk.plan = Plan.new()
+  expect desk.ready_booking() fails Rejection {
+    reason: "Near is reused from a worksite that isn't in the plan",
+  }
+
+  expect desk.run("show") is :say(_)
 }

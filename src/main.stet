@@ -54,7 +54,7 @@ fn Session.answer(edit self, typed: [u8]) {
 fn Session.confirm(edit self) {
   ready = @desk.ready_booking()
   name = quote(ready.possession.name)
-  Console.print(report.booking_text(ready))
+  Console.print(report.booking_text(ready, @desk.plan))
   if not @keyboard.agrees("Write {name} to the plan?") {
     return Console.print("{name} isn't confirmed, and is still open")
   }

@@ -1,7 +1,7 @@
 // The week's plan: the bookings that have been confirmed. It only ever grows.
 import idmap { Id, IdMap }
 import json { Json }
-import ./booking { Booking, Possession }
+import ./booking { Booking, Possession, Worksite }
 import ./names
 import ./words { Rejection, quote }
 
@@ -13,6 +13,11 @@ pub type Plan { pub readonly bookings: IdMap<Booking> = IdMap.new() }
       not clash(@bookings.values[i].possession, @bookings.values[j].possession)
     }
   }
+  // A reused worksite's origin is in the plan, and is the same track.
+  // allow(slow-guard): the inner loop visits each worksite just once
+  claim every booked in @bookings.values {
+    every site in booked.worksites.values { finds_origin(@bookings, booked.possession, site) }
+  }
 
 // Reading a plan tests its claims and those of its bookings, so an unsafe one can't be loaded.
 pub Plan is Json { is_saved = true }
@@ -22,6 +27,13 @@ fn clash(one: Possession, other: Possession) -> Bool {
   one.limits.stretch().overlaps(other.limits.stretch())
     and one.hours.overlaps(other.hours)
     and one.line == other.line
+}
+
+fn finds_origin(bookings: IdMap<Booking>, possession: Possession, site: Worksite) -> Bool {
+  origin = site.origin else return true
+  earlier = bookings.get(origin.booking) else return false
+  original = earlier.worksites.get(origin.worksite) else return false
+  earlier.possession.line == possession.line and original.stretch == site.stretch
 }
 
 pub fn Plan.new() -> Plan { Plan {} }
@@ -45,6 +57,30 @@ pub fn Plan.check_free(self, possession: Possession) {
   }
 }
 
+// Fails if `add` would. An origin can only be missing if the plan's file has been replaced.
+pub fn Plan.check_fits(self, open: Booking) {
+  @check_free(open.possession)
+  for site in open.worksites.values {
+    if not finds_origin(@bookings, open.possession, site) {
+      fail Rejection {
+        reason: "{quote(site.name)} is reused from a worksite that isn't in the plan",
+      }
+    }
+  }
+}
+
+// Returns the possession and the worksite that this worksite was booked from.
+pub fn Plan.origin_of(
+  self,
+  possession: Possession,
+  site: Worksite,
+) -> (read Possession, read Worksite)? {
+  origin = try site.origin
+  if not finds_origin(@bookings, possession, site) { return none }
+  earlier = @bookings.at(origin.booking)
+  (earlier.possession, earlier.worksites.at(origin.worksite))
+}
+
 pub fn Plan.add(edit self, take confirmed: Booking) {
   claim if succeeds {
     identical(@bookings.values, old @bookings.values + [old confirmed])
@@ -52,6 +88,6 @@ pub fn Plan.add(edit self, take confirmed: Booking) {
 
   claim if fails { identical(self, old self) }
 
-  @check_free(confirmed.possession)
+  @check_fits(confirmed)
   _ = @bookings.add(confirmed)
 }

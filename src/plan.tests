@@ -52,8 +52,8 @@ test "another line, the next stretch and other hours are all free" {
 test "a saved plan reads back" {
   plan = plan_with_night()
   loaded = json.decode_saved<Plan>(json.encode(plan))
-  expect report.booking_text(loaded.bookings.values[0])
-    == report.booking_text(plan.bookings.values[0])
+  expect report.booking_text(loaded.bookings.values[0], loaded)
+    == report.booking_text(plan.bookings.values[0], plan)
 }
 
 test "a saved plan that has been edited to break a rule isn't read" {

@@ -5,8 +5,16 @@ import ./mileage { Stretch }
 import ./plan { Plan }
 import ./words { quote }
 
-pub fn booking_text(booking: Booking) -> Text {
-  [heading(booking.possession), worksite_table(booking), entry_order(booking)].join("\n")
+pub fn booking_text(booking: Booking, plan: Plan) -> Text {
+  var parts: List<Text> = [heading(booking.possession), worksite_table(booking)]
+  for site in from_entry(booking) {
+    if plan.origin_of(booking.possession, site) is some((earlier, original)) {
+      parts.push("{quote(site.name)} reuses {quote(original.name)} from {quote(earlier.name)}")
+    }
+  }
+
+  parts.push(entry_order(booking))
+  parts.join("\n")
 }
 
 pub fn heading(possession: Possession) -> Text {

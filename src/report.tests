@@ -19,7 +19,7 @@ fn sample(entry: mileage.Yards, far: mileage.Yards) -> Booking {
 }
 
 test "a booking shows each distance and the entry order" {
-  expect booking_text(sample(0, 1760)) == """
+  expect booking_text(sample(0, 1760), Plan.new()) == """
     Possession "Night 1" on Up, 2027-01-11 23:00 to 05:30 next day
     Entry limit 0m00ch, far limit 1m00ch, protection distance 110y
     Worksite  Mileage             To entry  To far  To previous  To next
@@ -33,7 +33,7 @@ test "a booking shows each distance and the entry order" {
 }
 
 test "from the other end, everything is the other way round" {
-  expect booking_text(sample(1760, 0)) == """
+  expect booking_text(sample(1760, 0), Plan.new()) == """
     Possession "Night 1" on Up, 2027-01-11 23:00 to 05:30 next day
     Entry limit 1m00ch, far limit 0m00ch, protection distance 110y
     Worksite  Mileage             To entry  To far  To previous  To next
