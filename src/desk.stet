@@ -24,6 +24,17 @@ pub data Rejected { line: Text, reason: Text }
 // After `confirm`, the caller asks the planner, and then writes the booking to the plan.
 pub type Reply = nothing | say(Text) | confirm | quit
 
+// Takes up the booking that an earlier session left, and returns what to tell the planner.
+pub fn Desk.resume(edit self, kept: Booking) -> Text {
+  name = quote(kept.possession.name)
+
+  // That session was stopped after it wrote the plan, and before it cleared the desk.
+  if @plan.has(kept) { return "{name} is in the plan" }
+
+  @booking = kept
+  "{name} is still open from last time"
+}
+
 pub fn Desk.run(edit self, line: Str) -> Reply {
   // A rejected line leaves the booking, and all the rest of the desk, exactly as it was.
   claim if fails { identical(self, old self) }

@@ -1,6 +1,7 @@
-// The week's folder, which several desks may share. It has the network file and the plan.
+// The week's folder, which several desks may share. It has the network file, the plan, and a folder
+// for each desk, with the booking that's open there.
 import io
-import json
+import json { Json }
 import ./booking { Booking }
 import ./network { Network }
 import ./plan { Plan }
@@ -8,13 +9,28 @@ import ./plan { Plan }
 // A file can be read, but what's in it can't be used. The desk never writes over such a file.
 pub data Damaged { file: Text, reason: Text }
 
-// `plan_bytes` is what the plan's file held when it was last read.
-pub type Folder { path: Path, plan_bytes: List<u8>? = none }
+pub data DeskInUse {}
 
-pub fn Folder.new(path: Path) -> Folder { Folder { path } }
+// The two lists of bytes are what the files held when they were last read or written.
+pub unique type Folder {
+  path: Path,
+  desk_path: Path,
+  _desk_lock: io.Lock,
+  plan_bytes: List<u8>? = none,
+  booking_bytes: List<u8>? = none,
+}
 
-pub fn Folder.read_network(self) -> Network {
-  text = io.read_text("{@path}/network.txt")
+// Takes the named desk for as long as the result is kept, so that two planners can't write over
+// each other's open booking.
+pub fn Folder.open(path: Path, desk_name: Str) -> Folder {
+  desk_path: Path = "{path}/desks/{desk_name}"
+  io.make_folders(desk_path)
+  lock = io.lock("{desk_path}/", 0s) catch io.Error { reason: :busy, .. } { fail DeskInUse {} }
+  Folder { path, desk_path, _desk_lock: lock }
+}
+
+pub fn read_network(path: Path) -> Network {
+  text = io.read_text("{path}/network.txt")
   network.parse(text) catch e { fail Damaged { file: "network.txt", reason: e.reason } }
 }
 
@@ -33,9 +49,36 @@ pub fn Folder.add_to_plan(self, confirmed: Booking) {
   io.update("{@path}/plan.json", saved => {
     var plan = decode_plan(saved)
     plan.add(confirmed)
-    "{json.pretty(json.encode(plan))}\n".into_bytes()
+    encode(plan)
   })
 }
+
+// Returns the booking that was left open at this desk.
+pub fn Folder.kept_booking(edit self) -> Booking? {
+  @booking_bytes = read_if_present("{@desk_path}/booking.json")
+  json.decode_saved<Booking>(try @booking_bytes) catch e {
+    fail Damaged { file: "this desk's booking.json", reason: "{e}" }
+  }
+}
+
+pub fn Folder.keep_booking(edit self, open: Booking?) {
+  bytes = open.map(booking => encode(booking))
+  if bytes == @booking_bytes { return }
+
+  path: Path = "{@desk_path}/booking.json"
+  if bytes is some(contents) {
+    io.save(path, contents)
+  } else {
+    // The booking may be going because it's in the plan. If an earlier session was stopped as it
+    // wrote that, the plan's new file can be read but wouldn't yet survive a power cut.
+    io.sync(@path)
+    io.remove(path)
+  }
+
+  @booking_bytes = bytes
+}
+
+fn encode<T: Json>(value: T) -> List<u8> { "{json.pretty(json.encode(value))}\n".into_bytes() }
 
 fn decode_plan(saved: [u8]?) -> Plan {
   contents = saved else return Plan.new()

@@ -3,36 +3,45 @@ import cli
 import io
 import system
 import ./desk { Desk }
-import ./folder { Damaged, Folder }
+import ./folder { Damaged, DeskInUse, Folder }
 import ./keyboard { Keyboard }
 import ./report
 import ./words { Rejection, quote }
 
 // The plan is written only after a yes to the question that was asked about that booking.
 claim before Folder.add_to_plan(_, _) inside Session.confirm { last Keyboard.agrees returned true }
-claim never uses files except [files.read, Folder.add_to_plan]
+claim never uses files except [files.read, Folder.open, Folder.keep_booking, Folder.add_to_plan]
 
 // Books railway possessions. Type `help` at the desk for its commands.
 data Options {
-  folder: cli.File,  // has network.txt, and gets plan.json
+  folder: cli.File,     // has network.txt, and gets plan.json
+  desk: Text = "main",  // each desk keeps its own open booking
 }
 
-Options is cli.Cli { folder as "FOLDER" }
+Options is cli.Cli { folder as "FOLDER", desk as "--desk NAME" }
 
-type Session { desk: Desk, folder: Folder, keyboard: Keyboard, is_over: Bool = false }
+unique type Session { desk: Desk, folder: Folder, keyboard: Keyboard, is_over: Bool = false }
 
 fn Session.open(options: Options) -> Session {
-  var folder = Folder.new(options.folder.path())
-  var desk = Desk { network: folder.read_network() }
-  folder.refresh(edit desk.plan)
+  var desk = Desk { network: folder.read_network(options.folder.path()) }
+  var week = Folder.open(options.folder.path(), options.desk)
+  week.refresh(edit desk.plan)
   if desk.unknown_line() is some(line) {
     fail Damaged { file: "network.txt", reason: "it lacks {quote(line)}, which the plan uses" }
   }
 
-  Session { desk, folder, keyboard: Keyboard.new() }
+  Session { desk, folder: week, keyboard: Keyboard.new() }
+}
+
+// The booking is saved first, so that whatever the planner has been told survives a crash.
+fn Session.say(edit self, message: Str) {
+  @folder.keep_booking(@desk.booking)
+  Console.print(message)
 }
 
 fn Session.run(edit self) {
+  if @folder.kept_booking() is some(kept) { @say(@desk.resume(kept)) }
+
   while not @is_over and @keyboard.next_line() is some(line) {
     @folder.refresh(edit @desk.plan)
     @answer(line) catch Rejection(rejection) {
@@ -45,7 +54,7 @@ fn Session.answer(edit self, typed: [u8]) {
   line = typed.utf8() else fail Rejection { reason: "the line isn't UTF-8" }
   match @desk.run(line) {
     :nothing => {}
-    :say(message) => Console.print(message)
+    :say(message) => @say(message)
     :confirm => @confirm()
     :quit => @is_over = true
   }
@@ -61,7 +70,7 @@ fn Session.confirm(edit self) {
 
   @folder.add_to_plan(ready)
   @desk.booking = none
-  Console.print("{name} is in the plan")
+  @say("{name} is in the plan")
 }
 
 fn run(options: Options) -> u8 {
@@ -75,6 +84,7 @@ fn main() -> u8 {
   run(options) catch e {
     message = match e {
       Damaged(damaged) => "{damaged.file}: {damaged.reason}"
+      DeskInUse(_) => "the desk {quote(options.desk)} is in use; open another with --desk NAME"
       io.Error(failure) => "{failure}"
     }
 

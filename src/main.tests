@@ -1,5 +1,7 @@
 // These tests run the real main on a simulated machine.
-import server/scenarios { CommandResult, read_file, run_command, write_file }
+import server/scenarios {
+  CommandResult, becomes_true, check_concurrent, read_file, run_command, start_command, write_file,
+}
 import ./samples { network_text, start_night }
 
 fn with_week(scene: fn()) {
@@ -131,5 +133,126 @@ test "a line that the plan uses can't be renamed unnoticed" with scenarios {
       exit_code: 2,
       stderr: "desk: network.txt: it lacks \"Down Main\", which the plan uses\n",
     }
+  })
+}
+
+test "a booking is kept from one session to the next, at its own desk" with scenarios {
+  with_week(() => {
+    _ = type_lines(book_night)
+    shown = type_lines(["show"]).stdout
+    expect shown.starts_with("Night is still open from last time\n{night_heading}\n")
+    expect shown.ends_with("1. Crane at Relay\n")
+    expect type_lines(["plan"], "week --desk other")
+      == CommandResult { stdout: "The plan is empty\n" }
+
+    _ = type_lines(each(["discard"][..], ["confirm", "y"][..]))
+    expect type_lines([]) == CommandResult {}
+  })
+}
+
+test "a rejected worksite or train leaves the kept booking as it was" with scenarios {
+  with_week(() => {
+    _ = type_lines(book_night)
+    before = read_file("week/desks/main/booking.json")
+    expect type_lines(["worksite X 11m 11m10ch Crane Nobody", "train Y Relay Nowhere"]).exit_code
+      == 1
+    expect before is not none and read_file("week/desks/main/booking.json") == before
+  })
+}
+
+test "a damaged booking stops the desk, and is left as it is" with scenarios {
+  with_week(() => {
+    _ = type_lines(book_night)
+    write_file("week/desks/main/booking.json", "\{")
+    refused = type_lines([start_night])
+    expect refused.exit_code == 2 and refused.stderr.starts_with("desk: this desk's booking.json: ")
+    expect read_file("week/desks/main/booking.json") == "\{"
+  })
+}
+
+test "a desk's name can't lead out of the folder of desks" with scenarios {
+  with_week(() => {
+    expect run_command("week --desk {each("..", "a/b", "''")}").exit_code == 2
+  })
+}
+
+test "a desk is used by one planner, and a slow yes can't double-book" with scenarios {
+  with_week(() => {
+    slow = start_command("week")
+    slow.type_text("{start_night}\nconfirm\n")
+    expect becomes_true(5s, () => slow.stdout().ends_with("[y/N]\n"))
+    expect run_command("week") == CommandResult {
+      exit_code: 2,
+      stderr: "desk: the desk main is in use; open another with --desk NAME\n",
+    }
+
+    rival = start_night.replace("Night", "Rival")
+    expect type_lines([rival, "confirm", "y"], "week --desk other").exit_code == 0
+    slow.type_text("y\nplan\ndiscard\nquit\n")
+    expect slow.wait_for_exit(5s) == 1
+    expect slow.stdout().contains("[y/N]\nRejected: Rival already has 10m00ch to 12m00ch")
+    expect slow.stdout().ends_with("05:30 next day\nDiscarded Night\n")
+  })
+}
+
+test "two desks that confirm at once act as if one went after the other" with scenarios {
+  with_week(() => {
+    _ = type_lines(book_night)
+    _ = type_lines(
+      [each(start_early, start_night.replace("Night", "Rival")[..])],
+      "week --desk other",
+    )
+    check_concurrent(
+      "week",
+      "week --desk other",
+      first_input: "confirm\ny\n",
+      second_input: "confirm\ny\n",
+    )
+  })
+}
+
+test "whatever fails during a confirmation, the booking is either open or in the plan"
+    with scenarios {
+  with_week(() => {
+    _ = type_lines([start_early, "confirm", "y"])
+    _ = type_lines(book_night)
+    interrupted = simulate(() => type_lines(["confirm", "y"]))
+
+    next = type_lines(["confirm", "y"]).stdout
+    was_open = next.starts_with("Night is still open")
+    expect next.ends_with("[y/N]\nNight is in the plan\n") == was_open
+    if interrupted.stdout.contains("Night is in the plan") { expect not was_open }
+
+    afterward = type_lines(["plan Early", "plan Night"])
+    expect afterward.exit_code == 0
+
+    // A late power cut can bring the desk's file back, and the desk then clears it again.
+    expect afterward.stdout.trim_prefix("Night is in the plan\n").starts_with("Possession Early")
+    expect afterward.stdout.ends_with("1. Crane at Relay\n")
+  })
+}
+
+test "whatever fails during an edit, the booking has all that the planner was told of"
+    with scenarios {
+  with_week(() => {
+    _ = type_lines(book_night)
+    interrupted = simulate(() => type_lines(["train Tamper Relay"]))
+    shown = type_lines(["show"]).stdout
+    expect shown.ends_with("1. Crane at Relay\n  2. Tamper at Relay\n")
+      or (shown.ends_with("1. Crane at Relay\n") and not interrupted.stdout.contains("Tamper"))
+  })
+}
+
+test "a plan whose sync failed is made durable before the desk is cleared" with scenarios {
+  with_week(() => {
+    _ = type_lines([start_early, "confirm", "y"])
+    _ = type_lines(book_night)
+    _ = simulate(
+      replay: "error(Disk.sync_yielding, 3, failed(other)), late_power_loss(after_failed_sync, 1)",
+      () => type_lines(["confirm", "y"]),
+    )
+
+    expect type_lines([]).stdout == "Night is in the plan\n"
+    expect type_lines(["plan Night"]).exit_code == 0
   })
 }

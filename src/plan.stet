@@ -46,6 +46,14 @@ pub fn Plan.find(self, name: Str) -> Id<Booking> {
   @bookings.id_at(names.find(@possession_names(), name, "confirmed possession"))
 }
 
+// True if this very booking is in the plan, and not just one with its name.
+pub fn Plan.has(self, booking: Booking) -> Bool {
+  @bookings.values.any(
+    booked => booked.possession == booking.possession
+      and json.encode(booked) == json.encode(booking)
+  )
+}
+
 // Fails if the possession's name is taken, or its track is in those hours.
 pub fn Plan.check_free(self, possession: Possession) {
   names.check_unused(@possession_names(), possession.name, "confirmed possession")
