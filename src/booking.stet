@@ -50,6 +50,8 @@ pub data NoEntryOrder { train: Train, other: Train }
 
 pub data StillNeeded { by: Train }
 
+pub data Unprotected { site: Worksite }
+
 pub type WorksiteRefusal =
   | outside_limits
   | too_close(limit: Yards, distance: Int)
@@ -68,7 +70,11 @@ pub fn Limits.distance_from_far(self, stretch: Stretch) -> Int {
   if @entry < @far { @far - stretch.high } else { stretch.low - @far }
 }
 
-// This states the rule for the claims, apart from the distances that the desk works with.
+fn Limits.distance_from_nearer(self, stretch: Stretch) -> Int {
+  min(@distance_from_entry(stretch), @distance_from_far(stretch))
+}
+
+// The rule as the claims state it. The code works from the distances above instead.
 fn Possession.protects(self, stretch: Stretch) -> Bool {
   min(@limits.entry, @limits.far) + @protection <= stretch.low
     and stretch.high + @protection <= max(@limits.entry, @limits.far)
@@ -166,6 +172,20 @@ pub fn Booking.remove_worksite(edit self, id: Id<Worksite>) {
   }
 
   _ = @worksites.remove(id)
+}
+
+pub fn Booking.set_protection(edit self, protection: Yards) {
+  claim if succeeds { @possession.protection == protection }
+  claim if fails { identical(self, old self) }
+
+  changed = Possession { ..@possession, protection }
+  if @worksites.values.first_where(
+    site => changed.limits.distance_from_nearer(site.stretch) < protection
+  ) is some(site) {
+    fail Unprotected { site }
+  }
+
+  @possession = changed
 }
 
 // Harm: wherever a worker stands in a worksite, both limits are the protection distance away, on

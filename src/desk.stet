@@ -31,8 +31,29 @@ pub fn Desk.resume(edit self, kept: Booking) -> Text {
   // That session was stopped after it wrote the plan, and before it cleared the desk.
   if @plan.has(kept) { return "{name} is in the plan" }
 
-  @booking = kept
-  "{name} is still open from last time"
+  message = "{name} is still open from last time"
+  @booking = @with_current_protection(kept) catch problem {
+    @booking = kept
+    return "{message}, but can't be confirmed as it is: {problem.reason}"
+  }
+
+  message
+}
+
+// The network file may have been changed while the booking was kept.
+fn Desk.with_current_protection(self, take kept: Booking) -> Booking {
+  line = @network.lines.first_where(line => line.name == kept.possession.line)
+    else fail Rejection { reason: "the network no longer has {quote(kept.possession.line)}" }
+
+  var current = kept
+  current.set_protection(line.protection) catch unprotected {
+    fail Rejection {
+      reason: "the protection distance is now {line.protection}y, "
+        + "and {quote(unprotected.site.name)} is nearer than that to a limit",
+    }
+  }
+
+  current
 }
 
 pub fn Desk.run(edit self, line: Str) -> Reply {
@@ -161,9 +182,15 @@ fn Desk.reuse(edit self, possession_name: Str, worksite_name: Str, new_name: Str
   report.one_worksite(@open_booking(), site)
 }
 
-// Returns the open booking, unless the plan has gained one that rules it out.
+// Returns the open booking, unless a change to the plan or the network has ruled it out.
 pub fn Desk.ready_booking(self) -> Booking {
-  open = @open_booking()
+  claim if succeeds {
+    any line in @network.lines {
+      line.name == result.possession.line and line.protection == result.possession.protection
+    }
+  }
+
+  open = @with_current_protection(@open_booking())
   @plan.check_fits(open)
   open
 }

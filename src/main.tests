@@ -256,3 +256,29 @@ test "a plan whose sync failed is made durable before the desk is cleared" with 
     expect type_lines(["plan Night"]).exit_code == 0
   })
 }
+
+test "a kept booking takes on its line's new protection distance" with scenarios {
+  with_week(() => {
+    _ = type_lines(book_night)
+    write_file("week/network.txt", network_text.replace("220y", "440y"))
+    expect type_lines(["worksite X 11m Cotes-439y"]).stdout
+      .ends_with("protection distance is 440y\n")
+
+    write_file("week/network.txt", network_text.replace("220y", "441y"))
+    why = "the protection distance is now 441y, and Relay is nearer than that to a limit"
+    expect type_lines(["confirm"]).stdout
+      == "Night is still open from last time, but can't be confirmed as it is: {why}\nRejected: {why}\n"
+
+    _ = type_lines(["remove train Crane", "remove worksite Relay", "confirm", "y"])
+    expect type_lines(["plan Night"]).stdout.contains("protection distance 441y")
+  })
+}
+
+test "a kept booking can't be confirmed once its line has gone" with scenarios {
+  with_week(() => {
+    _ = type_lines(book_night)
+    write_file("week/network.txt", network_text.replace("Down Main", "DOWN MAIN"))
+    expect type_lines(["confirm"]).stdout
+      .ends_with("Rejected: the network no longer has \"Down Main\"\n")
+  })
+}
