@@ -31,5 +31,6 @@ pub fn help() -> Text {
     ENTRY and FAR are the possession's limits, and trains come in at ENTRY.
     A place is a marker, a mileage such as 12m34ch, or MARKER+110y or MARKER-5ch.
     Hours are written as 2027-01-11 23:00 05:30. Put "quotes around" a name with spaces.
+    End a line with ? to list the names that fit there.
     """
 }

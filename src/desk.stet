@@ -113,7 +113,7 @@ fn Desk.rejected_text(self) -> Text {
   rows.join("\n")
 }
 
-fn Desk.open_booking(self) -> edit Booking fails Rejection {
+pub fn Desk.open_booking(self) -> edit Booking fails Rejection {
   @booking else fail Rejection { reason: "no booking is open; start one with `possession`" }
 }
 

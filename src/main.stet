@@ -2,6 +2,7 @@
 import cli
 import io
 import system
+import ./completion
 import ./desk { Desk }
 import ./folder { Damaged, DeskInUse, Folder }
 import ./keyboard { Keyboard }
@@ -52,6 +53,8 @@ fn Session.run(edit self) {
 
 fn Session.answer(edit self, typed: [u8]) {
   line = typed.utf8() else fail Rejection { reason: "the line isn't UTF-8" }
+  if completion.answer_query(@desk, line) is some(choices) { return Console.print(choices) }
+
   match @desk.run(line) {
     :nothing => {}
     :say(message) => @say(message)

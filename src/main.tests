@@ -282,3 +282,9 @@ test "a kept booking can't be confirmed once its line has gone" with scenarios {
       .ends_with("Rejected: the network no longer has \"Down Main\"\n")
   })
 }
+
+test "names can be looked up without a terminal" with scenarios {
+  with_week(() => {
+    expect type_lines(["possession P dm?"]) == CommandResult { stdout: "\"Down Main\"\n" }
+  })
+}

@@ -30,9 +30,11 @@ pub fn scan(line: Str) -> Scanned {
   Scanned { words, ends_in_word: is_in_word, ends_in_quotes: is_in_quotes }
 }
 
-// Returns the words of a finished line. A line that starts with # is a comment, and has none.
+pub fn is_comment(line: Str) -> Bool { line.trim_start().starts_with("#") }
+
+// Returns the words of a finished line. A comment has none.
 pub fn split(line: Str) -> List<Text> {
-  if line.trim_start().starts_with("#") { return [] }
+  if is_comment(line) { return [] }
 
   scanned = scan(line)
   if scanned.ends_in_quotes { fail Rejection { reason: "a closing quote is missing" } }
@@ -49,7 +51,7 @@ pub fn split(line: Str) -> List<Text> {
   scanned.words.map(word => word.text)
 }
 
-// Writes a name as it would have to be typed.
+// Writes a name as it would have to be typed. A bare ? at the end of a line asks for completions.
 pub fn quote(name: Str) -> Text {
-  if name.chars.any(char => char.is_space()) { "\"{name}\"" } else { name }
+  if name.chars.any(char => char.is_space()) or name.ends_with("?") { "\"{name}\"" } else { name }
 }
