@@ -1,10 +1,13 @@
 // The week's folder, which several desks may share. It has the network file, the plan, and a folder
-// for each desk, with the booking that's open there.
+// for each desk, with the booking that's open there and the lines that were typed.
 import io
 import json { Json }
+import extra/prompt
 import ./booking { Booking }
 import ./network { Network }
 import ./plan { Plan }
+
+const max_history_lines = 10_000
 
 // A file can be read, but what's in it can't be used. The desk never writes over such a file.
 pub data Damaged { file: Text, reason: Text }
@@ -76,6 +79,14 @@ pub fn Folder.keep_booking(edit self, open: Booking?) {
   }
 
   @booking_bytes = bytes
+}
+
+pub fn Folder.history(self) -> List<Text> {
+  prompt.parse_history(read_if_present("{@desk_path}/history") else [], max_history_lines)
+}
+
+pub fn Folder.add_to_history(self, line: Str) {
+  io.append_lines("{@desk_path}/history", prompt.encode_history_entry(line))
 }
 
 fn encode<T: Json>(value: T) -> List<u8> { "{json.pretty(json.encode(value))}\n".into_bytes() }

@@ -1,19 +1,69 @@
-// Where the planner's lines and answers come from.
+// Where the planner's lines and answers come from: a line editor on a terminal, or else plain
+// lines.
 import io
+import screen_io
 import system
+import terminal
+import extra/prompt
+import extra/term_ui
+import ./completion
+import ./desk { Desk }
 import ./words { Rejection }
 
-pub type Keyboard {}
+// `pasted` holds the lines that are still to come from a paste of several.
+pub type Keyboard { editor: prompt.Input?, pasted: Deque<Text> = Deque() }
 
-pub fn Keyboard.new() -> Keyboard { Keyboard {} }
+pub fn Keyboard.plain() -> Keyboard { Keyboard { editor: none } }
+
+pub fn Keyboard.with_editor(take history: List<Text>) -> Keyboard {
+  var editor = prompt.Input.new("desk> ", history)
+  editor.show_suggestions = true
+  Keyboard { editor }
+}
 
 // Returns none once the input has ended.
-pub fn Keyboard.next_line(self) -> List<u8>? { io.read_stdin_line(system.no_limit) }
+pub fn Keyboard.next_line(edit self, desk: Desk) -> List<u8>? {
+  while @pasted.is_empty() {
+    edit editor = @editor else return read_plain_line()
+    typed = read_edited_line(edit editor, desk) catch terminal.NoTerminal(_) {
+      @editor = none
+      continue
+    }
+
+    match typed {
+      :text(text) => for line in text.lines() { @pasted.push_back(line) }
+      :interrupted => {}
+      :eof => return none
+    }
+  }
+
+  @pasted.pop_front().map(line => copy line.bytes)
+}
+
+fn read_plain_line() -> List<u8>? { io.read_stdin_line(system.no_limit) }
+
+fn read_edited_line(edit editor: prompt.Input, desk: Desk) -> prompt.LineResult {
+  terminal.prompt(screen => with screen_io.ScreenIo = screen {
+    editor.read(before_cursor => completions(desk, before_cursor))
+  })
+}
+
+fn completions(desk: Desk, before_cursor: Str) -> term_ui.Completions {
+  line_start = before_cursor.find_last('\n').map(at => at + 1) else 0
+  found = completion.complete(desk, before_cursor[line_start..])
+  term_ui.Completions { start: line_start + found.start, candidates: found.choices }
+}
 
 // Returns true only for a clear yes.
 pub fn Keyboard.agrees(self, question: Str) -> Bool {
+  if @editor is not none {
+    return terminal.prompt(screen => with screen_io.ScreenIo = screen {
+      prompt.confirm(question, false) catch _ { false }  // Ctrl-C is a no.
+    })
+  }
+
   Console.print("{question} [y/N]")
-  answer = (@next_line() else return false).trim().lower_ascii().utf8_lossy()
+  answer = (read_plain_line() else return false).trim().lower_ascii().utf8_lossy()
   match answer {
     "y" | "yes" => true
     "n" | "no" | "" => false

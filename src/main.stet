@@ -11,7 +11,14 @@ import ./words { Rejection, quote }
 
 // The plan is written only after a yes to the question that was asked about that booking.
 claim before Folder.add_to_plan(_, _) inside Session.confirm { last Keyboard.agrees returned true }
-claim never uses files except [files.read, Folder.open, Folder.keep_booking, Folder.add_to_plan]
+
+claim never uses files except [
+  files.read,
+  Folder.open,
+  Folder.keep_booking,
+  Folder.add_to_history,
+  Folder.add_to_plan,
+]
 
 // Books railway possessions. Type `help` at the desk for its commands.
 data Options {
@@ -21,7 +28,13 @@ data Options {
 
 Options is cli.Cli { folder as "FOLDER", desk as "--desk NAME" }
 
-unique type Session { desk: Desk, folder: Folder, keyboard: Keyboard, is_over: Bool = false }
+unique type Session {
+  desk: Desk,
+  folder: Folder,
+  keyboard: Keyboard,
+  is_at_terminal: Bool,
+  is_over: Bool = false,
+}
 
 fn Session.open(options: Options) -> Session {
   var desk = Desk { network: folder.read_network(options.folder.path()) }
@@ -31,7 +44,9 @@ fn Session.open(options: Options) -> Session {
     fail Damaged { file: "network.txt", reason: "it lacks {quote(line)}, which the plan uses" }
   }
 
-  Session { desk, folder: week, keyboard: Keyboard.new() }
+  is_at_terminal = Terminal.is_terminal(:input)
+  keyboard = if is_at_terminal { Keyboard.with_editor(week.history()) } else { Keyboard.plain() }
+  Session { desk, folder: week, keyboard, is_at_terminal }
 }
 
 // The booking is saved first, so that whatever the planner has been told survives a crash.
@@ -41,9 +56,14 @@ fn Session.say(edit self, message: Str) {
 }
 
 fn Session.run(edit self) {
+  if @is_at_terminal {
+    Console.print("Tab completes names, and `help` lists the commands.")
+  }
+
   if @folder.kept_booking() is some(kept) { @say(@desk.resume(kept)) }
 
-  while not @is_over and @keyboard.next_line() is some(line) {
+  while not @is_over and @keyboard.next_line(@desk) is some(line) {
+    if @is_at_terminal { @folder.add_to_history(line.utf8_lossy()) }
     @folder.refresh(edit @desk.plan)
     @answer(line) catch Rejection(rejection) {
       Console.print(@desk.reject(line.utf8_lossy(), rejection))
@@ -79,7 +99,9 @@ fn Session.confirm(edit self) {
 fn run(options: Options) -> u8 {
   var session = Session.open(options)
   session.run()
-  if session.desk.rejected.is_empty() { 0 } else { 1 }
+
+  // A script needs to know if anything was rejected. A person has already seen it.
+  if session.is_at_terminal or session.desk.rejected.is_empty() { 0 } else { 1 }
 }
 
 fn main() -> u8 {
@@ -88,7 +110,7 @@ fn main() -> u8 {
     message = match e {
       Damaged(damaged) => "{damaged.file}: {damaged.reason}"
       DeskInUse(_) => "the desk {quote(options.desk)} is in use; open another with --desk NAME"
-      io.Error(failure) => "{failure}"
+      else => "{e}"
     }
 
     io.report(2, "desk: {system.unquoted_line(message)}")

@@ -1,6 +1,8 @@
 // These tests run the real main on a simulated machine.
+import extra/tui
 import server/scenarios {
-  CommandResult, becomes_true, check_concurrent, read_file, run_command, start_command, write_file,
+  CommandResult, HostProcess, becomes_true, check_concurrent, read_file, run_command, start_command,
+  write_file,
 }
 import ./samples { network_text, start_night }
 
@@ -286,5 +288,82 @@ test "a kept booking can't be confirmed once its line has gone" with scenarios {
 test "names can be looked up without a terminal" with scenarios {
   with_week(() => {
     expect type_lines(["possession P dm?"]) == CommandResult { stdout: "\"Down Main\"\n" }
+  })
+}
+
+fn screen(desk: HostProcess) -> Text {
+  var pane = tui.Pane.new(80, 24, 0)
+  _ = pane.push(desk.terminal_output().bytes)
+  pane.frame(0).text()
+}
+
+// Types the keys, and waits for the screen to show the text.
+fn press(desk: HostProcess, keys: Str, expected: Str) {
+  desk.type_text(keys)
+  _ = becomes_true(5s, () => screen(desk).contains(expected))
+  expect screen(desk).contains(expected)
+}
+
+fn sit_down() -> HostProcess {
+  desk = start_command("week", has_terminal: true)
+  press(desk, "", "desk>")
+  desk
+}
+
+test "at a terminal, Tab completes names and a yes writes the plan" with scenarios {
+  with_week(() => {
+    desk = sit_down()
+    press(desk, "poss\t Night dm\t ash\t cot\t", `possession Night "Down Main" Ashby Cotes`)
+    press(desk, " 2027-01-11 23:00 05:30\r", "protection distance 220y")
+    press(desk, "worksite Relay bv\t+1ch 11m9ch\r", "11m01ch to 11m09ch")
+    press(desk, "train Crane \t\r", "1. Crane at Relay")
+    press(desk, "confirm\r", "Write Night to the plan?")
+    press(desk, each("\r", "\u{3}", "n\r"), "Night isn't confirmed")
+    expect read_file("week/plan.json") is none
+
+    press(desk, "confirm\ry\r", "Night is in the plan")
+    press(desk, "oops\r", "Rejected")
+    desk.type_text("\u{4}")
+    expect desk.wait_for_exit(5s) == 0
+    expect type_lines(["plan Night"]).stdout.ends_with("1. Crane at Relay\n")
+  })
+}
+
+test "Tab lists several matches, and doesn't lose what was typed" with scenarios {
+  with_week(() => {
+    write_file(
+      "week/network.txt",
+      "{network_text}\nmarker \"Mill Lane\" 1m\nmarker \"Mill Pond Lane\" 1m9ch",
+    )
+    desk = sit_down()
+    press(desk, "possession P Branch lane\t", `"Mill Pond Lane"`)
+    expect screen(desk).contains("possession P Branch lane")
+    press(desk, "\t\r Quarry 2027-01-11 23:00 05:30\r", "Entry limit 1m00ch")
+  })
+}
+
+test "the last session's lines come back with Up" with scenarios {
+  with_week(() => {
+    first = sit_down()
+    press(first, "{start_night}\r", "protection distance")
+    press(first, "discard\r", "Discarded")
+    first.signal(:term)
+    expect first.wait_for_exit(1s) is not none
+
+    press(sit_down(), "\u{1b}[A\u{1b}[A\r", "protection distance")
+  })
+}
+
+test "a paste of several lines is taken a line at a time" with scenarios {
+  with_week(() => {
+    press(sit_down(), "\u{1b}[200~{book_night.join("\n")}\u{1b}[201~\r", "1. Crane at Relay")
+  })
+}
+
+test "a terminal that can't be drawn on still takes plain lines" with scenarios {
+  with_week(() => {
+    desk = start_command("TERM=dumb week", has_terminal: true)
+    desk.type_text("{start_night}\rconfirm\ry\rquit\r")
+    expect desk.wait_for_exit(5s) == 0 and desk.stdout().contains("Night is in the plan")
   })
 }
