@@ -1,0 +1,155 @@
+// Compares the desk with a slow model that's written from the spec. The model walks the track a
+// yard at a time, and tries every order of the trains.
+import ./desk { Desk }
+import ./network
+
+// The possession runs from yard 2 to yard 14, and worksites have to keep 2 yards from its limits.
+type Yard = Int where 0 <= it <= 16
+type Length = Int where 1 <= it <= 3
+type Name = a | b | c | d
+
+type Step =
+  | worksite(Name, Yard, Length, trains: [Name?; 2])
+  | train(Name, Name, Name?)
+  | remove_worksite(Name)
+  | remove_train(Name)
+
+data Model {
+  entry: Int,
+  yards: Map<Text, List<Int>> = Map(),   // The yards of track in each worksite.
+  trains: Map<Text, Set<Text>> = Map(),  // The worksites of each train.
+}
+
+fn Model.can_enter(self, order: [Text]) -> Bool {
+  var occupied = Set<Int>()
+  for train in order {
+    var to_reach = copy @trains[train], yard = if @entry == 2 { 2 } else { 13 }
+    loop {
+      to_reach.retain(site => not @yards[site].has(yard))
+      if to_reach.is_empty() { break }
+      if occupied.has(yard) { return false }
+      yard += if @entry == 2 { 1 } else { -1 }
+    }
+
+    for site in @trains[train] { occupied.extend(@yards[site]) }
+  }
+
+  true
+}
+
+fn Model.has_order(self, so_far: List<Text> = []) -> Bool {
+  if so_far.size == @trains.size { return @can_enter(so_far) }
+  @trains.keys().any(next => not so_far.has(next) and @has_order(so_far + [next]))
+}
+
+// Returns none if the step has to be rejected.
+fn Model.after(self, step: Step) -> Model? {
+  var next = copy self
+  match step {
+    :worksite(name, low, length, trains) => {
+      if @yards.has(name.name) { return none }
+      for yard in low..low + length {
+        if not 4 <= yard < 12 or @yards.any((_, taken) => taken.has(yard)) { return none }
+        next.yards.get_or_insert(name.name, []).push(yard)
+      }
+
+      for train in trains.filter_map(train => train) {
+        edit sites = try next.trains.get(train.name)
+        _ = sites.add(name.name)
+      }
+    }
+    :train(name, first, second) => {
+      sites: List<Text> = [first.name, (second else first).name]
+      if @trains.has(name.name) or not sites.all(site => @yards.has(site)) { return none }
+      next.trains[name.name] = Set.of(sites)
+    }
+    :remove_worksite(name) => {
+      if @trains.any((_, sites) => sites.has(name.name)) { return none }
+      _ = try next.yards.swap_remove(name.name)
+    }
+    :remove_train(name) => _ = try next.trains.swap_remove(name.name)
+  }
+
+  if next.has_order() { next } else { none }
+}
+
+fn Step.line(self) -> Text {
+  match self {
+    :worksite(name, low, length, trains) => {
+      sent = trains.filter_map(train => train).map(train => "{train}").join(" ")
+      "worksite {name} {low}y {low + length}y {sent}"
+    }
+    :train(name, first, second) => "train {name} {first} {second else first}"
+    :remove_worksite(name) => "remove worksite {name}"
+    :remove_train(name) => "remove train {name}"
+  }
+}
+
+fn compare(is_rising: Bool, steps: [Step]) {
+  (entry, far) = if is_rising { (2, 14) } else { (14, 2) }
+  var desk = Desk { network: network.parse("line L 2y\nmarker A 0y\nmarker B 20y") }
+  var model = Model { entry }
+  _ = desk.run("possession P L {entry}y {far}y 2027-01-11 23:00 05:30")
+  for step in steps {
+    is_accepted = {
+      _ = desk.run(step.line())
+      true
+    } catch _ {
+      false
+    }
+
+    expected = model.after(step)
+    expect is_accepted == (expected is not none)
+    if expected is some(next) { model = next }
+
+    booking = desk.open_booking()
+    expect booking.worksites.size() == model.yards.size and booking.trains.size == model.trains.size
+    for site in booking.worksites.values {
+      yards = model.yards[site.name]
+      expect site.stretch.low == yards[0] and site.stretch.high == yards[0] + yards.size
+    }
+
+    for train in booking.trains {
+      expect Set.of(train.worksites.map(id => booking.worksites.at(id).name))
+        == model.trains[train.name]
+    }
+
+    expect model.can_enter(booking.trains.map(train => train.name))
+  }
+}
+
+fn bare_worksite(name: Name, low: Yard) -> Step { :worksite(name, low, 2, [none, none]) }
+
+test "the desk agrees with the model" (is_rising: Bool, steps: List<Step>) {
+  compare(is_rising, steps)
+}
+
+// Random steps seldom get as far as several trains, so these start with worksites in place.
+test "the desk agrees with the model in a busy possession" (is_rising: Bool, steps: List<Step>) {
+  start: List<Step> = [bare_worksite(:a, 8), bare_worksite(:b, 4), bare_worksite(:c, 10)]
+  compare(is_rising, start + steps)
+}
+
+test "the desk agrees with the model on all sets of three trains at four worksites" {
+  set_time_limit(120s)
+  var spans = List<(Name, Name)>()
+  for i, first in Name.all {
+    for second in Name.all[i..] { spans.push((first, second)) }
+  }
+
+  start: List<Step> = [
+    bare_worksite(:a, 8),
+    bare_worksite(:b, 4),
+    bare_worksite(:c, 10),
+    bare_worksite(:d, 6),
+  ]
+  is_rising = each(true, false)
+  for x in spans {
+    for y in spans {
+      for z in spans {
+        trains: List<Step> = [:train(:a, x.0, x.1), :train(:b, y.0, y.1), :train(:c, z.0, z.1)]
+        compare(is_rising, start + trains)
+      }
+    }
+  }
+}
