@@ -47,6 +47,7 @@ pub fn add_train(edit open: Booking, name: Str, worksite_names: [Text]) {
 }
 
 fn place_train(edit open: Booking, train: Train) {
+  // allow(slow-guard): a train has only a few worksites
   open.add_train(train) catch clash {
     fail Rejection {
       reason: "there's no entry order for {report.train_text(open, clash.train)} "
