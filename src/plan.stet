@@ -99,3 +99,31 @@ pub fn Plan.add(edit self, take confirmed: Booking) {
   @check_fits(confirmed)
   _ = @bookings.add(confirmed)
 }
+
+// Harm: signallers are never asked to give the same yard of track to two possessions at one moment.
+pub proof fn track_has_one_holder(plan: Plan, i: Size, j: Size, yard: Int, ms: Int) {
+  require j < i < plan.bookings.values.size
+
+  spec one = plan.bookings.values[i].possession
+  spec other = plan.bookings.values[j].possession
+  claim not (one.line == other.line and holds(one, yard, ms) and holds(other, yard, ms))
+}
+
+spec fn holds(possession: Possession, yard: Int, ms: Int) -> Bool {
+  (possession.limits.entry <= yard) != (possession.limits.far <= yard)
+    and possession.hours.start_ms() <= ms < possession.hours.end_ms()
+}
+
+// Harm: a gang that follows a reused worksite back never finds nothing, or some other place.
+pub proof fn origins_lead_to_the_same_track(plan: Plan) {
+  claim every booked in plan.bookings.values {
+    every site in booked.worksites.values {
+      if site.origin is some(origin) {
+        plan.bookings.get(origin.booking) is some(earlier)
+          and earlier.possession.line == booked.possession.line
+          and earlier.worksites.get(origin.worksite) is some(original)
+          and original.stretch == site.stretch
+      }
+    }
+  }
+}
