@@ -16,3 +16,19 @@
 5. Nothing is written to the plan until the planner confirms it, and nothing that's in the plan is lost or changed.
 6. A stored reference always finds its worksite.
 7. No track is handed over to two possessions at once.
+
+## Other rules
+- Names are compared without regard to case. Only a whole name is accepted, and never a guess from part of one. A name can't contain a double quote or a control character.
+- A possession's name is unique in the plan. A worksite's or a train's is unique in its possession.
+- A line runs from its lowest marker to its highest, and every place has to be on it. No mileage is above 100,000 miles.
+- Hours are by the wall clock, with no time zone. An end that's earlier than the start is on the next day, and one that equals the start is rejected.
+- Possessions may meet end to end, in mileage or in time.
+- A plan is whatever has been confirmed in its folder. Dates aren't held to one week, and clashes with another folder's plan aren't seen.
+- An open booking reserves nothing. The first desk to confirm gets the track, and the other's booking is rejected and stays open.
+- A confirmed possession can't be changed or cancelled. Any possession that's booked after it may reuse its worksites, whatever its date.
+- Trains whose order doesn't matter enter in the order in which they were added.
+- A booking needs no worksites or trains, and a worksite needs no train. A worksite can't be removed while a train works there.
+- The network file is read when the desk opens. A kept booking takes on its line's current protection distance, and can't be confirmed while a worksite is nearer than that. A confirmed one keeps the distance that it had.
+- The desk doesn't open if the network file lacks a line that the plan uses, since a renamed line could be booked twice.
+- The list of rejections lasts for one session.
+- A line that starts with # is a comment.
