@@ -6,7 +6,7 @@ import ./edits
 import ./hours { Hours }
 import ./mileage { Stretch }
 import ./names
-import ./network { Network }
+import ./network { Line, Network }
 import ./plan { Plan }
 import ./report
 import ./words { Rejection, quote }
@@ -32,7 +32,7 @@ pub fn Desk.resume(edit self, kept: Booking) -> Text {
   if @plan.has(kept) { return "{name} is in the plan" }
 
   message = "{name} is still open from last time"
-  @booking = @with_current_protection(kept) catch problem {
+  @booking = @fitted_to_network(kept) catch problem {
     @booking = kept
     return "{message}, but can't be confirmed as it is: {problem.reason}"
   }
@@ -40,10 +40,23 @@ pub fn Desk.resume(edit self, kept: Booking) -> Text {
   message
 }
 
+fn Desk.line_of(self, possession: Possession) -> read Line {
+  @network.lines.first_where(line => line.name == possession.line)
+    else fail Rejection { reason: "the network no longer has {quote(possession.line)}" }
+}
+
 // The network file may have been changed while the booking was kept.
-fn Desk.with_current_protection(self, take kept: Booking) -> Booking {
-  line = @network.lines.first_where(line => line.name == kept.possession.line)
-    else fail Rejection { reason: "the network no longer has {quote(kept.possession.line)}" }
+fn Desk.fitted_to_network(self, take kept: Booking) -> Booking {
+  line = @line_of(kept.possession)
+
+  // The worksites are between the limits, so they're on the line if the limits are.
+  for limit in [kept.possession.limits.entry, kept.possession.limits.far] {
+    if not line.reaches(limit) {
+      fail Rejection {
+        reason: "its limit at {mileage.format(limit)} is now beyond the end of {quote(line.name)}",
+      }
+    }
+  }
 
   var current = kept
   current.set_protection(line.protection) catch unprotected {
@@ -185,14 +198,25 @@ fn Desk.reuse(edit self, possession_name: Str, worksite_name: Str, new_name: Str
 // Returns the open booking, unless a change to the plan or the network has ruled it out.
 pub fn Desk.ready_booking(self) -> Booking {
   claim if succeeds {
-    any line in @network.lines {
-      line.name == result.possession.line and line.protection == result.possession.protection
-    }
+    any line in @network.lines { fits_line(result, line) }
   }
 
-  open = @with_current_protection(@open_booking())
+  open = @fitted_to_network(@open_booking())
   @plan.check_fits(open)
   open
+}
+
+// The booking has this line's protection distance, and has no limit or worksite beyond its ends.
+spec fn fits_line(booking: Booking, line: Line) -> Bool {
+  line.name == booking.possession.line
+    and line.protection == booking.possession.protection
+    and is_on(line, booking.possession.limits.stretch())
+    and every site in booking.worksites.values { is_on(line, site.stretch) }
+}
+
+spec fn is_on(line: Line, stretch: Stretch) -> Bool {
+  (any marker in line.markers { marker.position <= stretch.low })
+    and any marker in line.markers { stretch.high <= marker.position }
 }
 
 // Returns a line that's in the plan but not in the network. If a line were renamed unnoticed, its

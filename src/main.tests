@@ -285,6 +285,29 @@ test "a kept booking can't be confirmed once its line has gone" with scenarios {
   })
 }
 
+test "a kept booking can't be confirmed while a limit is beyond the end of its line"
+    with scenarios {
+  with_week(() => {
+    _ = type_lines([
+      "possession Stone Branch {each("Ashby Quarry", "Quarry Ashby")} 2027-01-11 23:00 05:30",
+    ])
+    (marker, moved, limit) = each(
+      ("marker Quarry 2m", `marker "Mill Lane" 1m15ch`, "2m00ch"),
+      ("marker Quarry 2m", "marker Quarry 1m79ch21y", "2m00ch"),
+      ("marker Ashby 0m", "marker Ashby 1y", "0m00ch"),
+    )
+    write_file("week/network.txt", network_text.replace(marker, moved))
+    why = "its limit at {limit} is now beyond the end of Branch"
+    expect type_lines(["confirm"]).stdout
+      == "Stone is still open from last time, but can't be confirmed as it is: {why}\nRejected: {why}\n"
+    expect read_file("week/plan.json") is none
+
+    // It's the mileage that has to be on the line, whatever the marker there is called.
+    write_file("week/network.txt", network_text.replace("Quarry", "Pit"))
+    expect type_lines(["confirm", "y"]).stdout.ends_with("Stone is in the plan\n")
+  })
+}
+
 test "names can be looked up without a terminal" with scenarios {
   with_week(() => {
     expect type_lines(["possession P dm?"]) == CommandResult { stdout: "\"Down Main\"\n" }

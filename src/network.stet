@@ -64,12 +64,18 @@ pub fn Network.line(self, name: Str) -> read Line {
 
 pub fn Line.marker_names(self) -> List<Text> { @markers.map(marker => marker.name) }
 
+// A line runs from its lowest marker to its highest.
+pub fn Line.reaches(self, position: Int) -> Bool {
+  @markers.any(marker => marker.position <= position)
+    and @markers.any(marker => marker.position >= position)
+}
+
 // A place is a marker, a mileage such as 12m34ch, or a marker with an offset such as Quarry-110y.
-// It has to be on the line, which runs from its lowest marker to its highest.
 pub fn Line.locate(self, place: Str) -> Yards {
+  claim if succeeds { @reaches(result) }
+
   position = @position_of(place)
-  if not @markers.any(marker => marker.position <= position)
-      or not @markers.any(marker => marker.position >= position) {
+  if not @reaches(position) {
     fail Rejection { reason: "{words.quote(place)} is beyond the end of {words.quote(@name)}" }
   }
 
