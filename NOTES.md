@@ -28,7 +28,8 @@
 - A confirmed possession can't be changed or cancelled. Any possession that's booked after it may reuse its worksites, whatever its date.
 - Trains whose order doesn't matter enter in the order in which they were added.
 - A booking needs no worksites or trains, and a worksite needs no train. A worksite can't be removed while a train works there.
-- The network file is read when the desk opens. A kept booking takes on its line's current protection distance, and can't be confirmed while a worksite is nearer than that. Nor can it while one of its limits is beyond the end of the line. A confirmed one keeps the distance and the limits that it had.
+- The network file is read when the desk opens. A kept booking can't be confirmed while a limit is beyond the end of its line, or a worksite is nearer to a limit than the line's current protection distance. A confirmed one keeps the distance and the limits that it had.
+- A kept booking shows its old protection distance until no worksite is nearer than the current one. A new worksite always has to keep the current one.
 - The desk doesn't open if the network file lacks a line that the plan uses, since a renamed line could be booked twice.
 - The list of rejections lasts for one session.
 - A line that starts with # is a comment.

@@ -80,6 +80,22 @@ fn Possession.protects(self, stretch: Stretch) -> Bool {
     and stretch.high + @protection <= max(@limits.entry, @limits.far)
 }
 
+// The stretch is between the limits, and at least this far from each.
+pub spec fn Limits.clear_by(self, stretch: Stretch, distance: Yards) -> Bool {
+  (@entry + distance <= stretch.low and stretch.high + distance <= @far)
+    or (@far + distance <= stretch.low and stretch.high + distance <= @entry)
+}
+
+pub fn Possession.check_protects(self, stretch: Stretch) {
+  claim succeeds == @limits.clear_by(stretch, @protection)
+
+  from_entry = @limits.distance_from_entry(stretch)
+  from_far = @limits.distance_from_far(stretch)
+  if from_entry < 0 or from_far < 0 { fail WorksiteRefusal.outside_limits }
+  if from_entry < @protection { fail WorksiteRefusal.too_close(@limits.entry, from_entry) }
+  if from_far < @protection { fail WorksiteRefusal.too_close(@limits.far, from_far) }
+}
+
 // True if `earlier` occupies a worksite that `later` has to pass through to reach one of its own.
 // Sharing a worksite doesn't count, since the later train stops in it.
 fn blocks(limits: Limits, worksites: IdMap<Worksite>, earlier: Train, later: Train) -> Bool {
@@ -107,15 +123,7 @@ pub fn Booking.add_worksite(edit self, take site: Worksite) -> Id<Worksite> {
   claim if succeeds { @worksites.values == old @worksites.values + [old site] }
   claim if fails { identical(self, old self) }
 
-  limits = @possession.limits
-  from_entry = limits.distance_from_entry(site.stretch)
-  from_far = limits.distance_from_far(site.stretch)
-  if from_entry < 0 or from_far < 0 { fail WorksiteRefusal.outside_limits }
-  if from_entry < @possession.protection {
-    fail WorksiteRefusal.too_close(limits.entry, from_entry)
-  }
-
-  if from_far < @possession.protection { fail WorksiteRefusal.too_close(limits.far, from_far) }
+  @possession.check_protects(site.stretch)
   if @worksites.values.first_where(other => other.stretch.overlaps(site.stretch)) is some(other) {
     fail WorksiteRefusal.overlaps(other)
   }

@@ -31,9 +31,10 @@ pub fn Desk.resume(edit self, kept: Booking) -> Text {
   // That session was stopped after it wrote the plan, and before it cleared the desk.
   if @plan.has(kept) { return "{name} is in the plan" }
 
+  @booking = kept
+  @update_protection()
   message = "{name} is still open from last time"
-  @booking = @fitted_to_network(kept) catch problem {
-    @booking = kept
+  _ = @fitted_to_network(kept) catch problem {
     return "{message}, but can't be confirmed as it is: {problem.reason}"
   }
 
@@ -43,6 +44,13 @@ pub fn Desk.resume(edit self, kept: Booking) -> Text {
 fn Desk.line_of(self, possession: Possession) -> read Line {
   @network.lines.first_where(line => line.name == possession.line)
     else fail Rejection { reason: "the network no longer has {quote(possession.line)}" }
+}
+
+// Gives the open booking its line's current protection distance. If the line has gone or a worksite
+// is too near, the booking keeps the distance that it has, and `fitted_to_network` says why.
+fn Desk.update_protection(edit self) {
+  protection = @line_of(@open_booking().possession).protection catch _ { return }
+  @open_booking().set_protection(protection) catch _ {}
 }
 
 // The network file may have been changed while the booking was kept.
@@ -89,6 +97,7 @@ pub fn Desk.run(edit self, line: Str) -> Reply {
     }
     (:remove, [kind, name]) if names.are_same(kind, "worksite") => {
       edits.remove_worksite(edit @open_booking(), name)
+      @update_protection()
       :say("Removed worksite {quote(name)}")
     }
     (:remove, [kind, name]) if names.are_same(kind, "train") => {
@@ -163,13 +172,15 @@ fn Desk.start_booking(
 }
 
 fn Desk.add_worksite(edit self, name: Str, from: Str, to: Str, trains: [Text]) -> Text {
-  line = @network.line(@open_booking().possession.line)
+  claim if fails { identical(self, old self) }
+
+  line = @line_of(@open_booking().possession)
   stretch = Stretch.between(line.locate(from), line.locate(to))
     else fail Rejection { reason: "its two ends are at the same mileage" }
 
-  edit open = @open_booking()
   site = Worksite { name, stretch }
-  edits.add_worksite(edit open, site, trains)
+  @book_worksite(site, trains)
+  open = @open_booking()
   row = report.one_worksite(open, site)
   if trains.is_empty() { row } else { "{row}\n{report.entry_order(open)}" }
 }
@@ -191,8 +202,23 @@ fn Desk.reuse(edit self, possession_name: Str, worksite_name: Str, new_name: Str
     origin: Origin { booking: booking_id, worksite: worksite_id },
   }
 
-  edits.add_worksite(edit @open_booking(), site, [])
+  @book_worksite(site, [])
   report.one_worksite(@open_booking(), site)
+}
+
+fn Desk.book_worksite(edit self, site: Worksite, trains: [Text]) {
+  // A new worksite keeps the distance that the network gives now, whatever the booking began with.
+  claim if succeeds {
+    @booking is some(open) and any line in @network.lines {
+      line.name == open.possession.line
+        and open.possession.limits.clear_by(site.stretch, line.protection)
+    }
+  }
+
+  claim if fails { identical(self, old self) }
+
+  protection = @line_of(@open_booking().possession).protection
+  edits.add_worksite(edit @open_booking(), site, trains, protection)
 }
 
 // Returns the open booking, unless a change to the plan or the network has ruled it out.

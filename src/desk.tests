@@ -181,3 +181,30 @@ test "a booking can't be confirmed into a plan that lacks what it reuses" {
 
   expect desk.run("show") is :say(_)
 }
+
+// Returns a desk that has taken up this one's booking, after a change to the protection distance.
+fn Desk.reopened(self, protection: Str) -> Desk {
+  var desk = Desk { network: network.parse(network_text.replace("220y", protection)), plan: @plan }
+  _ = desk.resume(@open_booking())
+  desk
+}
+
+test "a new worksite keeps the line's new distance, even while an old one is too near" {
+  var before = next_night(`"Down Main" Ashby Cotes`)
+  _ = before.run("worksite Old 11m60ch 11m70ch")
+  var desk = before.reopened("441y")
+  desk.expect_rejected(
+    each("worksite X 10m20ch 10m40ch", "reuse Night Near"),
+    "10m20ch to 10m40ch is 440y from the limit at 10m00ch, and the protection distance is 441y",
+  )
+  expect desk.run("worksite X 10m20ch1y 10m40ch") is :say(_)
+}
+
+test "a kept booking takes on the new distance once its last worksite that's too near has gone" {
+  var desk =
+    desk_after([start_night, "worksite A 10m10ch 11m", "worksite B 11m 11m70ch"]).reopened("441y")
+  _ = desk.run("remove worksite A")
+  expect desk.open_booking().possession.protection == 220
+  _ = desk.run("remove worksite B")
+  expect desk.open_booking().possession.protection == 441
+}

@@ -1,18 +1,26 @@
 // Changes a booking by the names that the planner uses, and puts each refusal into words.
 import idmap { Id }
 import ./booking { Booking, Possession, Train, Worksite, WorksiteRefusal }
-import ./mileage { Stretch }
+import ./mileage { Stretch, Yards }
 import ./names
 import ./report
 import ./words { Rejection, quote }
 
 // Adds a worksite, and has each of these trains work there as well as where it already does.
-pub fn add_worksite(edit open: Booking, site: Worksite, train_names: [Text]) {
+// `protection` is the line's distance, which a kept booking may not have been able to take on yet.
+pub fn add_worksite(edit open: Booking, site: Worksite, train_names: [Text], protection: Yards) {
+  claim if succeeds { open.possession.limits.clear_by(site.stretch, protection) }
+  claim if fails { identical(open, old open) }
+
   // Any of the trains may turn out to have no place in the order, so the work is done on a copy.
   var trial = open
   names.check_unused(trial.worksite_names(), site.name, "worksite")
-  id = trial.add_worksite(site) catch refusal {
-    fail Rejection { reason: explain(refusal, site.stretch, trial.possession) }
+  current = Possession { ..open.possession, protection }
+  id = {
+    current.check_protects(site.stretch)
+    trial.add_worksite(site)
+  } catch refusal {
+    fail Rejection { reason: explain(refusal, site.stretch, current) }
   }
 
   for name in train_names {

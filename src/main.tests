@@ -276,6 +276,21 @@ test "a kept booking takes on its line's new protection distance" with scenarios
   })
 }
 
+test "a booking that was mended for a new distance is known to be in the plan after a crash"
+    with scenarios {
+  with_week(() => {
+    _ = type_lines([start_night, "worksite Relay 10m20ch 10m40ch"])
+    write_file("week/network.txt", network_text.replace("220y", "441y"))
+    _ = type_lines(["remove worksite Relay"])
+    kept = read_file("week/desks/main/booking.json") else panic("the booking is open")
+    _ = type_lines(["confirm", "y"])
+
+    // This is what's left if the desk stops between writing the plan and clearing the booking.
+    write_file("week/desks/main/booking.json", kept)
+    expect type_lines([]).stdout == "Night is in the plan\n"
+  })
+}
+
 test "a kept booking can't be confirmed once its line has gone" with scenarios {
   with_week(() => {
     _ = type_lines(book_night)
