@@ -228,6 +228,7 @@ pub fn Desk.ready_booking(self) -> Booking {
   }
 
   open = @fitted_to_network(@open_booking())
+  @plan.check_lines_known(@network)
   @plan.check_fits(open)
   open
 }
@@ -243,15 +244,6 @@ spec fn fits_line(booking: Booking, line: Line) -> Bool {
 spec fn is_on(line: Line, stretch: Stretch) -> Bool {
   (any marker in line.markers { marker.position <= stretch.low })
     and any marker in line.markers { stretch.high <= marker.position }
-}
-
-// Returns a line that's in the plan but not in the network. If a line were renamed unnoticed, its
-// track could be booked a second time under the new name.
-pub fn Desk.unknown_line(self) -> Text? {
-  known = @network.line_names()
-  @plan.bookings.values
-    .map(booked => booked.possession.line)
-    .first_where(line => not known.has(line))
 }
 
 fn Desk.discard(edit self) -> Text {

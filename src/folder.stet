@@ -48,9 +48,10 @@ pub fn Folder.refresh(edit self, edit plan: Plan) {
 
 // The plan is read again under a lock, so this rejects a booking that another desk has got ahead
 // of.
-pub fn Folder.add_to_plan(self, confirmed: Booking) {
+pub fn Folder.add_to_plan(self, confirmed: Booking, network: Network) {
   io.update("{@path}/plan.json", saved => {
     var plan = decode_plan(saved)
+    plan.check_lines_known(network)
     plan.add(confirmed)
     encode(plan)
   })

@@ -10,7 +10,9 @@ import ./report
 import ./words { Rejection, quote }
 
 // The plan is written only after a yes to the question that was asked about that booking.
-claim before Folder.add_to_plan(_, _) inside Session.confirm { last Keyboard.agrees returned true }
+claim before Folder.add_to_plan(_, _, _) inside Session.confirm {
+  last Keyboard.agrees returned true
+}
 
 claim never uses files except [
   files.read,
@@ -40,7 +42,7 @@ fn Session.open(options: Options) -> Session {
   var desk = Desk { network: folder.read_network(options.folder.path()) }
   var week = Folder.open(options.folder.path(), options.desk)
   week.refresh(edit desk.plan)
-  if desk.unknown_line() is some(line) {
+  if desk.plan.unknown_line(desk.network) is some(line) {
     fail Damaged { file: "network.txt", reason: "it lacks {quote(line)}, which the plan uses" }
   }
 
@@ -91,7 +93,7 @@ fn Session.confirm(edit self) {
     return Console.print("{name} isn't confirmed, and is still open")
   }
 
-  @folder.add_to_plan(ready)
+  @folder.add_to_plan(ready, @desk.network)
   @desk.booking = none
   @say("{name} is in the plan")
 }

@@ -138,6 +138,29 @@ test "a line that the plan uses can't be renamed unnoticed" with scenarios {
   })
 }
 
+test "a line that's renamed while a desk is open can't be booked under both names" with scenarios {
+  with_week(() => {
+    // The other desk confirms either before this one asks for a yes, or while it waits for one.
+    (before, prompt, afterward) = each(("", "220y\n", "confirm\n"), ("confirm\n", "[y/N]\n", "y\n"))
+    slow = start_command("week")
+    slow.type_text("{start_night}\n{before}")
+    expect becomes_true(5s, () => slow.stdout().ends_with(prompt))
+
+    write_file("week/network.txt", network_text.replace("Down Main", "Down Fast"))
+    rival = start_night.replace("Night", "Rival").replace("Down Main", "Down Fast")
+    expect type_lines([rival, "confirm", "y"], "week --desk other").exit_code == 0
+    saved = read_file("week/plan.json")
+
+    slow.type_text("{afterward}quit\n")
+    expect slow.wait_for_exit(5s) == 1
+    expect slow.stdout().ends_with(
+      "{prompt}Rejected: the plan now uses \"Down Fast\", which wasn't in the network "
+        + "when this desk opened; quit and open the desk again\n"
+    )
+    expect read_file("week/plan.json") == saved
+  })
+}
+
 test "a booking is kept from one session to the next, at its own desk" with scenarios {
   with_week(() => {
     _ = type_lines(book_night)

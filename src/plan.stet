@@ -3,6 +3,7 @@ import idmap { Id, IdMap }
 import json { Json }
 import ./booking { Booking, Possession, Worksite }
 import ./names
+import ./network { Network }
 import ./words { Rejection, quote }
 
 pub type Plan { pub readonly bookings: IdMap<Booking> = IdMap.new() }
@@ -52,6 +53,28 @@ pub fn Plan.has(self, booking: Booking) -> Bool {
     booked => booked.possession == booking.possession
       and json.encode(booked) == json.encode(booking)
   )
+}
+
+// Returns a line that's in the plan but not in the network. If a line were renamed unnoticed, its
+// track could be booked a second time under the new name.
+pub fn Plan.unknown_line(self, network: Network) -> Text? {
+  claim (result is none) == every booked in @bookings.values {
+    any line in network.lines { line.name == booked.possession.line }
+  }
+
+  @bookings.values
+    .first_where(booked => not network.lines.any(line => line.name == booked.possession.line))
+    .map(booked => booked.possession.line)
+}
+
+// Fails if another desk has booked a line from a different version of the network file.
+pub fn Plan.check_lines_known(self, network: Network) {
+  if @unknown_line(network) is some(line) {
+    fail Rejection {
+      reason: "the plan now uses {quote(line)}, which wasn't in the network when this desk opened; "
+        + "quit and open the desk again",
+    }
+  }
 }
 
 // Fails if the possession's name is taken, or its track is in those hours.
