@@ -22,3 +22,25 @@ test "impossible hours are rejected" {
   )
   expect parse(date, start, "05:30") fails Rejection { reason }
 }
+
+// The claims on clashes take `start_ms` and `end_ms` as given, so this counts hours without them.
+test "two possessions overlap exactly when a clock would show an hour that's in both" {
+  days =
+    each(["2027-12-30", "2027-12-31", "2028-01-01"], ["2028-02-28", "2028-02-29", "2028-03-01"])
+  var samples = List<(Hours, Set<Int>)>()
+  for day, date in days {
+    for start in [0, 5, 6, 23] {
+      for length in [1, 6, 7, 18, 23] {
+        first = day * 24 + start
+        var held = Set<Int>()
+        for hour in first..first + length { _ = held.add(hour) }
+        end = (start + length) % 24
+        samples.push((parse(date, "{start.zero_pad(2)}:30", "{end.zero_pad(2)}:30"), held))
+      }
+    }
+  }
+
+  for (one, held) in samples {
+    for (other, also_held) in samples { expect one.overlaps(other) == held.has_any(also_held) }
+  }
+}

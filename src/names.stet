@@ -9,6 +9,11 @@ const max_hints = 3
 pub fn are_same(one: Str, other: Str) -> Bool { unicode.name_key(one) == unicode.name_key(other) }
 
 pub fn position(names: [Text], typed: Str) -> Size? {
+  claim match result {
+    some(at) => at < names.size and are_same(names[at], typed)
+    none => every name in names { not are_same(name, typed) }
+  }
+
   key = unicode.name_key(typed)
   names.find_where(name => unicode.name_key(name) == key)
 }
@@ -32,6 +37,8 @@ pub fn unknown(names: [Text], typed: Str, kind: Str) -> Rejection {
 }
 
 pub fn check_unused(names: [Text], typed: Str, kind: Str) {
+  claim fails == any name in names { are_same(name, typed) }
+
   if position(names, typed) is some(at) {
     fail Rejection { reason: "there's already a {kind} called {words.quote(names[at])}" }
   }

@@ -1,7 +1,8 @@
 // The week's plan: the bookings that have been confirmed. It only ever grows.
 import idmap { Id, IdMap }
 import json { Json }
-import ./booking { Booking, Possession, Worksite }
+import ./booking { Booking, Origin, Possession, Worksite }
+import ./mileage { Stretch }
 import ./names
 import ./network { Network }
 import ./words { Rejection, quote }
@@ -77,8 +78,31 @@ pub fn Plan.check_lines_known(self, network: Network) {
   }
 }
 
-// Fails if the possession's name is taken, or its track is in those hours.
+// No confirmed possession has this one's name, or any of its track in its hours.
+pub spec fn Plan.is_free(self, possession: Possession) -> Bool {
+  every booked in @bookings.values {
+    not names.are_same(booked.possession.name, possession.name)
+      and not clash(possession, booked.possession)
+  }
+}
+
+// The booking's name and track are free, and the plan has each worksite that it reuses.
+pub spec fn Plan.has_room_for(self, booking: Booking) -> Bool {
+  @is_free(booking.possession) and every site in booking.worksites.values {
+    if site.origin is some(origin) { @leads_to(origin, booking.possession.line, site.stretch) }
+  }
+}
+
+spec fn Plan.leads_to(self, origin: Origin, line: Text, stretch: Stretch) -> Bool {
+  @bookings.get(origin.booking) is some(earlier)
+    and earlier.possession.line == line
+    and earlier.worksites.get(origin.worksite) is some(original)
+    and original.stretch == stretch
+}
+
 pub fn Plan.check_free(self, possession: Possession) {
+  claim succeeds == @is_free(possession)
+
   names.check_unused(@possession_names(), possession.name, "confirmed possession")
   if @bookings.values.first_where(booked => clash(possession, booked.possession)) is some(booked) {
     other = booked.possession
@@ -90,6 +114,8 @@ pub fn Plan.check_free(self, possession: Possession) {
 
 // Fails if `add` would. An origin can only be missing if the plan's file has been replaced.
 pub fn Plan.check_fits(self, open: Booking) {
+  claim succeeds == @has_room_for(open)
+
   @check_free(open.possession)
   for site in open.worksites.values {
     if not finds_origin(@bookings, open.possession, site) {
@@ -113,8 +139,16 @@ pub fn Plan.origin_of(
 }
 
 pub fn Plan.add(edit self, take confirmed: Booking) {
+  claim succeeds == (old self).has_room_for(old confirmed)
   claim if succeeds {
     identical(@bookings.values, old @bookings.values + [old confirmed])
+  }
+
+  // An open booking at any desk may hold the id of one that's here.
+  claim every id: Id<Booking> {
+    if (old @bookings).has(id) {
+      @bookings.has(id) and identical(@bookings.at(id), (old @bookings).at(id))
+    }
   }
 
   claim if fails { identical(self, old self) }
@@ -130,6 +164,16 @@ pub proof fn track_has_one_holder(plan: Plan, i: Size, j: Size, yard: Int, ms: I
   spec one = plan.bookings.values[i].possession
   spec other = plan.bookings.values[j].possession
   claim not (one.line == other.line and holds(one, yard, ms) and holds(other, yard, ms))
+}
+
+// Harm: a planner is never told that track is taken unless both possessions would hold some yard
+// of the same line at some moment.
+pub proof fn only_real_clashes_count(one: Possession, other: Possession) {
+  require clash(one, other)
+
+  spec yard = max(one.limits.stretch().low, other.limits.stretch().low)
+  spec ms = max(one.hours.start_ms(), other.hours.start_ms())
+  claim one.line == other.line and holds(one, yard, ms) and holds(other, yard, ms)
 }
 
 spec fn holds(possession: Possession, yard: Int, ms: Int) -> Bool {
