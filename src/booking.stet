@@ -111,6 +111,13 @@ fn blocks(limits: Limits, worksites: IdMap<Worksite>, earlier: Train, later: Tra
 
 pub fn Booking.new(take possession: Possession) -> Booking { Booking { possession } }
 
+// The two are the same in everything but their protection distance.
+pub spec fn Booking.same_work_as(self, other: Booking) -> Bool {
+  identical(@worksites, other.worksites)
+    and @trains == other.trains
+    and @possession == Possession { ..other.possession, protection: @possession.protection }
+}
+
 pub fn Booking.worksite_names(self) -> List<Text> { @worksites.values.map(site => site.name) }
 
 pub fn Booking.train_names(self) -> List<Text> { @trains.map(train => train.name) }
@@ -121,6 +128,12 @@ pub fn Booking.add_worksite(edit self, take site: Worksite) -> Id<Worksite> {
     == (@possession.protects(old site.stretch)
       and (old @worksites).values.all(other => not other.stretch.overlaps(old site.stretch)))
   claim if succeeds { @worksites.values == old @worksites.values + [old site] }
+  claim if succeeds {
+    not (old @worksites).has(result) and @worksites.get(result) == old site
+  }
+
+  claim if succeeds { differ_only_at(@worksites, old @worksites, result) }
+  claim identical(self, Booking { ..old self, worksites: @worksites })
   claim if fails { identical(self, old self) }
 
   @possession.check_protects(site.stretch)
@@ -129,6 +142,13 @@ pub fn Booking.add_worksite(edit self, take site: Worksite) -> Id<Worksite> {
   }
 
   @worksites.add(site)
+}
+
+// Every other id finds the same worksite in both, or nothing in either.
+pub spec fn differ_only_at(one: IdMap<Worksite>, other: IdMap<Worksite>, id: Id<Worksite>) -> Bool {
+  every rest: Id<Worksite> {
+    if rest != id { one.get(rest) == other.get(rest) }
+  }
 }
 
 // Puts the train as late in the entry order as it can go, and keeps the others in their order.
@@ -166,6 +186,8 @@ pub fn Booking.add_train(edit self, take train: Train) {
 pub fn Booking.remove_train(edit self, position: Size) -> Train {
   require position < @trains.size
   claim @trains == (old @trains)[..position] + (old @trains)[position + 1..]
+  claim result == (old @trains)[position]
+  claim identical(self, Booking { ..old self, trains: @trains })
 
   @trains.remove(position)
 }
@@ -173,6 +195,12 @@ pub fn Booking.remove_train(edit self, position: Size) -> Train {
 pub fn Booking.remove_worksite(edit self, id: Id<Worksite>) {
   claim fails == (old @trains).any(train => train.worksites.has(id))
   claim if succeeds { not @worksites.has(id) }
+  claim if succeeds {
+    @worksites.size() == old @worksites.size() - Int((old @worksites).has(id))
+  }
+
+  claim differ_only_at(@worksites, old @worksites, id)
+  claim identical(self, Booking { ..old self, worksites: @worksites })
   claim if fails { identical(self, old self) }
 
   if @trains.first_where(train => train.worksites.has(id)) is some(train) {
@@ -183,7 +211,12 @@ pub fn Booking.remove_worksite(edit self, id: Id<Worksite>) {
 }
 
 pub fn Booking.set_protection(edit self, protection: Yards) {
-  claim if succeeds { @possession.protection == protection }
+  claim succeeds == every site in old @worksites.values {
+    (old @possession.limits).clear_by(site.stretch, protection)
+  }
+
+  claim if succeeds { @possession == Possession { ..old @possession, protection } }
+  claim identical(self, Booking { ..old self, possession: @possession })
   claim if fails { identical(self, old self) }
 
   changed = Possession { ..@possession, protection }

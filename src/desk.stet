@@ -49,6 +49,8 @@ fn Desk.line_of(self, possession: Possession) -> read Line {
 // Gives the open booking its line's current protection distance. If the line has gone or a worksite
 // is too near, the booking keeps the distance that it has, and `fitted_to_network` says why.
 fn Desk.update_protection(edit self) {
+  claim if old @booking is some(was) { @booking is some(now) and now.same_work_as(was) }
+
   protection = @line_of(@open_booking().possession).protection catch _ { return }
   @open_booking().set_protection(protection) catch _ {}
 }
@@ -226,6 +228,8 @@ pub fn Desk.ready_booking(self) -> Booking {
   claim if succeeds {
     any line in @network.lines { fits_line(result, line) }
   }
+
+  claim if succeeds { @booking is some(open) and result.same_work_as(open) }
 
   open = @fitted_to_network(@open_booking())
   @plan.check_lines_known(@network)

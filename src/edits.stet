@@ -66,6 +66,18 @@ fn place_train(edit open: Booking, train: Train) {
 }
 
 pub fn remove_worksite(edit open: Booking, name: Str) {
+  // The worksite that goes is the one with that name, and nothing else changes.
+  claim if succeeds {
+    any id: Id<Worksite> {
+      (old open).worksites.get(id) is some(site)
+        and names.are_same(site.name, name)
+        and not open.worksites.has(id)
+        and booking.differ_only_at(open.worksites, (old open).worksites, id)
+    }
+  }
+
+  claim open.possession == old open.possession and open.trains == old open.trains
+
   id = find_worksite(open, name)
   open.remove_worksite(id) catch needed {
     fail Rejection { reason: "{quote(needed.by.name)} works there; remove that train first" }
@@ -73,9 +85,24 @@ pub fn remove_worksite(edit open: Booking, name: Str) {
 }
 
 pub fn remove_train(edit open: Booking, name: Str) {
+  // The train that goes is the one with that name, and nothing else changes.
+  claim succeeds == any train in old open.trains { names.are_same(train.name, name) }
+  claim if succeeds {
+    any at, train in old open.trains {
+      names.are_same(train.name, name) and open.trains == (old open.trains).without(at)
+    }
+  }
+
+  claim open.possession == old open.possession and identical(open.worksites, old open.worksites)
+
   _ = open.remove_train(names.find(open.train_names(), name, "train"))
 }
 
 pub fn find_worksite(booking: Booking, name: Str) -> Id<Worksite> {
+  claim succeeds == any site in booking.worksites.values { names.are_same(site.name, name) }
+  claim if succeeds {
+    booking.worksites.get(result) is some(site) and names.are_same(site.name, name)
+  }
+
   booking.worksites.id_at(names.find(booking.worksite_names(), name, "worksite"))
 }
