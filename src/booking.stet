@@ -182,6 +182,63 @@ pub fn Booking.add_train(edit self, take train: Train) {
   @trains.insert(at, train)
 }
 
+// Returns the train as it would be if those with these names also worked at the worksite.
+pub fn Train.after_sending(self, sent: [Text], id: Id<Worksite>) -> Train {
+  claim result.name == @name
+  claim every other: Id<Worksite> {
+    result.worksites.has(other) == (@worksites.has(other) or (other == id and sent.has(@name)))
+  }
+
+  var train = copy self
+  if sent.has(@name) { train.worksites.push_unique(id) }
+  train
+}
+
+// Has each of the trains with these names work at the worksite as well as where it already does.
+pub fn Booking.send_trains(edit self, sent: [Text], id: Id<Worksite>) {
+  require @worksites.has(id)
+
+  spec wanted = (old @trains).map(train => train.after_sending(sent, id))
+
+  // They're refused only if, with all of them sent, two trains would each be in the other's way.
+  claim if fails { @has_deadlock(wanted) }
+  claim if succeeds { is_permutation(@trains, wanted) }
+  claim identical(self, Booking { ..old self, trains: @trains })
+  claim if fails { identical(self, old self) }
+
+  // They all leave the order first, so that each is only compared with trains as they'll end up.
+  var trial = Booking { ..self, trains: @trains.filter(train => not sent.has(train.name)) }
+  for at, train in @trains {
+    invariant identical(trial, Booking { ..self, trains: trial.trains })
+    invariant every placed in trial.trains {
+      any i in 0..@trains.size {
+        placed == wanted[i] and (i < at or not sent.has(@trains[i].name))
+      }
+    }
+
+    invariant is_permutation(
+      trial.trains,
+      wanted[..at] + @trains[at..].filter(train => not sent.has(train.name)),
+    )
+
+    // allow(slow-guard): a train has only a few worksites
+    if sent.has(train.name) { trial.add_train(train.after_sending(sent, id)) }
+  }
+
+  self = trial
+}
+
+// Two of the trains are each in the other's way.
+pub spec fn Booking.has_deadlock(self, trains: [Train]) -> Bool {
+  any i in 0..trains.size {
+    any j in 0..trains.size {
+      i != j
+        and blocks(@possession.limits, @worksites, trains[i], trains[j])
+        and blocks(@possession.limits, @worksites, trains[j], trains[i])
+    }
+  }
+}
+
 // Returns the train that was at this position in the entry order.
 pub fn Booking.remove_train(edit self, position: Size) -> Train {
   require position < @trains.size
@@ -280,6 +337,13 @@ pub proof fn only_real_obstacles_count(booking: Booking, earlier: Train, later: 
         )
     }
   }
+}
+
+// Harm: trains that could enter safely in some order are never said to be in a deadlock. `booking`
+// has them in that order.
+pub proof fn deadlocks_have_no_order(booking: Booking, trains: [Train]) {
+  require is_permutation(booking.trains, trains)
+  claim not booking.has_deadlock(trains)
 }
 
 spec fn lies_between(stretch: Stretch, entry: Yards, destination: Stretch) -> Bool {

@@ -109,6 +109,18 @@ test "a new worksite can be given to a train that's already booked" {
     and text.ends_with("  1. Tamper at Middle and Far\n  2. Crane at Near")
 }
 
+test "two trains can be sent to a worksite between theirs, in whichever order they're named" {
+  var desk = desk_with_trains()
+  _ = desk.run("train Rails Near")
+  _ = desk.run("worksite Gap 10m50ch 10m60ch {each("Crane Tamper", "Tamper Crane")}")
+  expect report.entry_order(desk.open_booking()) == """
+    Trains enter at 10m00ch in this order:
+      1. Tamper at Middle and Gap
+      2. Crane at Near and Gap
+      3. Rails at Near
+    """
+}
+
 test "a worksite that leaves its trains no entry order is rejected whole" {
   var desk = desk_with_trains()
   desk.expect_rejected(

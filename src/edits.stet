@@ -1,6 +1,6 @@
 // Changes a booking by the names that the planner uses, and puts each refusal into words.
 import idmap { Id }
-import ./booking { Booking, Possession, Train, Worksite, WorksiteRefusal }
+import ./booking { Booking, NoEntryOrder, Possession, Train, Worksite, WorksiteRefusal }
 import ./mileage { Stretch, Yards }
 import ./names
 import ./report
@@ -12,24 +12,80 @@ pub fn add_worksite(edit open: Booking, site: Worksite, train_names: [Text], pro
   claim if succeeds { open.possession.limits.clear_by(site.stretch, protection) }
   claim if fails { identical(open, old open) }
 
-  // Any of the trains may turn out to have no place in the order, so the work is done on a copy.
-  var trial = open
-  names.check_unused(trial.worksite_names(), site.name, "worksite")
+  // If the worksite and the names are good, the line is rejected only if there's no entry order.
+  claim if with_worksite(old open, site, protection) returns (added, id)
+      and find_trains(old open, train_names) returns sent {
+    wanted = added.trains.map(train => train.after_sending(sent, id))
+    if succeeds {
+      is_permutation(open.trains, wanted)
+        and identical(open.worksites, added.worksites)
+        and open.possession == added.possession
+    } else {
+      added.has_deadlock(wanted)
+    }
+  }
+
+  claim if succeeds {
+    with_worksite(old open, site, protection) returns _
+      and find_trains(old open, train_names) returns _
+  }
+
+  // The trains may turn out to have no order, so the work is done on a copy.
+  var (trial, id) = with_worksite(open, site, protection)
+  sent = find_trains(open, train_names)
+  if not sent.is_empty() {
+    trial.send_trains(sent, id) catch clash { fail no_entry_order(trial, clash) }
+  }
+
+  open = trial
+}
+
+// Returns a copy of the booking with the worksite in it, and the worksite's id there.
+fn with_worksite(open: Booking, site: Worksite, protection: Yards) -> (Booking, Id<Worksite>) {
+  claim succeeds
+    == (open.possession.limits.clear_by(site.stretch, max(protection, open.possession.protection))
+      and every other in open.worksites.values {
+        not names.are_same(other.name, site.name) and not other.stretch.overlaps(site.stretch)
+      })
+
+  claim if succeeds {
+    (added, id) = result
+    added.worksites.get(id) == site
+      and not open.worksites.has(id)
+      and booking.differ_only_at(added.worksites, open.worksites, id)
+      and added.possession == open.possession
+      and added.trains == open.trains
+  }
+
+  names.check_unused(open.worksite_names(), site.name, "worksite")
+  var added = open
   current = Possession { ..open.possession, protection }
   id = {
     current.check_protects(site.stretch)
-    trial.add_worksite(site)
+    added.add_worksite(site)
   } catch refusal {
     fail Rejection { reason: explain(refusal, site.stretch, current) }
   }
 
-  for name in train_names {
-    var train = trial.remove_train(names.find(trial.train_names(), name, "train"))
-    train.worksites.push_unique(id)
-    place_train(edit trial, train)
+  (added, id)
+}
+
+// Returns the trains' names as the booking spells them.
+fn find_trains(open: Booking, typed: [Text]) -> List<Text> {
+  claim succeeds == every name in typed {
+    any train in open.trains { names.are_same(train.name, name) }
   }
 
-  open = trial
+  claim if succeeds {
+    result.size == typed.size and every at, name in result {
+      names.are_same(name, typed[at]) and any train in open.trains { train.name == name }
+    }
+  }
+
+  known = open.train_names()
+  var found = List<Text>()
+  for name in typed { found.push(known[names.find(known, name, "train")]) }
+  found
 }
 
 fn explain(refusal: WorksiteRefusal, stretch: Stretch, possession: Possession) -> Text {
@@ -51,17 +107,16 @@ pub fn add_train(edit open: Booking, name: Str, worksite_names: [Text]) {
   names.check_unused(open.train_names(), name, "train")
   var worksites = List<Id<Worksite>>()
   for worksite_name in worksite_names { worksites.push_unique(find_worksite(open, worksite_name)) }
-  place_train(edit open, Train { name, worksites })
+
+  // allow(slow-guard): a train has only a few worksites
+  open.add_train(Train { name, worksites }) catch clash { fail no_entry_order(open, clash) }
 }
 
-fn place_train(edit open: Booking, train: Train) {
-  // allow(slow-guard): a train has only a few worksites
-  open.add_train(train) catch clash {
-    fail Rejection {
-      reason: "there's no entry order for {report.train_text(open, clash.train)} "
-        + "with {report.train_text(open, clash.other)}: "
-        + "the second one in would have to pass through a worksite that the first occupies",
-    }
+fn no_entry_order(open: Booking, clash: NoEntryOrder) -> Rejection {
+  Rejection {
+    reason: "there's no entry order for {report.train_text(open, clash.train)} "
+      + "with {report.train_text(open, clash.other)}: "
+      + "the second one in would have to pass through a worksite that the first occupies",
   }
 }
 

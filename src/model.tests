@@ -130,13 +130,19 @@ test "the desk agrees with the model in a busy possession" (is_rising: Bool, ste
   compare(is_rising, start + steps)
 }
 
-test "the desk agrees with the model on all sets of three trains at four worksites" {
-  set_time_limit(120s)
+// Returns each way for a train to work at one or two of these worksites.
+fn spans_of(sites: [Name]) -> List<(Name, Name)> {
   var spans = List<(Name, Name)>()
-  for i, first in Name.all {
-    for second in Name.all[i..] { spans.push((first, second)) }
+  for i, first in sites {
+    for second in sites[i..] { spans.push((first, second)) }
   }
 
+  spans
+}
+
+test "the desk agrees with the model on all sets of three trains at four worksites" {
+  set_time_limit(120s)
+  spans = spans_of(Name.all)
   start: List<Step> = [
     bare_worksite(:a, 8),
     bare_worksite(:b, 4),
@@ -149,6 +155,24 @@ test "the desk agrees with the model on all sets of three trains at four worksit
       for z in spans {
         trains: List<Step> = [:train(:a, x.0, x.1), :train(:b, y.0, y.1), :train(:c, z.0, z.1)]
         compare(is_rising, start + trains)
+      }
+    }
+  }
+}
+
+test "the desk agrees with the model on all ways to send two of three trains to a third worksite" {
+  set_time_limit(120s)
+  spans = spans_of([:a, :b])
+  start: List<Step> = [bare_worksite(:a, 9), bare_worksite(:b, 5)]
+  is_rising = each(true, false)
+  low = each(4, 7, 11)
+  for x in spans {
+    for y in spans {
+      for z in spans {
+        trains: List<Step> = [:train(:a, x.0, x.1), :train(:b, y.0, y.1), :train(:c, z.0, z.1)]
+        for (first, second) in spans_of([:a, :b, :c]) {
+          compare(is_rising, start + trains + [Step.worksite(:c, low, 1, [second, first])])
+        }
       }
     }
   }
