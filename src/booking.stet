@@ -346,7 +346,7 @@ pub proof fn deadlocks_have_no_order(booking: Booking, trains: [Train]) {
   claim not booking.has_deadlock(trains)
 }
 
-spec fn lies_between(stretch: Stretch, entry: Yards, destination: Stretch) -> Bool {
+pub spec fn lies_between(stretch: Stretch, entry: Yards, destination: Stretch) -> Bool {
   (entry <= stretch.low and stretch.high <= destination.low)
     or (destination.high <= stretch.low and stretch.high <= entry)
 }

@@ -1,7 +1,8 @@
 // What the desk prints about a booking and about the plan.
 import unicode
 import ./booking { Booking, Possession, Train, Worksite }
-import ./mileage { Stretch }
+import ./distances { Neighbor, from_entry }
+import ./mileage
 import ./plan { Plan }
 import ./words { quote }
 
@@ -24,13 +25,6 @@ pub fn heading(possession: Possession) -> Text {
     """
 }
 
-// Returns the worksites in the order in which a train comes to them.
-fn from_entry(booking: Booking) -> List<Worksite> {
-  booking.worksites.values.sorted_by(
-    site => booking.possession.limits.distance_from_entry(site.stretch)
-  )
-}
-
 fn worksite_table(booking: Booking) -> Text {
   sites = from_entry(booking)
   if sites.is_empty() { "No worksites" } else { worksite_rows(booking, sites, 0, sites.size) }
@@ -44,29 +38,29 @@ pub fn one_worksite(booking: Booking, site: Worksite) -> Text {
 }
 
 fn worksite_rows(booking: Booking, sites: [Worksite], first: Size, end: Size) -> Text {
-  limits = booking.possession.limits
+  proved require distances.are_from_entry(booking, sites)
+
   var rows: List<List<Text>> = [
     ["Worksite", "Mileage", "To entry", "To far", "To previous", "To next"],
   ]
   for at in first..end {
-    stretch = sites[at].stretch
+    measured = distances.measure(booking, sites, at)
     rows.push([
       sites[at].name,
-      stretch.text(),
-      "{limits.distance_from_entry(stretch)}y",
-      "{limits.distance_from_far(stretch)}y",
-      neighbor(stretch, sites.get(at - 1)),
-      neighbor(stretch, sites.get(at + 1)),
+      sites[at].stretch.text(),
+      "{measured.to_entry}y",
+      "{measured.to_far}y",
+      neighbor_text(measured.previous),
+      neighbor_text(measured.next),
     ])
   }
 
   unicode.format_table(rows, [:left, :left, :right, :right]).trim_end()
 }
 
-fn neighbor(stretch: Stretch, site: read Worksite?) -> Text {
-  other = site else return "-"
-  gap = max(other.stretch.low - stretch.high, stretch.low - other.stretch.high)
-  "{gap}y ({other.name})"
+fn neighbor_text(neighbor: Neighbor?) -> Text {
+  other = neighbor else return "-"
+  "{other.gap}y ({other.site.name})"
 }
 
 pub fn entry_order(booking: Booking) -> Text {

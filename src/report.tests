@@ -1,5 +1,6 @@
 import ./booking { Limits }
 import ./hours
+import ./mileage { Stretch }
 
 fn sample(entry: mileage.Yards, far: mileage.Yards) -> Booking {
   var sample = Booking.new(Possession {
