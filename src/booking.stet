@@ -161,9 +161,13 @@ pub fn Booking.add_train(edit self, take train: Train) {
       and blocks(@possession.limits, @worksites, old train, other)
   }
 
+  // It goes ahead of only those trains that would be in its way.
   claim if succeeds {
     any at in 0..@trains.size {
       @trains == (old @trains)[..at] + [old train] + (old @trains)[at..]
+        and every behind in (old @trains)[at..] {
+          blocks(@possession.limits, @worksites, behind, old train)
+        }
     }
   }
 

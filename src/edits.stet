@@ -104,12 +104,60 @@ fn explain(refusal: WorksiteRefusal, stretch: Stretch, possession: Possession) -
 pub fn add_train(edit open: Booking, name: Str, worksite_names: [Text]) {
   require worksite_names.size > 0
 
-  names.check_unused(open.train_names(), name, "train")
-  var worksites = List<Id<Worksite>>()
-  for worksite_name in worksite_names { worksites.push_unique(find_worksite(open, worksite_name)) }
+  // If the names are good, the train is rejected only if there's no entry order.
+  claim if new_train(old open, name, worksite_names) returns train {
+    wanted = old open.trains + [train]
+    if succeeds { is_permutation(open.trains, wanted) } else { open.has_deadlock(wanted) }
+  }
+
+  claim if succeeds { new_train(old open, name, worksite_names) returns _ }
+  claim open.possession == old open.possession and identical(open.worksites, old open.worksites)
+
+  train = new_train(open, name, worksite_names)
 
   // allow(slow-guard): a train has only a few worksites
-  open.add_train(Train { name, worksites }) catch clash { fail no_entry_order(open, clash) }
+  open.add_train(train) catch clash { fail no_entry_order(open, clash) }
+}
+
+fn new_train(open: Booking, name: Str, worksite_names: [Text]) -> Train {
+  require worksite_names.size > 0
+
+  claim succeeds
+    == ((every other in open.trains { not names.are_same(other.name, name) })
+      and every typed in worksite_names {
+        any site in open.worksites.values { names.are_same(site.name, typed) }
+      })
+
+  // It works at each of the worksites that were named, and at no other.
+  claim if succeeds {
+    result.name == name
+      and (every typed in worksite_names {
+        any id in result.worksites { is_called(open, id, typed) }
+      })
+      and every id in result.worksites {
+        any typed in worksite_names { is_called(open, id, typed) }
+      }
+  }
+
+  names.check_unused(open.train_names(), name, "train")
+  var worksites = List<Id<Worksite>>()
+  for at, worksite_name in worksite_names {
+    invariant every typed in worksite_names[..at] {
+      any id in worksites { is_called(open, id, typed) }
+    }
+
+    invariant every id in worksites {
+      any typed in worksite_names { is_called(open, id, typed) }
+    }
+
+    worksites.push_unique(find_worksite(open, worksite_name))
+  }
+
+  Train { name, worksites }
+}
+
+spec fn is_called(open: Booking, id: Id<Worksite>, name: Str) -> Bool {
+  open.worksites.get(id) is some(site) and names.are_same(site.name, name)
 }
 
 fn no_entry_order(open: Booking, clash: NoEntryOrder) -> Rejection {
@@ -124,8 +172,7 @@ pub fn remove_worksite(edit open: Booking, name: Str) {
   // The worksite that goes is the one with that name, and nothing else changes.
   claim if succeeds {
     any id: Id<Worksite> {
-      (old open).worksites.get(id) is some(site)
-        and names.are_same(site.name, name)
+      is_called(old open, id, name)
         and not open.worksites.has(id)
         and booking.differ_only_at(open.worksites, (old open).worksites, id)
     }
@@ -155,9 +202,7 @@ pub fn remove_train(edit open: Booking, name: Str) {
 
 pub fn find_worksite(booking: Booking, name: Str) -> Id<Worksite> {
   claim succeeds == any site in booking.worksites.values { names.are_same(site.name, name) }
-  claim if succeeds {
-    booking.worksites.get(result) is some(site) and names.are_same(site.name, name)
-  }
+  claim if succeeds { is_called(booking, result, name) }
 
   booking.worksites.id_at(names.find(booking.worksite_names(), name, "worksite"))
 }
