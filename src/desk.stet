@@ -42,6 +42,8 @@ pub fn Desk.resume(edit self, kept: Booking) -> Text {
 }
 
 fn Desk.line_of(self, possession: Possession) -> read Line {
+  claim succeeds == any line in @network.lines { line.name == possession.line }
+
   @network.lines.first_where(line => line.name == possession.line)
     else fail Rejection { reason: "the network no longer has {quote(possession.line)}" }
 }
@@ -82,6 +84,9 @@ fn Desk.fitted_to_network(self, take kept: Booking) -> Booking {
 pub fn Desk.run(edit self, line: Str) -> Reply {
   // A rejected line leaves the booking, and all the rest of the desk, exactly as it was.
   claim if fails { identical(self, old self) }
+
+  // No line changes the plan by itself, not even `confirm`.
+  claim identical(@plan, old @plan) and identical(@network, old @network)
 
   typed = words.split(line)
   verb = commands.find(typed.first() else return :nothing)
@@ -230,6 +235,19 @@ pub fn Desk.ready_booking(self) -> Booking {
   }
 
   claim if succeeds { @booking is some(open) and result.same_work_as(open) }
+  claim if succeeds { @plan.has_room_for(result) }
+
+  // Nothing else stands in the way of confirming it.
+  claim if @booking is some(open)
+      and @line_of(open.possession) returns line
+      and is_on(line, open.possession.limits.stretch())
+      and (every site in open.worksites.values {
+        open.possession.limits.clear_by(site.stretch, line.protection)
+      })
+      and @plan.unknown_line(@network) is none
+      and @plan.has_room_for(open) {
+    succeeds
+  }
 
   open = @fitted_to_network(@open_booking())
   @plan.check_lines_known(@network)

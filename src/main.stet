@@ -14,6 +14,11 @@ claim before Folder.add_to_plan(_, _, _) inside Session.confirm {
   last Keyboard.agrees returned true
 }
 
+// What's written is the booking that has just been checked against the network and the plan.
+claim before Folder.add_to_plan(_, confirmed, _) inside Session.confirm {
+  last Desk.ready_booking returned ready and identical(ready, confirmed)
+}
+
 claim never uses files except [
   files.read,
   Folder.open,
@@ -86,6 +91,13 @@ fn Session.answer(edit self, typed: [u8]) {
 }
 
 fn Session.confirm(edit self) {
+  // The booking leaves the desk only once it's in the plan, and a yes is never ignored.
+  claim identical(@desk.booking, old @desk.booking) or Folder.add_to_plan returned _
+  claim before Folder.keep_booking(_, _) { Folder.add_to_plan returned _ }
+  claim if succeeds {
+    after Keyboard.agrees(_, _) returned true { Folder.add_to_plan returned _ }
+  }
+
   ready = @desk.ready_booking()
   name = quote(ready.possession.name)
   Console.print(report.booking_text(ready, @desk.plan))
