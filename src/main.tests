@@ -236,6 +236,98 @@ test "two desks that confirm at once act as if one went after the other" with sc
   })
 }
 
+type Planner = ann | bo
+type Slot = Int where 0 <= it <= 2
+type Span = Int where 1 <= it <= 2
+
+// Asks for `miles` whole miles from `mile`, for `shifts` shifts of eight hours from `shift`.
+data Request { name: Slot, is_up: Bool, mile: Slot, miles: Span, shift: Slot, shifts: Span }
+
+type Visit = start(Planner, Request) | answer(Planner, is_yes: Bool)
+type Visits = List<Visit> where it.size <= 10
+
+const shift_dates: [Str] = ["2027-01-31", "2027-01-31", "2027-02-01"]
+const shift_times: [Str] = ["14:00", "22:00", "06:00", "14:00", "22:00"]
+
+// Returns the lines to type. Bo's trains come in from the other end, and Bo types in capitals.
+fn Request.lines(self, planner: Planner) -> List<Text> {
+  (low, high) = ("{@mile}m", "{@mile + @miles}m")
+  named = "{if planner is :ann { "p" } else { "P" }}{@name} {if @is_up { "up" } else { "down" }}"
+  limits = if planner is :ann { "{low} {high}" } else { "{high} {low}" }
+  hours = "{shift_dates[@shift]} {shift_times[@shift]} {shift_times[@shift + @shifts]}"
+  ["possession {named} {limits} {hours}", "worksite W {@mile}m1ch {@mile}m2ch", "train T W"]
+}
+
+// Returns each thing that only one possession may have: its name, and each mile in each shift.
+fn Request.needs(self) -> Set<Text> {
+  var needs = Set<Text>()
+  _ = needs.add("name {@name}")
+  for mile in @mile..@mile + @miles {
+    for shift in @shift..@shift + @shifts { _ = needs.add("{@is_up} {mile} {shift}") }
+  }
+
+  needs
+}
+
+fn compare_week(visits: [Visit]) {
+  markers = "marker A 0m\nmarker B 4m"
+  write_file("week/network.txt", "line Up 1ch\n{markers}\nline Down 1ch\n{markers}")
+  var open = Map<Planner, Request>(), taken = Set<Text>(), confirmed = List<(Slot, Text)>()
+  for visit in visits {
+    match visit {
+      :start(planner, request) => {
+        typed = ["discard"] + request.lines(planner)
+        said = run_command("week --desk {planner}", input: typed.join("\n")).stdout
+        is_free = not taken.has_any(request.needs())
+        expect said.ends_with("1. T at W\n") == is_free
+        if is_free { open[planner] = request } else { _ = open.swap_remove(planner) }
+      }
+      :answer(planner, is_yes) => {
+        said =
+          type_lines(["confirm", if is_yes { "y" } else { "n" }], "week --desk {planner}").stdout
+        expect said.contains("still open from last time") == open.has(planner)
+        request = open.get(planner) else continue
+        is_written = is_yes and not taken.has_any(request.needs())
+        expect said.ends_with("is in the plan\n") == is_written
+        if is_written {
+          shown = said.lines()
+          confirmed.push((request.name, "{shown[1..shown.size - 2].join("\n")}\n"))
+          taken.add_all(request.needs())
+          _ = open.swap_remove(planner)
+        }
+      }
+    }
+  }
+
+  // The plan has each booking just as it was shown for its yes, and has no others.
+  expect type_lines(["plan"]).stdout.lines().size == confirmed.size + 1
+  for (name, shown) in confirmed { expect type_lines(["plan p{name}"]).stdout == shown }
+}
+
+test "two desks and their plan agree with a list of the miles and shifts that are taken" (
+  visits: Visits,
+) with scenarios {
+  set_time_limit(120s)
+  with_week(() => compare_week(visits))
+}
+
+// Random visits seldom have two bookings open and then confirm both.
+test "the plan agrees with that list when two open bookings are confirmed in turn" (
+  first: Request,
+  second: Request,
+  third: Request,
+) with scenarios {
+  set_time_limit(120s)
+  with_week(() => compare_week([
+    :start(:ann, Request { ..first, name: 0 }),
+    :start(:bo, Request { ..second, name: 1 }),
+    :answer(:ann, true),
+    :answer(:bo, true),
+    :start(:bo, third),
+    :answer(:bo, true),
+  ]))
+}
+
 test "whatever fails during a confirmation, the booking is either open or in the plan"
     with scenarios {
   with_week(() => {
