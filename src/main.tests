@@ -195,6 +195,30 @@ test "a damaged booking stops the desk, and is left as it is" with scenarios {
   })
 }
 
+test "a kept booking that has been edited to break a rule stops the desk" with scenarios {
+  with_week(() => {
+    _ = type_lines(book_night + ["worksite Drains 11m 11m1ch"])
+    kept = read_file("week/desks/main/booking.json") else panic("the booking is open")
+
+    // Relay ends at 18480. It's made to overlap Drains, or to start a yard too near the limit.
+    edited = each(kept.replace("18480", "19361"), kept.replace("18040", "17819"))
+    write_file("week/desks/main/booking.json", edited)
+    refused = type_lines(["confirm", "y"])
+    expect refused.exit_code == 2 and refused.stderr.starts_with("desk: this desk's booking.json: ")
+    expect read_file("week/desks/main/booking.json") == edited
+      and read_file("week/plan.json") is none
+  })
+}
+
+test "a kept booking isn't cleared because another desk has confirmed one like it" with scenarios {
+  with_week(() => {
+    _ = type_lines(book_night)
+    _ = type_lines(book_night[..each(1, 2)] + ["confirm", "y"], "week --desk other")
+    shown = type_lines(["show"]).stdout
+    expect shown.starts_with("Night is still open") and shown.ends_with("1. Crane at Relay\n")
+  })
+}
+
 test "a desk's name can't lead out of the folder of desks" with scenarios {
   with_week(() => {
     expect run_command("week --desk {each("..", "a/b", "''")}").exit_code == 2

@@ -69,3 +69,30 @@ test "a saved plan that has been edited to break a rule isn't read" {
   expect saved.contains(was)
   expect json.decode_saved<Plan>(saved.replace(was, now)) fails json.Error { .. }
 }
+
+test "a saved plan with a reference that leads nowhere, or to other track, isn't read" {
+  var plan = plan_with_night(), again = booked("Again", "Up", 1760, 3520, "20:00", "23:00")
+  booking_id = plan.find("Night")
+  _ = again.add_worksite(Worksite {
+    name: "Reused",
+    stretch: Stretch { low: 2000, high: 2100 },
+    origin: Origin {
+      booking: booking_id,
+      worksite: plan.bookings.at(booking_id).worksites.id_at(0),
+    },
+  })
+
+  plan.add(again)
+  saved = json.encode(plan)
+  expect json.encode(json.decode_saved<Plan>(saved)) == saved
+
+  (was, now) = each(
+    (`"Crane","worksites":[[0,0]]`, `"Crane","worksites":[[2,0]]`),
+    (`"booking":[0,0]`, `"booking":[2,0]`),
+    (`"worksite":[0,0]`, `"worksite":[2,0]`),
+    (`"worksite":[0,0]`, `"worksite":[1,0]`),
+    (`"Again","line":"Up"`, `"Again","line":"Down"`),
+  )
+  expect saved.contains(was)
+  expect json.decode_saved<Plan>(saved.replace(was, now)) fails json.Error { .. }
+}
