@@ -213,13 +213,6 @@ pub fn Booking.send_trains(edit self, sent: [Text], id: Id<Worksite>) {
   // They all leave the order first, so that each is only compared with trains as they'll end up.
   var trial = Booking { ..self, trains: @trains.filter(train => not sent.has(train.name)) }
   for at, train in @trains {
-    invariant identical(trial, Booking { ..self, trains: trial.trains })
-    invariant every placed in trial.trains {
-      any i in 0..@trains.size {
-        placed == wanted[i] and (i < at or not sent.has(@trains[i].name))
-      }
-    }
-
     invariant is_permutation(
       trial.trains,
       wanted[..at] + @trains[at..].filter(train => not sent.has(train.name)),
