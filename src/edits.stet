@@ -169,6 +169,10 @@ fn no_entry_order(open: Booking, clash: NoEntryOrder) -> Rejection {
 }
 
 pub fn remove_worksite(edit open: Booking, name: Str) {
+  claim if find_worksite(old open, name) returns id {
+    fails == (old open).trains.any(train => train.worksites.has(id))
+  }
+
   // The worksite that goes is the one with that name, and nothing else changes.
   claim if succeeds {
     any id: Id<Worksite> {
