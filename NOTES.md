@@ -7,6 +7,7 @@
 - **What is the required protection distance?** The spec gives no figure, so each line has its own in the network file, and a planner can't change it at the desk.
 - **May worksites touch end to end?** Taken as yes. The spec asks for no gap between them.
 - **May two possessions hold the same track at the same time?** The spec doesn't say. Taken as no, which is the safer answer.
+- **What if the network file changes under a confirmed possession?** The spec doesn't say. Taken as no change: the possession stays in the plan with no warning, even if its line is now shorter or needs a longer protection distance.
 
 ## Rules that must always hold
 1. Every worksite lies inside its possession, and at least the protection distance from each limit.
@@ -28,7 +29,7 @@
 - A confirmed possession can't be changed or cancelled. Any possession that's booked after it may reuse its worksites, whatever its date.
 - Trains whose order doesn't matter enter in the order in which they were added.
 - A booking needs no worksites or trains, and a worksite needs no train. A worksite can't be removed while a train works there.
-- The network file is read when the desk opens. A kept booking can't be confirmed while a limit is beyond the end of its line, or a worksite is nearer to a limit than the line's current protection distance. A confirmed one keeps the distance and the limits that it had.
+- The network file is read when the desk opens. A kept booking can't be confirmed while a limit is beyond the end of its line, or a worksite is nearer to a limit than the line's current protection distance.
 - A kept booking shows its old protection distance until no worksite is nearer than the current one. A new worksite always has to keep the current one.
 - The desk doesn't open if the network file lacks a line that the plan uses, since a renamed line could be booked twice. For the same reason, a desk can't confirm once another has booked a line that it didn't know when it opened. It has to be opened again.
 - The list of rejections lasts for one session.

@@ -56,21 +56,39 @@ The exit code is 1 if a piped line was rejected, 2 if the options or the folder'
 
 ## What's proved
 
-- Every worksite in a booking is inside its possession and at least the booking's protection distance from each limit, and no two overlap. A booking has room for any worksite that meets those rules.
-- In a booking's entry order, no train runs over a worksite that an earlier train occupies. A train is refused a place in the order only when it and another would each have to pass through a worksite of the other.
-- A rejected worksite or train leaves the booking in memory exactly as it was.
+These hold for a booking or a plan in memory, once a line has been read into names, mileages and hours.
+
+**Worksites**
+- Every worksite in a booking is inside its possession and at least the booking's protection distance from each limit, and no two overlap.
+- A new worksite also keeps the distance that the network file gave when the desk opened. One that meets these rules and has an unused name is accepted, unless the trains that are sent to it are unknown or have no entry order.
+- A worksite's distance to each limit is measured from its nearer end. Its neighbors are the nearest worksites on each side, with the yards between them. Printing those numbers is only tested.
+
+**Trains**
+- In a booking's entry order, no train runs over a worksite that an earlier train occupies. A new train goes ahead of only those that would be in its way.
+- A new train, or any number of trains that are sent to a new worksite, are refused a place in the order only when no order of all the trains would be safe.
+
+**Changes**
+- A rejected line leaves the booking exactly as it was.
+- Adding or removing a worksite or a train, or taking on a new protection distance, changes nothing else in the booking, except that trains which are sent to a new worksite gain it, and the entry order is worked out again.
+- What's removed is the worksite or train that was named. A train can always be removed, and so can a worksite where no train works.
 - A train's worksites are always in its booking. In the plan, a reused worksite always leads to a worksite on the same track.
-- No two possessions in the plan share track on the same line at the same time, and adding one to the plan changes none of the others.
-- A booking is added to the plan only after the desk has asked, and has taken the answer as a yes.
+
+**The plan**
+- No two possessions in the plan share track on a line of the same name at the same time, and adding one to the plan changes none of the others.
+- The plan accepts a booking exactly when its name and its track are free, and the plan has the worksites that it reuses.
+- What's sent to the plan is the open booking, with its line's protection distance, and with no limit or worksite beyond the line's ends. The line is as the network file gave it when the desk opened.
+- It's sent only after the desk has asked, and has taken the answer as a yes. `confirm` clears the booking only once the plan has been written.
 
 ## What's checked as it runs
 
-The plan and a kept booking are checked against the rules above whenever they're read. The desk stops if one fails, and leaves the file alone.
+- Whenever the plan or a kept booking is read, it's checked for worksites that are too near a limit or overlap, for an unsafe entry order, and for a train whose worksite is missing. The plan is also checked for track that's booked twice, and for reused worksites that lead nowhere. The desk stops if one fails, and leaves the file alone. Names that have been edited by hand aren't checked for repeats.
+- When the desk opens, and again as it writes the plan, it checks that it knows every line that the plan uses.
 
 ## What's only tested
 
-- Turning what you type into mileages, moments in time, names and a yes or no, and reading the network file.
-- That names are unique, how they complete, and the distances and orders as they're printed.
-- The desk as a whole, against a model that walks the track and tries every order of the trains.
-- Saving: that a booking survives a kill, a power cut or a failing disk, that a rejection leaves its file as it was, and that desks which confirm at once neither lose a booking nor double-book.
+- Turning what you type into commands, mileages, moments in time, names and a yes or no, and reading the network file. That includes which hours fall on the next day.
+- That names are unique, how they complete, and the orders as they're printed. The printed distances are compared with generated layouts.
+- That a kept booking takes on its line's new protection distance as soon as it can.
+- The desk as a whole, against a model that walks the track and tries every order of the trains, and two desks with their plan, against a list of the miles and hours that are taken.
+- Saving: that the files hold what was in memory, that a booking survives a kill, a power cut or a failing disk, that a rejection leaves its file as it was, and that desks which confirm at once neither lose a booking nor double-book.
 - Size: 20,000 markers, 500 worksites and 500 trains in a possession, and 200 possessions.
