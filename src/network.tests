@@ -41,6 +41,7 @@ test "a mistake in the file is reported" {
     ("line A 1y\nline a 1y", "line 2: there's already a line called A"),
     ("line A 1y\nmarker B 1m\nmarker b 2m", "line 3: there's already a marker called B"),
     ("line A 1y\nmarker 2m 1m", "line 2: the name 2m would be mistaken for a mileage"),
+    ("line A 1y\nmarker 10M 10m2ch", "line 2: the name 10M would be mistaken for a mileage"),
   )
   expect parse(text) fails Rejection { reason }
 }
