@@ -45,3 +45,28 @@ test "a mistake in the file is reported" {
   )
   expect parse(text) fails Rejection { reason }
 }
+
+// Names are made of these, so that many of them look like a mileage or an offset.
+table Piece | text: Str {
+  one       | "1"
+  miles     | "m"
+  big_miles | "M"
+  chains    | "2Ch"
+  yards     | "3y"
+  big_yards | "3Y"
+  plus      | "+"
+  minus     | "-"
+  space     | " "
+  post      | "Post"
+}
+
+type Pieces = List<Piece> where 1 <= it.size <= 4
+
+test "a marker that's accepted is found by its name, however that's typed" (pieces: Pieces) {
+  name = pieces.map(piece => piece.text).join("")
+  text = "line L 1y\nmarker Post 0m\nmarker End 200m\nmarker \"{name}\" 7m7ch7y"
+  network = parse(text) catch _ { return }
+  for typed in [name, name.lower_ascii(), name.upper_ascii(), "{name.trim()}"] {
+    expect network.lines[0].locate(typed) == mileage.parse("7m7ch7y")
+  }
+}
