@@ -21,6 +21,7 @@
 ## Other rules
 - Names are compared without regard to case. Only a whole name is accepted, and never a guess from part of one. A name can't contain a double quote or a control character.
 - A possession's name is unique in the plan. A worksite's or a train's is unique in its possession.
+- A marker's name can't read as a mileage in any case, so a network file with a marker called `10m` or `10M` is refused.
 - A line runs from its lowest marker to its highest, and every place has to be on it. No mileage is above 100,000 miles.
 - Hours are by the wall clock, with no time zone. An end that's earlier than the start is on the next day, and one that equals the start is rejected.
 - Possessions may meet end to end, in mileage or in time.

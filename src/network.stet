@@ -1,4 +1,5 @@
 // The railway's lines and mileage markers, as the network file gives them.
+import unicode
 import ./mileage { Yards }
 import ./names
 import ./words { Rejection }
@@ -40,7 +41,9 @@ fn Network.add_row(edit self, row: [Text]) {
     ["marker", name, position] => {
       edit line = @lines.last() else fail Rejection { reason: "a marker has to follow its line" }
       names.check_unused(line.marker_names(), name, "marker")
-      if mileage.parse(name) is not none {
+
+      // A name may be typed in any case, so 10M is as much a mileage as 10m is.
+      if mileage.parse(unicode.name_key(name)) is not none {
         fail Rejection { reason: "the name {name} would be mistaken for a mileage" }
       }
 
