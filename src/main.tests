@@ -544,3 +544,11 @@ test "a terminal that can't be drawn on still takes plain lines" with scenarios 
     expect desk.wait_for_exit(5s) == 0 and desk.stdout().contains("Night is in the plan")
   })
 }
+
+test "Tab completes a possession that has only just been confirmed" with scenarios {
+  with_week(() => {
+    desk = sit_down()
+    press(desk, "{start_night}\rconfirm\ry\r", "Night is in the plan")
+    press(desk, "plan ni\t", "desk> plan Night")
+  })
+}
