@@ -552,3 +552,32 @@ test "Tab completes a possession that has only just been confirmed" with scenari
     press(desk, "plan ni\t", "desk> plan Night")
   })
 }
+
+data Attempt { is_at_this_desk: Bool, is_confirmed: Bool }
+type Attempts = List<Attempt> where it.size <= 3
+
+test "Tab offers just what's in the plan now, whichever desk put it there" (attempts: Attempts)
+    with scenarios {
+  set_time_limit(120s)
+  with_week(() => {
+    desk = sit_down()
+    for n, attempt in attempts {
+      lines = [
+        "possession Night{n} Branch Ashby Quarry 2027-01-1{n} 23:00 05:30",
+        "worksite Relay{n} 1m 1m1ch",
+        if attempt.is_confirmed { "confirm\ny" } else { "discard" },
+      ].join("\n")
+      reply = if attempt.is_confirmed { "Night{n} is in the plan" } else { "Discarded Night{n}" }
+      if attempt.is_at_this_desk {
+        press(desk, "{lines.replace("\n", "\r")}\r", reply)
+      } else {
+        expect type_lines([lines], "week --desk other").stdout.contains(reply)
+      }
+
+      // The full stop shows that both Tabs have been answered, and Ctrl-U clears the line.
+      completed = if attempt.is_confirmed { "Night{n} Relay{n}" } else { "n{n} r{n}" }
+      press(desk, "reuse n{n}\t r{n}\t.", "desk> reuse {completed}.")
+      desk.type_text("\u{15}")
+    }
+  })
+}
