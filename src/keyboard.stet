@@ -6,8 +6,7 @@ import system
 import terminal
 import extra/prompt
 import extra/term_ui
-import ./completion
-import ./desk { Desk }
+import ./completion { Completion }
 import ./words { Rejection }
 
 // `pasted` holds the lines that are still to come from a paste of several.
@@ -21,11 +20,11 @@ pub fn Keyboard.with_editor(take history: List<Text>) -> Keyboard {
   Keyboard { editor }
 }
 
-// Returns none once the input has ended.
-pub fn Keyboard.next_line(edit self, desk: Desk) -> List<u8>? {
+// Returns none once the input has ended. At Tab, `complete` is given the line up to the cursor.
+pub fn Keyboard.next_line(edit self, complete: fn(Str) -> Completion) -> List<u8>? {
   while @pasted.is_empty() {
     edit editor = @editor else return read_plain_line()
-    typed = read_edited_line(edit editor, desk) catch terminal.NoTerminal(_) {
+    typed = read_edited_line(edit editor, complete) catch terminal.NoTerminal(_) {
       @editor = none
       continue
     }
@@ -42,15 +41,18 @@ pub fn Keyboard.next_line(edit self, desk: Desk) -> List<u8>? {
 
 fn read_plain_line() -> List<u8>? { io.read_stdin_line(system.no_limit) }
 
-fn read_edited_line(edit editor: prompt.Input, desk: Desk) -> prompt.LineResult {
+fn read_edited_line(
+  edit editor: prompt.Input,
+  complete: fn(Str) -> Completion,
+) -> prompt.LineResult {
   terminal.prompt(screen => with screen_io.ScreenIo = screen {
-    editor.read(before_cursor => completions(desk, before_cursor))
+    editor.read(before_cursor => completions(before_cursor, complete))
   })
 }
 
-fn completions(desk: Desk, before_cursor: Str) -> term_ui.Completions {
+fn completions(before_cursor: Str, complete: fn(Str) -> Completion) -> term_ui.Completions {
   line_start = before_cursor.find_last('\n').map(at => at + 1) else 0
-  found = completion.complete(desk, before_cursor[line_start..])
+  found = complete(before_cursor[line_start..])
   term_ui.Completions { start: line_start + found.start, candidates: found.choices }
 }
 

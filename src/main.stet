@@ -69,13 +69,22 @@ fn Session.run(edit self) {
 
   if @folder.kept_booking() is some(kept) { @say(@desk.resume(kept)) }
 
-  while not @is_over and @keyboard.next_line(@desk) is some(line) {
+  while not @is_over and @next_line() is some(line) {
     if @is_at_terminal { @folder.add_to_history(line.utf8_lossy()) }
     @folder.refresh(edit @desk.plan)
     @answer(line) catch Rejection(rejection) {
       Console.print(@desk.reject(line.utf8_lossy(), rejection))
     }
   }
+}
+
+fn Session.next_line(edit self) -> List<u8>? {
+  @keyboard.next_line(typed => {
+    // The plan may have grown since the last line. If it can't be read, that's reported when this
+    // line is entered.
+    @folder.refresh(edit @desk.plan) catch _ {}
+    completion.complete(@desk, typed)
+  })
 }
 
 fn Session.answer(edit self, typed: [u8]) {

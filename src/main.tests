@@ -581,3 +581,13 @@ test "Tab offers just what's in the plan now, whichever desk put it there" (atte
     }
   })
 }
+
+test "a plan that can't be read at Tab stops the desk once the line is entered" with scenarios {
+  with_week(() => {
+    desk = sit_down()
+    write_file("week/plan.json", "\{")
+    press(desk, "possession P dm\t", `possession P "Down Main"`)
+    press(desk, "\r", "desk: plan.json: ")
+    expect desk.wait_for_exit(5s) == 2 and read_file("week/plan.json") == "\{"
+  })
+}
