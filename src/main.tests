@@ -532,9 +532,7 @@ test "the last session's lines come back with Up" with scenarios {
 }
 
 test "a paste of several lines is taken a line at a time" with scenarios {
-  with_week(() => {
-    press(sit_down(), "\u{1b}[200~{book_night.join("\n")}\u{1b}[201~\r", "1. Crane at Relay")
-  })
+  with_week(() => { press(sit_down(), paste(book_night), "1. Crane at Relay") })
 }
 
 test "a terminal that can't be drawn on still takes plain lines" with scenarios {
@@ -589,5 +587,36 @@ test "a plan that can't be read at Tab stops the desk once the line is entered" 
     press(desk, "possession P dm\t", `possession P "Down Main"`)
     press(desk, "\r", "desk: plan.json: ")
     expect desk.wait_for_exit(5s) == 2 and read_file("week/plan.json") == "\{"
+  })
+}
+
+fn paste(lines: [Str]) -> Text { "\u{1b}[200~{lines.join("\n")}\u{1b}[201~\r" }
+
+test "a pasted answer to `confirm` is its answer, and not a command" with scenarios {
+  with_week(() => {
+    (answer, reply) = each(("yes", "Night is in the plan"), ("no", "Night isn't confirmed"))
+    desk = sit_down()
+    press(desk, paste([start_night, "confirm", answer]), "[y/N] {answer}\n{reply}")
+    press(desk, "rejected\r", "Nothing has been rejected")
+  })
+}
+
+test "Ctrl-C at the question stops the rest of a paste" with scenarios {
+  with_week(() => {
+    desk = sit_down()
+    press(desk, paste([start_night, "confirm", start_early, "discard"]), "[y/N]")
+    press(desk, "\u{3}", "Night isn't confirmed")
+    desk.type_text("quit\r")
+    expect desk.wait_for_exit(5s) == 0
+    expect type_lines([]).stdout == "Night is still open from last time\n"
+  })
+}
+
+test "a paste with no answer in it waits for one, and then carries on" with scenarios {
+  with_week(() => {
+    desk = sit_down()
+    press(desk, paste([start_night, "confirm", start_early]), "[y/N]")
+    expect read_file("week/plan.json") is none
+    press(desk, "y\r", "Night is in the plan\nPossession Early")
   })
 }
