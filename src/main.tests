@@ -532,7 +532,9 @@ test "the last session's lines come back with Up" with scenarios {
 }
 
 test "a paste of several lines is taken a line at a time" with scenarios {
-  with_week(() => { press(sit_down(), paste(book_night), "1. Crane at Relay") })
+  with_week(() => {
+    press(sit_down(), paste(book_night.join("\n")), "1. Crane at Relay")
+  })
 }
 
 test "a terminal that can't be drawn on still takes plain lines" with scenarios {
@@ -590,13 +592,13 @@ test "a plan that can't be read at Tab stops the desk once the line is entered" 
   })
 }
 
-fn paste(lines: [Str]) -> Text { "\u{1b}[200~{lines.join("\n")}\u{1b}[201~\r" }
+fn paste(lines: Str) -> Text { "\u{1b}[200~{lines}\u{1b}[201~\r" }
 
 test "a pasted answer to `confirm` is its answer, and not a command" with scenarios {
   with_week(() => {
     (answer, reply) = each(("yes", "Night is in the plan"), ("no", "Night isn't confirmed"))
     desk = sit_down()
-    press(desk, paste([start_night, "confirm", answer]), "[y/N] {answer}\n{reply}")
+    press(desk, paste("{start_night}\nconfirm\n{answer}"), "[y/N] {answer}\n{reply}")
     press(desk, "rejected\r", "Nothing has been rejected")
   })
 }
@@ -604,7 +606,7 @@ test "a pasted answer to `confirm` is its answer, and not a command" with scenar
 test "Ctrl-C at the question stops the rest of a paste" with scenarios {
   with_week(() => {
     desk = sit_down()
-    press(desk, paste([start_night, "confirm", start_early, "discard"]), "[y/N]")
+    press(desk, paste("{start_night}\nconfirm\n{start_early}\ndiscard"), "[y/N]")
     press(desk, "\u{3}", "Night isn't confirmed")
     desk.type_text("quit\r")
     expect desk.wait_for_exit(5s) == 0
@@ -615,8 +617,58 @@ test "Ctrl-C at the question stops the rest of a paste" with scenarios {
 test "a paste with no answer in it waits for one, and then carries on" with scenarios {
   with_week(() => {
     desk = sit_down()
-    press(desk, paste([start_night, "confirm", start_early]), "[y/N]")
+    press(desk, paste("{start_night}\nconfirm\n{start_early}"), "[y/N]")
     expect read_file("week/plan.json") is none
     press(desk, "y\r", "Night is in the plan\nPossession Early")
+  })
+}
+
+table Answer | text: Str {
+  yes        | "yes"
+  y          | " Y"
+  no         | "No"
+  n          | "n "
+}
+
+type Step = start(Slot) | worksite(Slot) | confirm(Answer) | discard
+type Steps = List<Step> where it.size <= 5
+
+fn Step.text(self) -> Text {
+  match self {
+    :start(n) => "possession P{n} Branch Ashby Quarry 2027-01-1{n} 23:00 05:30"
+    :worksite(n) => "worksite W{n} 1m{n}ch 1m{n + 1}ch"
+    :confirm(answer) => "confirm\n{answer.text}"
+    :discard => "discard"
+  }
+}
+
+fn script(steps: [Step]) -> Text { steps.map(step => step.text()).join("\n") }
+
+// Returns the folder's plan and kept booking, and the rejections that were printed.
+fn outcome(week: Str, printed: Str) -> (Text?, Text?, List<Text>) {
+  (
+    read_file("{week}/plan.json"),
+    read_file("{week}/desks/main/booking.json"),
+    printed.lines().filter_map(line => line.cut_text("Rejected: ").1.map(reason => "{reason}")),
+  )
+}
+
+test "a paste does what the same lines do in a pipe, as far as any Ctrl-C" (
+  steps: Steps,
+  unwanted: Steps,
+) with scenarios {
+  set_time_limit(120s)
+  with_week(() => {
+    // Both end at a question that has no answer. The pipe ends there, and the paste is interrupted.
+    lines = "{Step.start(0).text()}\n{script(steps)}\ndiscard\n{start_night}\nconfirm"
+    write_file("piped/network.txt", network_text)
+    piped = run_command("piped", input: lines)
+
+    desk = sit_down()
+    press(desk, paste("{lines}\n{script(unwanted)}"), "Write Night to the plan?")
+    press(desk, "\u{3}", "Night isn't confirmed")
+    desk.type_text("quit\r")
+    expect desk.wait_for_exit(5s) == 0
+    expect outcome("week", desk.stdout()) == outcome("piped", piped.stdout)
   })
 }
