@@ -33,5 +33,6 @@
 - The network file is read when the desk opens. A kept booking can't be confirmed while a limit is beyond the end of its line, or a worksite is nearer to a limit than the line's current protection distance.
 - A kept booking shows its old protection distance until no worksite is nearer than the current one. A new worksite always has to keep the current one.
 - The desk doesn't open if the network file lacks a line that the plan uses, since a renamed line could be booked twice. For the same reason, a desk can't confirm once another has booked a line that it didn't know when it opened. It has to be opened again.
+- In a paste, a yes or no on the line after `confirm` is its answer, as it is in a pipe. With any other line there, the desk waits for an answer and then carries on, but Ctrl-C at the question drops the rest of the paste.
 - The list of rejections lasts for one session.
 - A line that starts with # is a comment.

@@ -57,18 +57,37 @@ fn completions(before_cursor: Str, complete: fn(Str) -> Completion) -> term_ui.C
 }
 
 // Returns true only for a clear yes.
-pub fn Keyboard.agrees(self, question: Str) -> Bool {
-  if @editor is not none {
-    return terminal.prompt(screen => with screen_io.ScreenIo = screen {
-      prompt.confirm(question, false) catch _ { false }  // Ctrl-C is a no.
-    })
-  }
+pub fn Keyboard.agrees(edit self, question: Str) -> Bool {
+  if @editor is not none { return @agrees_at_terminal(question) }
 
   Console.print("{question} [y/N]")
-  answer = (read_plain_line() else return false).trim().lower_ascii().utf8_lossy()
-  match answer {
+  answer = read_plain_line() else return false
+  if answer.trim().is_empty() { return false }
+  read_yes_or_no(answer)
+    else fail Rejection { reason: "the line after `confirm` has to be yes or no" }
+}
+
+fn Keyboard.agrees_at_terminal(edit self, question: Str) -> Bool {
+  // A paste may bring its own answer, as a pipe does.
+  if @pasted.first() is some(answer) and read_yes_or_no(answer) is some(is_yes) {
+    Console.print("{question} [y/N] {answer.trim()}")
+    _ = @pasted.pop_front()
+    return is_yes
+  }
+
+  terminal.prompt(screen => with screen_io.ScreenIo = screen {
+    prompt.confirm(question, false) catch _ {
+      // Ctrl-C is a no, and stops a paste, whose other lines weren't meant for this booking.
+      @pasted.clear()
+      false
+    }
+  })
+}
+
+fn read_yes_or_no(answer: [u8]) -> Bool? {
+  match answer.trim().lower_ascii().utf8_lossy() {
     "y" | "yes" => true
-    "n" | "no" | "" => false
-    else => fail Rejection { reason: "the line after `confirm` has to be yes or no" }
+    "n" | "no" => false
+    else => none
   }
 }
