@@ -1,13 +1,17 @@
 # Notes
 
 ## Open questions about the spec
+- **Should a script stop when its `possession` is rejected?** The spec doesn't say. Taken as no: a pipe or a paste carries on. So if an earlier booking is still open, the script's worksites go into that one, and its `confirm` and `yes` write it to the plan for good. A pipe then exits with 1. The alternative is to refuse a scripted `confirm` after a rejected `possession`.
 - **Who states the entry order?** Taken to be the desk, since it "shows the order in which the trains must enter". The planner says where each train works, and the desk finds the order or rejects the change.
 - **Can a train work at several worksites?** Taken as yes, and it then occupies them all for the night. With one worksite each, there would always be an order.
 - **Can two trains share a worksite?** Taken as yes: the later one stops in it, behind the earlier one, and so doesn't pass through it. Lengths of trains aren't known, so nothing checks that they fit.
 - **What is the required protection distance?** The spec gives no figure, so each line has its own in the network file, and a planner can't change it at the desk.
 - **May worksites touch end to end?** Taken as yes. The spec asks for no gap between them.
 - **May two possessions hold the same track at the same time?** The spec doesn't say. Taken as no, which is the safer answer.
-- **What if the network file changes under a confirmed possession?** The spec doesn't say. Taken as no change: the possession stays in the plan with no warning, even if its line is now shorter or needs a longer protection distance.
+- **What if the network file changes under a confirmed possession?** The spec doesn't say. Taken as no change: the possession stays in the plan with no warning, even if its line is now shorter or needs a longer protection distance. A desk that was open before the change also goes on confirming at the old distance. The alternative is to read the file again at `confirm`, and to mark such possessions in `plan`.
+- **Can a night be in two weeks' plans?** Each folder is taken to stand alone, so a Sunday night can be booked on the same track in both weeks' folders. The alternative is to hold each folder to its own dates, or to check its neighbors.
+- **Should a likely slip be refused?** Taken as no. A date in the past is accepted, and `10m85ch` is read as 11m05ch, though a confirmed possession can't be cancelled.
+- **Can an open booking's name, limits or hours be changed?** The spec has no such step, so no. If another desk takes its name or its track first, it has to be discarded and typed again.
 
 ## Rules that must always hold
 1. Every worksite lies inside its possession, and at least the protection distance from each limit.
@@ -19,13 +23,13 @@
 7. No track is handed over to two possessions at once.
 
 ## Other rules
-- Names are compared without regard to case. Only a whole name is accepted, and never a guess from part of one. A name can't contain a double quote or a control character.
+- Names are compared without regard to case, except a desk's. Only a whole name is accepted, and never a guess from part of one. A name can't contain a double quote or a control character.
 - A possession's name is unique in the plan. A worksite's or a train's is unique in its possession.
 - A marker's name can't read as a mileage in any case, so a network file with a marker called `10m` or `10M` is refused.
 - A line runs from its lowest marker to its highest, and every place has to be on it. No mileage is above 100,000 miles.
 - Hours are by the wall clock, with no time zone. An end that's earlier than the start is on the next day, and one that equals the start is rejected.
 - Possessions may meet end to end, in mileage or in time.
-- A plan is whatever has been confirmed in its folder. Dates aren't held to one week, and clashes with another folder's plan aren't seen.
+- A plan is whatever has been confirmed in its folder, and dates aren't held to one week. The folder's files can't be links to somewhere outside it.
 - An open booking reserves nothing. The first desk to confirm gets the track, and the other's booking is rejected and stays open.
 - A confirmed possession can't be changed or cancelled. Any possession that's booked after it may reuse its worksites, whatever its date.
 - Trains whose order doesn't matter enter in the order in which they were added.

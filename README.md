@@ -56,7 +56,7 @@ The exit code is 1 if a piped line was rejected, 2 if the options or the folder'
 
 ## What's proved
 
-These hold for a booking or a plan in memory, once a line has been read into names, mileages and hours.
+These hold for a booking or a plan in memory, once a line has been read into names, mileages and hours. That each command then asks for the right change, as when `reuse` copies the worksite that you named, is only tested.
 
 **Worksites**
 - Every worksite in a booking is inside its possession and at least the booking's protection distance from each limit, and no two overlap.
@@ -77,18 +77,19 @@ These hold for a booking or a plan in memory, once a line has been read into nam
 - No two possessions in the plan share track on a line of the same name at the same time, and adding one to the plan changes none of the others.
 - The plan accepts a booking exactly when its name and its track are free, and the plan has the worksites that it reuses.
 - What's sent to the plan is the open booking, with its line's protection distance, and with no limit or worksite beyond the line's ends. The line is as the network file gave it when the desk opened.
-- It's sent only after the desk has asked, and has taken the answer as a yes. `confirm` clears the booking only once the plan has been written.
+- It's sent only after the desk has taken an answer as a yes. `confirm` clears the booking only once the plan has been written.
 
 ## What's checked as it runs
 
-- Whenever the plan or a kept booking is read, it's checked for worksites that are too near a limit or overlap, for an unsafe entry order, and for a train whose worksite is missing. The plan is also checked for track that's booked twice, and for reused worksites that lead nowhere. The desk stops if one fails, and leaves the file alone. Names that have been edited by hand aren't checked for repeats.
+- Whenever the plan or a kept booking is read, it's checked for worksites that are too near a limit or overlap, for an unsafe entry order, and for a train whose worksite is missing. The plan is also checked for track that's booked twice, and for reused worksites that lead nowhere. The desk stops if one fails, and leaves the file alone. Names that have been edited by hand aren't checked for repeats, and a repeated name finds only the first.
 - When the desk opens, and again as it writes the plan, it checks that it knows every line that the plan uses.
 
 ## What's only tested
 
 - Turning what you type into commands, mileages, moments in time, names and a yes or no, and reading the network file. That includes which hours fall on the next day.
-- That names are unique, how they complete, and the orders as they're printed. The printed distances are compared with generated layouts.
+- Asking for that yes, and that a paste does what the same lines do in a pipe.
+- That names are unique, how they complete, that Tab sees what any desk has just confirmed, and the orders as they're printed. The printed distances are compared with generated layouts.
 - That a kept booking takes on its line's new protection distance as soon as it can.
 - The desk as a whole, against a model that walks the track and tries every order of the trains, and two desks with their plan, against a list of the miles and hours that are taken.
 - Saving: that the files hold what was in memory, that a booking survives a kill, a power cut or a failing disk, that a rejection leaves its file as it was, and that desks which confirm at once neither lose a booking nor double-book.
-- Size: 20,000 markers, 500 worksites and 500 trains in a possession, and 200 possessions.
+- Size: 20 lines of 1,000 markers, 500 worksites and 500 trains in a possession, and 200 possessions.
