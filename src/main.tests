@@ -672,3 +672,158 @@ test "a paste does what the same lines do in a pipe, as far as any Ctrl-C" (
     expect outcome("week", desk.stdout()) == outcome("piped", piped.stdout)
   })
 }
+
+// Returns a network file with two lines from Ashby at 10m00ch to Cotes.
+fn main_lines(down_protection: Str = "220y", down_end: Str = "13m00ch") -> Text {
+  """
+    line "Down Main" {down_protection}
+    marker Ashby 10m00ch
+    marker Cotes {down_end}
+    line "Up Main" 220y
+    marker Ashby 10m00ch
+    marker Cotes 13m00ch
+
+    """
+}
+
+const book_monday: [Str] = [
+  `possession Monday "Down Main" 10m 12m 2027-01-11 23:00 05:30`,
+  "worksite Relay 10m10ch 10m60ch",
+]
+
+const confirm_tuesday: [Str] = [
+  `possession Tuesday "Up Main" 10m 12m 2027-01-12 23:00 05:30`,
+  "worksite Drains 11m20ch 11m30ch",
+  "train Tamper Drains",
+  "confirm",
+  "yes",
+]
+
+const monday_heading = """
+  Possession Monday on "Down Main", 2027-01-11 23:00 to 05:30 next day
+  Entry limit 10m00ch, far limit 12m00ch, protection distance 220y
+  """
+
+const monday_with_relay = """
+  {monday_heading}
+  Worksite  Mileage             To entry  To far  To previous  To next
+  Relay     10m10ch to 10m60ch      220y   2200y  -            -
+  """
+
+const stopped = "Stopped: the rest of the input wasn't run"
+
+test "a pipe stops when the line after `confirm` isn't an answer" with scenarios {
+  with_week(() => {
+    write_file("week/network.txt", main_lines())
+    expect type_lines(book_monday + ["confirm"] + confirm_tuesday) == CommandResult {
+      exit_code: 1,
+      stdout: """
+        {monday_with_relay}
+        {monday_with_relay}
+        No trains
+        Write Monday to the plan? [y/N]
+        Rejected: the line after `confirm` has to be yes or no
+        {stopped}
+
+        """,
+    }
+
+    expect type_lines(["plan", "show"]).stdout
+      == "Monday is still open from last time\nThe plan is empty\n{monday_with_relay}\nNo trains\n"
+  })
+}
+
+test "a pipe stops when its `possession` is rejected while a booking is open" with scenarios {
+  with_week(() => {
+    write_file("week/network.txt", main_lines())
+    _ = type_lines(book_monday)
+    expect type_lines(each(confirm_tuesday + ["discard"], copy confirm_tuesday[..1]))
+      == CommandResult {
+        exit_code: 1,
+        stdout: """
+          Monday is still open from last time
+          Rejected: Monday is still open; confirm or discard it
+          {stopped}
+
+          """,
+      }
+
+    expect type_lines(["plan", "show"]).stdout
+      == "Monday is still open from last time\nThe plan is empty\n{monday_with_relay}\nNo trains\n"
+  })
+}
+
+test "a paste is dropped when its `possession` is rejected while a booking is open" with scenarios {
+  with_week(() => {
+    write_file("week/network.txt", main_lines())
+    _ = type_lines(book_monday)
+    desk = sit_down()
+    press(desk, paste(confirm_tuesday.join("\n")), "confirm or discard it\n{stopped}\ndesk>")
+    press(desk, "show\r", "{monday_with_relay}\nNo trains")
+    desk.type_text("quit\r")
+    expect desk.wait_for_exit(5s) == 0 and read_file("week/plan.json") is none
+  })
+}
+
+test "lines that are typed one at a time carry on after any rejection" with scenarios {
+  with_week(() => {
+    _ = type_lines([start_night])
+    (settings, answer) = each(("", "n"), ("TERM=dumb ", "maybe"))
+    desk = start_command("{settings}week", has_terminal: true)
+    press(desk, "{start_early}\r", "Rejected: Night is still open")
+    press(desk, "confirm\r", "[y/N]")
+    desk.type_text("{answer}\r")
+    press(desk, "discard\r", "Discarded Night")
+    expect not desk.stdout().contains("Stopped")
+  })
+}
+
+const sunday_and_monday = """
+  Possession  Line       Mileage             Hours                               Worksites
+  Sunday      Down Main  11m00ch to 13m00ch  2027-01-10 23:00 to 05:30 next day  Fence
+  Monday      Down Main  10m00ch to 12m00ch  2027-01-11 23:00 to 05:30 next day  Relay
+  """
+
+const confirm_sunday: [Str] = [
+  `possession Sunday "Down Main" 13m 11m 2027-01-10 23:00 05:30`,
+  "worksite Fence 11m20ch 12m60ch",
+  "confirm",
+  "yes",
+]
+
+const sunday_with_fence = """
+  Possession Sunday on "Down Main", 2027-01-10 23:00 to 05:30 next day
+  Entry limit 13m00ch, far limit 11m00ch, protection distance 220y
+  Worksite  Mileage             To entry  To far  To previous  To next
+  Fence     11m20ch to 12m60ch      440y    440y  -            -
+  """
+
+test "a pipe carries on after a rejected train, or `possession` with no booking open"
+    with scenarios {
+  with_week(() => {
+    write_file("week/network.txt", main_lines())
+    _ = type_lines(book_monday)
+    clash = `possession Clash "Down Main" 11m 13m 2027-01-12 01:00 04:00`
+    lines: [Str] = ["plan", "train Crane Relay Nowhere", "confirm", "yes", clash]
+    expect type_lines(lines + confirm_sunday + ["plan"]) == CommandResult {
+      exit_code: 1,
+      stdout: """
+        Monday is still open from last time
+        The plan is empty
+        Rejected: there's no worksite called Nowhere
+        {monday_with_relay}
+        No trains
+        Write Monday to the plan? [y/N]
+        Monday is in the plan
+        Rejected: Monday already has 10m00ch to 12m00ch, 2027-01-11 23:00 to 05:30 next day
+        {sunday_with_fence}
+        {sunday_with_fence}
+        No trains
+        Write Sunday to the plan? [y/N]
+        Sunday is in the plan
+        {sunday_and_monday}
+
+        """,
+    }
+  })
+}
