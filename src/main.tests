@@ -827,3 +827,77 @@ test "a pipe carries on after a rejected train, or `possession` with no booking 
     }
   })
 }
+
+// A stray `possession` line may be spelled in any way, and have mistakes of its own.
+table Spelling | text: Str {
+  plain        | "possession"
+  capitals     | "POSSESSION"
+  indented     | "  Possession"
+  quoted       | "\"possession\""
+}
+
+table Operands | text: Str {
+  good         | " Q Branch Ashby Quarry 2027-01-20 23:00 05:30"
+  missing      | ""
+  too_many     | " Q R Branch Ashby Quarry 2027-01-20 23:00 05:30"
+  bad_date     | " Q Branch Ashby Quarry 2027-02-30 23:00 05:30"
+  open_quote   | " \"Q Branch Ashby Quarry 2027-01-20 23:00 05:30"
+  empty_quotes | " \"\" Branch Ashby Quarry 2027-01-20 23:00 05:30"
+}
+
+data Stray { spelling: Spelling, operands: Operands }
+
+fn Stray.text(self) -> Text { "{@spelling.text}{@operands.text}" }
+
+// Opens a booking, and expects `run` to leave it and the plan as they were. `run` returns what the
+// desk printed, which has to be one rejection and then the stop.
+fn expect_stop(run: fn() -> Text) {
+  expect type_lines([start_night, "confirm", "y", script([:start(0), :worksite(0)])]).exit_code == 0
+  (plan, kept, _) = outcome("week", "")
+  printed = run()
+  expect outcome("week", "") == (plan, kept, [])
+  expect printed.count("Rejected: ") == 1 and printed.count(stopped) == 1
+}
+
+test "nothing in a pipe touches the open booking once its `possession` has been rejected" (
+  stray: Stray,
+  ending: [u8; 2]?,
+  later: Steps,
+) with scenarios {
+  set_time_limit(120s)
+
+  // The line may end in any bytes, but a line break or a ? would make it some other line.
+  junk = ending.map(bytes => concat([" ", bytes.filter(byte => byte is not '\n' | '?')])) else []
+  with_week(() => expect_stop(() => {
+    ran = run_command("week", input: concat([stray.text(), junk, "\n", script(later)]))
+    expect ran.exit_code == 1 and ran.stdout.ends_with("{stopped}\n")
+    ran.stdout
+  }))
+}
+
+test "nothing in a pipe touches the open booking once its answer has been rejected" (
+  stray: Stray?,
+  later: Steps,
+) with scenarios {
+  set_time_limit(120s)
+  with_week(() => expect_stop(() => {
+    ran = type_lines(["confirm", stray.map(line => line.text()) else "discard", script(later)])
+    expect ran.exit_code == 1 and ran.stdout.ends_with("{stopped}\n")
+    ran.stdout
+  }))
+}
+
+test "nothing in a paste touches the open booking once its `possession` has been rejected" (
+  stray: Stray,
+  next: Step,
+  later: Steps,
+) with scenarios {
+  set_time_limit(120s)
+  with_week(() => expect_stop(() => {
+    desk = sit_down()
+    press(desk, paste("{stray.text()}\n{script([next] + later)}"), "{stopped}\ndesk>")
+    desk.type_text("quit\r")
+    expect desk.wait_for_exit(5s) == 0
+    desk.stdout()
+  }))
+}
