@@ -1,7 +1,8 @@
 # Notes
 
 ## Open questions about the spec
-- **Should a script stop when its `possession` is rejected?** The spec doesn't say. Taken as no: a pipe or a paste carries on. So if an earlier booking is still open, the script's worksites go into that one, and its `confirm` and `yes` write it to the plan for good. A pipe then exits with 1. The alternative is to refuse a scripted `confirm` after a rejected `possession`.
+- **Should a misspelled `possession` stop a script too?** Taken as no, since other rejections carry on. So after `posession ...`, a script's worksites still go into the booking that's open, and its `confirm` and `yes` write it. The alternative is to stop at any unknown command while a booking is open.
+- **What is a paste at a terminal that doesn't mark one,** such as `TERM=dumb`? It's taken as lines that are typed one at a time, so it isn't stopped. Pipe a script in there instead.
 - **Who states the entry order?** Taken to be the desk, since it "shows the order in which the trains must enter". The planner says where each train works, and the desk finds the order or rejects the change.
 - **Can a train work at several worksites?** Taken as yes, and it then occupies them all for the night. With one worksite each, there would always be an order.
 - **Can two trains share a worksite?** Taken as yes: the later one stops in it, behind the earlier one, and so doesn't pass through it. Lengths of trains aren't known, so nothing checks that they fit.
@@ -21,6 +22,7 @@
 5. Nothing is written to the plan until the planner confirms it, and nothing that's in the plan is lost or changed.
 6. A stored reference always finds its worksite.
 7. No track is handed over to two possessions at once.
+8. Once a script's `possession` is rejected, none of that script's later lines changes, confirms or discards the booking that was open.
 
 ## Other rules
 - Names are compared without regard to case, except a desk's. Only a whole name is accepted, and never a guess from part of one. A name can't contain a double quote or a control character.
@@ -38,5 +40,6 @@
 - A kept booking shows its old protection distance until no worksite is nearer than the current one. A new worksite always has to keep the current one.
 - The desk doesn't open if the network file lacks a line that the plan uses, since a renamed line could be booked twice. For the same reason, a desk can't confirm once another has booked a line that it didn't know when it opened. It has to be opened again.
 - In a paste, a yes or no on the line after `confirm` is its answer, as it is in a pipe. With any other line there, the desk waits for an answer and then carries on, but Ctrl-C at the question drops the rest of the paste.
+- A pipe that's stopped says so even at its last line. A paste says so only if it had more lines.
 - The list of rejections lasts for one session.
 - A line that starts with # is a comment.

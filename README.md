@@ -52,6 +52,8 @@ That rejects Fence, which is 100 yards from a limit, and writes this to the plan
 
 A place is a marker, a mileage in miles, chains and yards (`12m34ch5y`), or a marker with an offset (`Quarry-5ch`). Note that `m` is miles. Put double quotes around a name with spaces.
 
+If a `possession` line is rejected while a booking is open, or the line after `confirm` is rejected as an answer, a pipe prints `Stopped: the rest of the input wasn't run` and ends. In a paste, such a `possession` drops the remaining lines, and the prompt returns. After any other rejection the desk carries on.
+
 The exit code is 1 if a piped line was rejected, 2 if the options or the folder's files can't be used, and otherwise 0.
 
 ## What's proved
@@ -87,7 +89,7 @@ These hold for a booking or a plan in memory, once a line has been read into nam
 ## What's only tested
 
 - Turning what you type into commands, mileages, moments in time, names and a yes or no, and reading the network file. That includes which hours fall on the next day.
-- Asking for that yes, and that a paste does what the same lines do in a pipe.
+- Asking for that yes, that a paste does what the same lines do in a pipe, and that either stops before it touches a booking that its `possession` found open.
 - That names are unique, how they complete, that Tab sees what any desk has just confirmed, and the orders as they're printed. The printed distances are compared with generated layouts.
 - That a kept booking takes on its line's new protection distance as soon as it can.
 - The desk as a whole, against a model that walks the track and tries every order of the trains, and two desks with their plan, against a list of the miles and hours that are taken.

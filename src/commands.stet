@@ -22,6 +22,11 @@ pub fn verb_names() -> List<Text> { Verb.all.map(verb => "{verb.name}") }
 
 pub fn find(word: Str) -> Verb { Verb.all[names.find(verb_names(), word, "command")] }
 
+// True if the line's first word is this command, whatever is wrong with the rest.
+pub fn Verb.begins(self, line: Str) -> Bool {
+  words.scan(line).words.first() is some(word) and names.are_same(word.text, @name)
+}
+
 fn Verb.usage(self) -> Text { "{@name} {@operands}".trim_end() }
 
 pub fn Verb.misused(self) -> Rejection { Rejection { reason: "expected `{@usage()}`" } }

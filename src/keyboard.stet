@@ -7,10 +7,12 @@ import terminal
 import extra/prompt
 import extra/term_ui
 import ./completion { Completion }
-import ./words { Rejection }
 
 // `pasted` holds the lines that are still to come from a paste of several.
 pub type Keyboard { editor: prompt.Input?, pasted: Deque<Text> = Deque() }
+
+// The line that was read for a question is neither a yes nor a no.
+pub data NotAnAnswer {}
 
 pub fn Keyboard.plain() -> Keyboard { Keyboard { editor: none } }
 
@@ -39,6 +41,13 @@ pub fn Keyboard.next_line(edit self, complete: fn(Str) -> Completion) -> List<u8
   @pasted.pop_front().map(line => copy line.bytes)
 }
 
+// Returns true if any lines of a paste were still to come.
+pub fn Keyboard.drop_paste(edit self) -> Bool {
+  had_more = not @pasted.is_empty()
+  @pasted.clear()
+  had_more
+}
+
 fn read_plain_line() -> List<u8>? { io.read_stdin_line(system.no_limit) }
 
 fn read_edited_line(
@@ -63,8 +72,7 @@ pub fn Keyboard.agrees(edit self, question: Str) -> Bool {
   Console.print("{question} [y/N]")
   answer = read_plain_line() else return false
   if answer.trim().is_empty() { return false }
-  read_yes_or_no(answer)
-    else fail Rejection { reason: "the line after `confirm` has to be yes or no" }
+  read_yes_or_no(answer) else fail NotAnAnswer {}
 }
 
 fn Keyboard.agrees_at_terminal(edit self, question: Str) -> Bool {

@@ -2,10 +2,11 @@
 import cli
 import io
 import system
+import ./commands { Verb }
 import ./completion
 import ./desk { Desk }
 import ./folder { Damaged, DeskInUse, Folder }
-import ./keyboard { Keyboard }
+import ./keyboard { Keyboard, NotAnAnswer }
 import ./report
 import ./words { Rejection, quote }
 
@@ -70,11 +71,32 @@ fn Session.run(edit self) {
   if @folder.kept_booking() is some(kept) { @say(@desk.resume(kept)) }
 
   while not @is_over and @next_line() is some(line) {
-    if @is_at_terminal { @folder.add_to_history(line.utf8_lossy()) }
+    text = line.utf8_lossy()
+    if @is_at_terminal { @folder.add_to_history(text) }
     @folder.refresh(edit @desk.plan)
-    @answer(line) catch Rejection(rejection) {
-      Console.print(@desk.reject(line.utf8_lossy(), rejection))
+    @answer(line) catch e {
+      match e {
+        Rejection(rejection) => {
+          Console.print(@desk.reject(text, rejection))
+          if @desk.booking is not none and Verb.possession.begins(text) { @stop_script() }
+        }
+        NotAnAnswer(_) => {
+          rejection = Rejection { reason: "the line after `confirm` has to be yes or no" }
+          Console.print(@desk.reject(text, rejection))
+          @stop_script()
+        }
+        else => fail e
+      }
     }
+  }
+}
+
+// Ends a pipe or a paste whose other lines weren't meant for the booking that's open. A planner who
+// is typing has seen the rejection, and carries on.
+fn Session.stop_script(edit self) {
+  if not @is_at_terminal { @is_over = true }
+  if @is_over or @keyboard.drop_paste() {
+    Console.print("Stopped: the rest of the input wasn't run")
   }
 }
 

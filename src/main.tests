@@ -96,13 +96,14 @@ test "a confirmed booking is in the plan of the next session" with scenarios {
 test "without a yes, nothing is written and the booking stays open" with scenarios {
   with_week(() => {
     (answer, reply) = each(
-      ("no", "Night isn't confirmed, and is still open"),
-      ("", "Night isn't confirmed, and is still open"),
-      ("yes please", "Rejected: the line after `confirm` has to be yes or no"),
+      ("no", "Night isn't confirmed, and is still open\nDiscarded Night"),
+      ("", "Night isn't confirmed, and is still open\nDiscarded Night"),
+      ("yes please", "Rejected: the line after `confirm` has to be yes or no\n{stopped}"),
     )
     expect type_lines([start_night, "confirm", answer, "discard", start_night, "confirm"]).stdout
-      .contains("[y/N]\n{reply}\nDiscarded Night\n")
+      .contains("[y/N]\n{reply}\n")
     expect read_file("week/plan.json") is none
+    expect type_lines([]).stdout == "Night is still open from last time\n"
   })
 }
 
@@ -659,14 +660,21 @@ test "a paste does what the same lines do in a pipe, as far as any Ctrl-C" (
 ) with scenarios {
   set_time_limit(120s)
   with_week(() => {
-    // Both end at a question that has no answer. The pipe ends there, and the paste is interrupted.
+    // Unless they're stopped first, both reach a question that has no answer. The pipe ends there,
+    // and the paste is interrupted.
     lines = "{Step.start(0).text()}\n{script(steps)}\ndiscard\n{start_night}\nconfirm"
     write_file("piped/network.txt", network_text)
     piped = run_command("piped", input: lines)
 
     desk = sit_down()
-    press(desk, paste("{lines}\n{script(unwanted)}"), "Write Night to the plan?")
-    press(desk, "\u{3}", "Night isn't confirmed")
+    pasted = paste("{lines}\n{script(unwanted)}")
+    if piped.stdout.ends_with("{stopped}\n") {
+      press(desk, pasted, "{stopped}\ndesk>")
+    } else {
+      press(desk, pasted, "Write Night to the plan?")
+      press(desk, "\u{3}", "Night isn't confirmed")
+    }
+
     desk.type_text("quit\r")
     expect desk.wait_for_exit(5s) == 0
     expect outcome("week", desk.stdout()) == outcome("piped", piped.stdout)
