@@ -1,8 +1,8 @@
 // These tests run the real main on a simulated machine.
 import extra/tui
 import server/scenarios {
-  CommandResult, HostProcess, becomes_true, check_concurrent, read_file, run_command, start_command,
-  write_file,
+  CommandResult, HostProcess, becomes_true, check_concurrent, main_host, read_file, run_command,
+  start_command, write_file,
 }
 import ./samples { network_text, start_night }
 
@@ -908,4 +908,102 @@ test "nothing in a paste touches the open booking once its `possession` has been
     expect desk.wait_for_exit(5s) == 0
     desk.stdout()
   }))
+}
+
+// Pipes in the lines, and waits for the desk to have printed this last.
+fn send(desk: HostProcess, lines: Str, ending: Str) {
+  desk.type_text("{lines}\n")
+  _ = becomes_true(5s, () => desk.stdout().ends_with("{ending}\n"))
+  expect desk.stdout().ends_with("{ending}\n")
+}
+
+const monday_question = "Write Monday to the plan? [y/N]"
+
+// Opens a desk and books Monday there. The result's second part is the line that comes next, which
+// is `confirm`, or the yes if the question has been asked.
+fn desk_with_monday(is_asked: Bool) -> (HostProcess, Text) {
+  write_file("week/network.txt", main_lines())
+  desk = start_command("week")
+  send(desk, book_monday.join("\n"), monday_with_relay)
+  if is_asked { send(desk, "confirm", monday_question) }
+  (desk, if is_asked { "yes" } else { "confirm" })
+}
+
+test "an open desk doesn't confirm a booking that no longer fits the network file" with scenarios {
+  with_week(() => {
+    (desk, next) = desk_with_monday(each(false, true))
+    (changed, why) = each(
+      (
+        main_lines("440y"),
+        "the protection distance is now 440y, and Relay is nearer than that to a limit",
+      ),
+      (
+        main_lines(down_end: "11m79ch"),
+        `its limit at 12m00ch is now beyond the end of "Down Main"`,
+      ),
+      (main_lines().replace("Down Main", "Down Fast"), `the network no longer has "Down Main"`),
+    )
+    write_file("week/network.txt", changed)
+    send(desk, next, "Rejected: {why}")
+    expect read_file("week/plan.json") is none
+
+    write_file("week/network.txt", main_lines())
+    send(desk, "confirm\nyes", "Monday is in the plan")
+  })
+}
+
+test "a booking that still fits is written with the file's current distance" with scenarios {
+  with_week(() => {
+    (desk, next) = desk_with_monday(each(false, true))
+    write_file("week/network.txt", main_lines("110y"))
+    send(desk, if next == "yes" { "yes" } else { "confirm\nyes" }, "Monday is in the plan")
+    expect type_lines(["plan Monday"], "week --desk other").stdout
+      .contains("protection distance 110y")
+  })
+}
+
+test "the desk works from the network that `confirm` read, whatever the answer" with scenarios {
+  with_week(() => {
+    (desk, _) = desk_with_monday(false)
+    write_file("week/network.txt", main_lines("110y").replace("Cotes", "Dishley"))
+    send(desk, "confirm\nno", "Monday isn't confirmed, and is still open")
+    expect read_file("week/desks/main/booking.json") is some(kept)
+      and kept.contains(`"protection": 110`)
+    send(desk, "worksite Fence 11m Dishley-1m5ch", "110y  440y (Relay)  -")
+
+    write_file("week/network.txt", main_lines("440y"))
+    send(desk, "confirm", "nearer than that to a limit")
+    send(desk, "worksite X 10m60ch 10m61ch\nremove worksite Relay", "Removed worksite Relay")
+    send(desk, "worksite Y 10m19ch 10m20ch", "and the protection distance is 440y")
+  })
+}
+
+test "`confirm` is rejected if the desk couldn't open with the network file" with scenarios {
+  with_week(() => {
+    (desk, next) = desk_with_monday(each(false, true))
+    expect type_lines(confirm_tuesday, "week --desk other").exit_code == 0
+    saved = read_file("week/plan.json")
+
+    raised = main_lines("440y")
+    damaged: List<u8>? = each(
+      some(concat([raised, "line A"])),
+      some(concat([raised.replace("Up Main", "Up Fast")])),
+      some(concat([raised, [u8(0xff)]])),
+      none,
+    )
+    if damaged is some(bytes) {
+      write_file("week/network.txt", bytes)
+    } else {
+      main_host().edit_disk(disk => _ = disk.files.swap_remove("week/network.txt"))
+    }
+
+    refused = run_command("week --desk other")
+    expect refused.exit_code == 2
+    send(desk, next, "Rejected: {refused.stderr.trim_prefix("desk: ").trim_end()}")
+    expect read_file("week/plan.json") == saved
+
+    // The desk still has the old distance, and still knows Up Main.
+    send(desk, "worksite Fence 11m 11m70ch", "220y  440y (Relay)  -")
+    send(desk, "possession P um?", `"Up Main"`)
+  })
 }
