@@ -256,7 +256,7 @@ pub fn Desk.ready_booking(self) -> Booking {
 }
 
 // The booking has this line's protection distance, and has no limit or worksite beyond its ends.
-spec fn fits_line(booking: Booking, line: Line) -> Bool {
+pub spec fn fits_line(booking: Booking, line: Line) -> Bool {
   line.name == booking.possession.line
     and line.protection == booking.possession.protection
     and is_on(line, booking.possession.limits.stretch())

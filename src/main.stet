@@ -20,6 +20,13 @@ claim before Folder.add_to_plan(_, confirmed, _) inside Session.confirm {
   last Desk.ready_booking returned ready and identical(ready, confirmed)
 }
 
+// It fits the network file, as that was read after the yes.
+claim before Folder.add_to_plan(_, confirmed, _) inside Session.confirm {
+  (after Keyboard.agrees(_, _) returned true { folder.read_network returned _ })
+    and last folder.read_network returned current
+    and any line in current.lines { desk.fits_line(confirmed, line) }
+}
+
 claim never uses files except [
   files.read,
   Folder.open,
