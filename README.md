@@ -52,6 +52,8 @@ That rejects Fence, which is 100 yards from a limit, and writes this to the plan
 
 A place is a marker, a mileage in miles, chains and yards (`12m34ch5y`), or a marker with an offset (`Quarry-5ch`). Note that `m` is miles. Put double quotes around a name with spaces.
 
+The network file is read when the desk opens. `confirm` reads it again, before it asks and after the yes, and the desk works from that version afterwards. A booking that no longer fits is rejected, and stays open. If the desk couldn't open with the file, `confirm` is rejected, and the desk keeps the network that it had.
+
 If a `possession` line is rejected while a booking is open, or the line after `confirm` is rejected as an answer, a pipe prints `Stopped: the rest of the input wasn't run` and ends. In a paste, such a `possession` drops the remaining lines, and the prompt returns. After any other rejection the desk carries on.
 
 The exit code is 1 if a piped line was rejected, 2 if the options or the folder's files can't be used, and otherwise 0.
@@ -62,7 +64,7 @@ These hold for a booking or a plan in memory, once a line has been read into nam
 
 **Worksites**
 - Every worksite in a booking is inside its possession and at least the booking's protection distance from each limit, and no two overlap.
-- A new worksite also keeps the distance that the network file gave when the desk opened. One that meets these rules and has an unused name is accepted, unless the trains that are sent to it are unknown or have no entry order.
+- A new worksite also keeps the distance that the network gives, as the desk last read it. One that meets these rules and has an unused name is accepted, unless the trains that are sent to it are unknown or have no entry order.
 - A worksite's distance to each limit is measured from its nearer end. Its neighbors are the nearest worksites on each side, with the yards between them. Printing those numbers is only tested.
 
 **Trains**
@@ -70,7 +72,7 @@ These hold for a booking or a plan in memory, once a line has been read into nam
 - A new train, or any number of trains that are sent to a new worksite, are refused a place in the order only when no order of all the trains would be safe.
 
 **Changes**
-- A rejected line leaves the booking exactly as it was.
+- A rejected line leaves the booking exactly as it was, except that a rejected `confirm` may give it a new protection distance.
 - Adding or removing a worksite or a train, or taking on a new protection distance, changes nothing else in the booking, except that trains which are sent to a new worksite gain it, and the entry order is worked out again.
 - What's removed is the worksite or train that was named. A train can always be removed, and so can a worksite where no train works.
 - A train's worksites are always in its booking. In the plan, a reused worksite always leads to a worksite on the same track.
@@ -78,20 +80,20 @@ These hold for a booking or a plan in memory, once a line has been read into nam
 **The plan**
 - No two possessions in the plan share track on a line of the same name at the same time, and adding one to the plan changes none of the others.
 - The plan accepts a booking exactly when its name and its track are free, and the plan has the worksites that it reuses.
-- What's sent to the plan is the open booking, with its line's protection distance, and with no limit or worksite beyond the line's ends. The line is as the network file gave it when the desk opened.
+- What's sent to the plan is the open booking, with its line's protection distance, and with no limit or worksite beyond the line's ends. The line is as the network file gave it when it was read after the yes.
 - It's sent only after the desk has taken an answer as a yes. `confirm` clears the booking only once the plan has been written.
 
 ## What's checked as it runs
 
 - Whenever the plan or a kept booking is read, it's checked for worksites that are too near a limit or overlap, for an unsafe entry order, and for a train whose worksite is missing. The plan is also checked for track that's booked twice, and for reused worksites that lead nowhere. The desk stops if one fails, and leaves the file alone. Names that have been edited by hand aren't checked for repeats, and a repeated name finds only the first.
-- When the desk opens, and again as it writes the plan, it checks that it knows every line that the plan uses.
+- Whenever the desk reads the network file, and again as it writes the plan, it checks that it knows every line that the plan uses.
 
 ## What's only tested
 
 - Turning what you type into commands, mileages, moments in time, names and a yes or no, and reading the network file. That includes which hours fall on the next day.
 - Asking for that yes, that a paste does what the same lines do in a pipe, and that either stops before it touches a booking that its `possession` found open.
 - That names are unique, how they complete, that Tab sees what any desk has just confirmed, and the orders as they're printed. The printed distances are compared with generated layouts.
-- That a kept booking takes on its line's new protection distance as soon as it can.
+- That an open booking takes on its line's new protection distance as soon as it can, and that the desk goes on with the network that `confirm` read, or with the one it had if the file can't be used.
 - The desk as a whole, against a model that walks the track and tries every order of the trains, and two desks with their plan, against a list of the miles and hours that are taken.
 - Saving: that the files hold what was in memory, that a booking survives a kill, a power cut or a failing disk, that a rejection leaves its file as it was, and that desks which confirm at once neither lose a booking nor double-book.
 - Size: 20 lines of 1,000 markers, 500 worksites and 500 trains in a possession, and 200 possessions.

@@ -41,6 +41,12 @@ pub fn Desk.resume(edit self, kept: Booking) -> Text {
   message
 }
 
+// Goes by this version of the network from now on.
+pub fn Desk.use_network(edit self, take current: Network) {
+  @network = current
+  @update_protection()
+}
+
 fn Desk.line_of(self, possession: Possession) -> read Line {
   claim succeeds == any line in @network.lines { line.name == possession.line }
 

@@ -6,17 +6,20 @@ import extra/prompt
 import ./booking { Booking }
 import ./network { Network }
 import ./plan { Plan }
+import ./words { quote }
 
 const max_history_lines = 10_000
 
 // A file can be read, but what's in it can't be used. The desk never writes over such a file.
 pub data Damaged { file: Text, reason: Text }
 
+pub fn Damaged.message(self) -> Text { "{@file}: {@reason}" }
+
 pub data DeskInUse {}
 
 // The two lists of bytes are what the files held when they were last read or written.
 pub unique type Folder {
-  path: Path,
+  pub readonly path: Path,
   desk_path: Path,
   _desk_lock: io.Lock,
   plan_bytes: List<u8>? = none,
@@ -32,9 +35,19 @@ pub fn Folder.open(path: Path, desk_name: Str) -> Folder {
   Folder { path, desk_path, _desk_lock: lock }
 }
 
-pub fn read_network(path: Path) -> Network {
+// A large network is slow to parse, so `known` is used again if the file's text is the same.
+pub fn read_network(path: Path, known: read Network? = none) -> Network {
+  claim if succeeds { last io.read_text returned text and result.source == text }
+
   text = io.read_text("{path}/network.txt")
+  if known is some(same) and same.source == text { return same }
   network.parse(text) catch e { fail Damaged { file: "network.txt", reason: e.reason } }
+}
+
+pub fn check_network_covers(network: Network, plan: Plan) {
+  if plan.unknown_line(network) is some(line) {
+    fail Damaged { file: "network.txt", reason: "it lacks {quote(line)}, which the plan uses" }
+  }
 }
 
 // Brings `plan` up to date with what any desk has confirmed since the last call.

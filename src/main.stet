@@ -2,6 +2,7 @@
 import cli
 import io
 import system
+import ./booking { Booking }
 import ./commands { Verb }
 import ./completion
 import ./desk { Desk }
@@ -55,9 +56,7 @@ fn Session.open(options: Options) -> Session {
   var desk = Desk { network: folder.read_network(options.folder.path()) }
   var week = Folder.open(options.folder.path(), options.desk)
   week.refresh(edit desk.plan)
-  if desk.plan.unknown_line(desk.network) is some(line) {
-    fail Damaged { file: "network.txt", reason: "it lacks {quote(line)}, which the plan uses" }
-  }
+  folder.check_network_covers(desk.network, desk.plan)
 
   is_at_terminal = Terminal.is_terminal(:input)
   keyboard = if is_at_terminal { Keyboard.with_editor(week.history()) } else { Keyboard.plain() }
@@ -130,22 +129,47 @@ fn Session.answer(edit self, typed: [u8]) {
 
 fn Session.confirm(edit self) {
   // The booking leaves the desk only once it's in the plan, and a yes is never ignored.
-  claim identical(@desk.booking, old @desk.booking) or Folder.add_to_plan returned _
-  claim before Folder.keep_booking(_, _) { Folder.add_to_plan returned _ }
+  claim has_same_work(@desk.booking, old @desk.booking) or Folder.add_to_plan returned _
+  claim before Folder.keep_booking(_, kept) {
+    has_same_work(kept, old @desk.booking) or Folder.add_to_plan returned _
+  }
+
   claim if succeeds {
     after Keyboard.agrees(_, _) returned true { Folder.add_to_plan returned _ }
   }
 
-  ready = @desk.ready_booking()
-  name = quote(ready.possession.name)
-  Console.print(report.booking_text(ready, @desk.plan))
+  name = quote(@desk.open_booking().possession.name)
+  Console.print(report.booking_text(@recheck_booking(), @desk.plan))
   if not @keyboard.agrees("Write {name} to the plan?") {
     return Console.print("{name} isn't confirmed, and is still open")
   }
 
+  // The planner may have taken a long time to answer.
+  ready = @recheck_booking()
   @folder.add_to_plan(ready, @desk.network)
   @desk.booking = none
   @say("{name} is in the plan")
+}
+
+// Nothing has changed but the protection distance.
+spec fn has_same_work(now: Booking?, before: Booking?) -> Bool {
+  if before is some(was) { now is some(open) and open.same_work_as(was) } else { now is none }
+}
+
+// Reads the plan and the network file again, and returns the open booking if it still fits them.
+fn Session.recheck_booking(edit self) -> Booking {
+  @folder.refresh(edit @desk.plan)
+  {
+    current = folder.read_network(@folder.path, @desk.network)
+    folder.check_network_covers(current, @desk.plan)
+    @desk.use_network(current)
+  } catch e {
+    fail Rejection { reason: if e is Damaged(damaged) { damaged.message() } else { "{e}" } }
+  }
+
+  // After a crash, the kept booking is known to be in the plan only if it has the same distance.
+  @folder.keep_booking(@desk.booking)
+  @desk.ready_booking()
 }
 
 fn run(options: Options) -> u8 {
@@ -160,7 +184,7 @@ fn main() -> u8 {
   options = cli.read<Options>("desk") catch e { return cli.report(e) }
   run(options) catch e {
     message = match e {
-      Damaged(damaged) => "{damaged.file}: {damaged.reason}"
+      Damaged(damaged) => damaged.message()
       DeskInUse(_) => "the desk {quote(options.desk)} is in use; open another with --desk NAME"
       else => "{e}"
     }

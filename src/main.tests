@@ -154,10 +154,7 @@ test "a line that's renamed while a desk is open can't be booked under both name
 
     slow.type_text("{afterward}quit\n")
     expect slow.wait_for_exit(5s) == 1
-    expect slow.stdout().ends_with(
-      "{prompt}Rejected: the plan now uses \"Down Fast\", which wasn't in the network "
-        + "when this desk opened; quit and open the desk again\n"
-    )
+    expect slow.stdout().ends_with("{prompt}Rejected: the network no longer has \"Down Main\"\n")
     expect read_file("week/plan.json") == saved
   })
 }
@@ -1005,5 +1002,22 @@ test "`confirm` is rejected if the desk couldn't open with the network file" wit
     // The desk still has the old distance, and still knows Up Main.
     send(desk, "worksite Fence 11m 11m70ch", "220y  440y (Relay)  -")
     send(desk, "possession P um?", `"Up Main"`)
+  })
+}
+
+test "whatever fails after a yes at a new distance, the booking is either open or in the plan"
+    with scenarios {
+  with_week(() => {
+    (desk, _) = desk_with_monday(true)
+    write_file("week/network.txt", main_lines("110y"))
+    simulate(() => {
+      desk.type_text("yes\nquit\n")
+      _ = desk.wait_for_exit(60s)
+    })
+
+    next = type_lines(["confirm", "y"]).stdout
+    expect next.ends_with("[y/N]\nMonday is in the plan\n")
+      == next.starts_with("Monday is still open")
+    expect type_lines(["plan Monday"]).stdout.contains("protection distance 110y")
   })
 }

@@ -6,10 +6,12 @@ import ./words { Rejection }
 
 pub data Marker { name: Text, position: Yards }
 pub data Line { name: Text, protection: Yards, markers: List<Marker> = [] }
-pub type Network { pub readonly lines: List<Line> = [] }
+
+// `source` is the text that the lines were read from.
+pub type Network { pub readonly source: Text, pub readonly lines: List<Line> = [] }
 
 pub fn parse(text: Str) -> Network {
-  var network = Network {}
+  var network = Network { source: text }
   for index, row in text.trim_prefix("\u{feff}").lines() {
     network.add_row(words.split(row)) catch e {
       fail Rejection { reason: "line {index + 1}: {e.reason}" }

@@ -72,8 +72,8 @@ pub fn Plan.unknown_line(self, network: Network) -> Text? {
 pub fn Plan.check_lines_known(self, network: Network) {
   if @unknown_line(network) is some(line) {
     fail Rejection {
-      reason: "the plan now uses {quote(line)}, which wasn't in the network when this desk opened; "
-        + "quit and open the desk again",
+      reason: "the plan now uses {quote(line)}, which wasn't in the network when it was last read; "
+        + "confirm again",
     }
   }
 }
