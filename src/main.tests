@@ -1021,3 +1021,49 @@ test "whatever fails after a yes at a new distance, the booking is either open o
     expect type_lines(["plan Monday"]).stdout.contains("protection distance 110y")
   })
 }
+
+const monday_warning = "Warning: Monday no longer fits the network: "
+  + "the protection distance is now 440y, and Relay is nearer than that to a limit\n"
+
+const sunday_warning = "Warning: Sunday no longer fits the network: "
+  + "its limit at 13m00ch is now beyond the end of \"Down Main\"\n"
+
+test "the plan warns of each possession that no longer fits the network" with scenarios {
+  with_week(() => {
+    write_file("week/network.txt", main_lines())
+    _ = type_lines(book_monday + ["confirm", "yes"] + confirm_sunday)
+    saved = read_file("week/plan.json")
+
+    (changed, sunday, monday) = each(
+      (main_lines("440y"), "", monday_warning[..]),
+      (main_lines("440y", "12m79ch"), sunday_warning[..], monday_warning[..]),
+      (main_lines("110y"), "", ""),
+    )
+    write_file("week/network.txt", changed)
+    expect type_lines(["plan", "plan Monday", "plan Sunday"]) == CommandResult {
+      stdout: "{sunday_and_monday}\n{sunday}{monday}"
+        + "{monday_with_relay}\nNo trains\n{monday}"
+        + "{sunday_with_fence}\nNo trains\n{sunday}",
+    }
+
+    expect read_file("week/plan.json") == saved
+  })
+}
+
+test "the plan's warnings go by the network as this desk last read it" with scenarios {
+  with_week(() => {
+    (desk, _) = desk_with_monday(true)
+    send(desk, "yes", "Monday is in the plan")
+    write_file("week/network.txt", "{main_lines("440y")}line Loop 1y\nmarker A 0m\nmarker B 1m")
+    lines: [Str] = [`possession "Late Shift" Loop A B 2027-01-12 23:00 05:30`, "confirm", "yes"]
+    expect type_lines(lines, "week --desk other").exit_code == 0
+    send(
+      desk,
+      "plan",
+      "next day\nWarning: \"Late Shift\" no longer fits the network: the network no longer has Loop",
+    )
+
+    send(desk, confirm_tuesday.join("\n"), "Tuesday is in the plan")
+    send(desk, "plan", "Drains\n{monday_warning.trim_end()}")
+  })
+}
