@@ -9,7 +9,6 @@
 - **What is the required protection distance?** The spec gives no figure, so each line has its own in the network file, and a planner can't change it at the desk.
 - **May worksites touch end to end?** Taken as yes. The spec asks for no gap between them.
 - **May two possessions hold the same track at the same time?** The spec doesn't say. Taken as no, which is the safer answer.
-- **What if the network file changes under a confirmed possession?** The spec doesn't say. Taken as no change: the possession stays in the plan with no warning, even if its line is now shorter or needs a longer protection distance. The alternative is to mark such possessions in `plan`.
 - **Can a night be in two weeks' plans?** Each folder is taken to stand alone, so a Sunday night can be booked on the same track in both weeks' folders. The alternative is to hold each folder to its own dates, or to check its neighbors.
 - **Should a likely slip be refused?** Taken as no. A date in the past is accepted, and `10m85ch` is read as 11m05ch, though a confirmed possession can't be cancelled.
 - **Can an open booking's name, limits or hours be changed?** The spec has no such step, so no. If another desk takes its name or its track first, it has to be discarded and typed again.
@@ -24,6 +23,7 @@
 7. No track is handed over to two possessions at once.
 8. Once a script's `possession` is rejected, none of that script's later lines changes, confirms or discards the booking that was open.
 9. What's written to the plan fits the network file as it stands after the yes.
+10. A possession has a warning exactly when it doesn't fit the network.
 
 ## Other rules
 - Names are compared without regard to case, except a desk's. Only a whole name is accepted, and never a guess from part of one. A name can't contain a double quote or a control character.
@@ -41,6 +41,7 @@
 - An open booking shows its old protection distance until no worksite is nearer than the current one. A new worksite always has to keep the current one.
 - If the distance changes while the desk waits for a yes, and the booking still fits, it's written with the new distance and isn't shown again. With no booking open, `confirm` doesn't read the network file.
 - The desk doesn't open if the network file lacks a line that the plan uses, since a renamed line could be booked twice. For the same reason, `confirm` is rejected while the file lacks one.
+- If another desk books a line that this one hasn't read yet, that possession has a warning here until this desk reads the network file again.
 - In a paste, a yes or no on the line after `confirm` is its answer, as it is in a pipe. With any other line there, the desk waits for an answer and then carries on, but Ctrl-C at the question drops the rest of the paste.
 - A pipe that's stopped says so even at its last line. A paste says so only if it had more lines.
 - The list of rejections lasts for one session.

@@ -47,12 +47,12 @@ That rejects Fence, which is 100 yards from a limit, and writes this to the plan
 | `remove worksite NAME`, `remove train NAME` | Takes one out of the booking. |
 | `show`, `rejected` | Shows the booking, or what was rejected and why. |
 | `confirm`, `discard` | Writes the booking to the plan after a yes, or throws it away. |
-| `plan [POSSESSION]` | Lists the plan, or shows one possession. |
+| `plan [POSSESSION]` | Lists the plan, or shows one possession. It ends with a warning for each that no longer fits the network. |
 | `help`, `quit` | Lists the commands, or leaves the desk. |
 
 A place is a marker, a mileage in miles, chains and yards (`12m34ch5y`), or a marker with an offset (`Quarry-5ch`). Note that `m` is miles. Put double quotes around a name with spaces.
 
-The network file is read when the desk opens. `confirm` reads it again, before it asks and after the yes, and the desk works from that version afterwards. A booking that no longer fits is rejected, and stays open. If the desk couldn't open with the file, `confirm` is rejected, and the desk keeps the network that it had.
+The network file is read when the desk opens. `confirm` reads it again, before it asks and after the yes, and the desk works from that version afterwards. A booking that no longer fits is rejected, and stays open. If the desk couldn't open with the file, `confirm` is rejected, and the desk keeps the network that it had. A confirmed possession that doesn't fit the network as last read stays in the plan unchanged. Its warning isn't a rejection.
 
 If a `possession` line is rejected while a booking is open, or the line after `confirm` is rejected as an answer, a pipe prints `Stopped: the rest of the input wasn't run` and ends. In a paste, such a `possession` drops the remaining lines, and the prompt returns. After any other rejection the desk carries on.
 
@@ -82,6 +82,7 @@ These hold for a booking or a plan in memory, once a line has been read into nam
 - The plan accepts a booking exactly when its name and its track are free, and the plan has the worksites that it reuses.
 - What's sent to the plan is the open booking, with its line's protection distance, and with no limit or worksite beyond the line's ends. The line is as the network file gave it when it was read after the yes.
 - It's sent only after the desk has taken an answer as a yes. `confirm` clears the booking only once the plan has been written.
+- The desk finds a warning for a possession exactly when its line is missing from the network as last read, a limit is beyond the line's ends, or a worksite is nearer to a limit than the line's protection distance. That `plan` prints each one, in order and with the right reason, is only tested.
 
 ## What's checked as it runs
 

@@ -63,7 +63,7 @@ fn Desk.update_protection(edit self) {
   @open_booking().set_protection(protection) catch _ {}
 }
 
-// The network file may have been changed while the booking was kept.
+// The network file may have been changed since the booking was made.
 fn Desk.fitted_to_network(self, take kept: Booking) -> Booking {
   line = @line_of(kept.possession)
 
@@ -120,8 +120,11 @@ pub fn Desk.run(edit self, line: Str) -> Reply {
     (:show, []) => :say(report.booking_text(@open_booking(), @plan))
     (:rejected, []) => :say(@rejected_text())
     (:confirm, []) => :confirm
-    (:plan, []) => :say(report.plan_text(@plan))
-    (:plan, [name]) => :say(report.booking_text(@plan.bookings.at(@plan.find(name)), @plan))
+    (:plan, []) => :say(@with_warnings(report.plan_text(@plan), @plan.by_start()))
+    (:plan, [name]) => {
+      booked = @plan.bookings.at(@plan.find(name))
+      :say(@with_warnings(report.booking_text(booked, @plan), [booked]))
+    }
     (:discard, []) => :say(@discard())
     (:help, []) => :say(commands.help())
     (:quit, []) => :quit
@@ -146,6 +149,28 @@ fn Desk.rejected_text(self) -> Text {
   }
 
   rows.join("\n")
+}
+
+fn Desk.with_warnings(self, text: Str, shown: [Booking]) -> Text {
+  var lines: List<Text> = [text]
+  lines.append(shown.filter_map(booked => @warning(booked)))
+  lines.join("\n")
+}
+
+fn Desk.warning(self, booked: Booking) -> Text? {
+  // There's no warning exactly when the network has the line, and the possession is safe on it.
+  claim (result is none)
+    == (@network.lines.first_where(line => line.name == booked.possession.line) is some(line)
+      and is_on(line, booked.possession.limits.stretch())
+      and every site in booked.worksites.values {
+        booked.possession.limits.clear_by(site.stretch, line.protection)
+      })
+
+  _ = @fitted_to_network(booked) catch problem {
+    return "Warning: {quote(booked.possession.name)} no longer fits the network: {problem.reason}"
+  }
+
+  none
 }
 
 pub fn Desk.open_booking(self) -> edit Booking fails Rejection {

@@ -44,6 +44,11 @@ pub fn Plan.possession_names(self) -> List<Text> {
   @bookings.values.map(booked => booked.possession.name)
 }
 
+// Returns the bookings in the order in which their possessions are taken.
+pub fn Plan.by_start(self) -> List<Booking> {
+  @bookings.values.sorted_by(booked => booked.possession.hours.start_ms())
+}
+
 pub fn Plan.find(self, name: Str) -> Id<Booking> {
   @bookings.id_at(names.find(@possession_names(), name, "confirmed possession"))
 }

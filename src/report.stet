@@ -76,12 +76,11 @@ pub fn train_text(booking: Booking, train: Train) -> Text {
   "{quote(train.name)} at {sites.join(" and ")}"
 }
 
-// Lists the possessions in the order in which they're taken.
 pub fn plan_text(plan: Plan) -> Text {
   if plan.bookings.size() == 0 { return "The plan is empty" }
 
   var rows: List<List<Text>> = [["Possession", "Line", "Mileage", "Hours", "Worksites"]]
-  for booked in plan.bookings.values.sorted_by(booked => booked.possession.hours.start_ms()) {
+  for booked in plan.by_start() {
     rows.push([
       booked.possession.name,
       booked.possession.line,
