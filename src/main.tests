@@ -1067,3 +1067,49 @@ test "the plan's warnings go by the network as this desk last read it" with scen
     send(desk, "plan", "Drains\n{monday_warning.trim_end()}")
   })
 }
+
+test "a mileage or an offset with too many chains or yards is rejected" with scenarios {
+  with_week(() => {
+    write_file("week/network.txt", main_lines())
+    expect type_lines([
+      book_monday[0],
+      "worksite A 10m80ch 11m10ch",
+      "worksite A 10m20ch22y 10m30ch",
+      "worksite A 10m1760y 11m10ch",
+      "worksite A 10m85ch30y 11m10ch",
+      "worksite A Ashby+220y Cotes-1m85ch",
+      "worksite A Ashby+10ch22y 11m",
+      "worksite A 10m79ch21y Ashby+100ch",
+      "remove worksite A",
+      "worksite B 10m1759y Cotes-2200y",
+    ])
+      == CommandResult {
+        exit_code: 1,
+        stdout: """
+          {monday_heading}
+          Rejected: 10m80ch isn't a mileage: a mile has 80 chains
+          Rejected: 10m20ch22y isn't a mileage: a chain has 22 yards
+          Rejected: 10m1760y isn't a mileage: a mile has 1760 yards
+          Rejected: 10m85ch30y isn't a mileage: a mile has 80 chains
+          Rejected: 1m85ch isn't a mileage: a mile has 80 chains
+          Rejected: 10ch22y isn't a mileage: a chain has 22 yards
+          Worksite  Mileage                To entry  To far  To previous  To next
+          A         10m79ch21y to 11m20ch     1759y   1320y  -            -
+          Removed worksite A
+          Worksite  Mileage                To entry  To far  To previous  To next
+          B         10m79ch21y to 11m60ch     1759y    440y  -            -
+
+          """,
+      }
+  })
+}
+
+test "the desk doesn't open with such a slip in the network file" with scenarios {
+  with_week(() => {
+    write_file("week/network.txt", main_lines(down_end: "13m00ch\nmarker Barrow 11m92ch"))
+    expect type_lines(["plan"]) == CommandResult {
+      exit_code: 2,
+      stderr: "desk: network.txt: line 4: 11m92ch isn't a mileage: a mile has 80 chains\n",
+    }
+  })
+}
