@@ -70,3 +70,63 @@ test "a marker that's accepted is found by its name, however that's typed" (piec
     expect network.lines[0].locate(typed) == mileage.parse("7m7ch7y")
   }
 }
+
+// A count is just under, at or just over one of these, which have a unit's limit among them.
+data Count { near: Round, by: Nudge }
+type Nudge = Int where -1 <= it <= 1
+
+table Round | value: Int {
+  one       | 1
+  chain     | 22
+  mile      | 80
+  long_mile | 1760
+}
+
+data Typed { miles: Count?, chains: Count?, yards: Count? }
+  where miles is not none or chains is not none or yards is not none
+
+fn number(count: Count?) -> Int { count.map(it => it.near.value + it.by) else 0 }
+
+fn Typed.text(self) -> Text {
+  [(@miles, "m"), (@chains, "ch"), (@yards, "y")]
+    .filter_map(((count, unit)) => count.map(_ => "{number(count)}{unit}"))
+    .join("")
+}
+
+fn Typed.slip(self) -> Str? {
+  if @miles is not none and number(@chains) >= 80 { return "a mile has 80 chains" }
+  if @chains is not none and number(@yards) >= 22 { return "a chain has 22 yards" }
+  if @miles is not none and @chains is none and number(@yards) >= 1760 {
+    return "a mile has 1760 yards"
+  }
+
+  none
+}
+
+// Everywhere that a mileage or a distance can be written.
+type Use = place | forward | backward | marker | protection
+
+fn Use.read(self, text: Str) -> Int {
+  rows = "line L 1y\nmarker Start 0m\nmarker End 2000m"
+  match self {
+    :place => parse(rows).lines[0].locate(text)
+    :forward => parse(rows).lines[0].locate("Start+{text}")
+    :backward => 2000 * 1760 - parse(rows).lines[0].locate("End-{text}")
+    :marker => parse("{rows}\nmarker M {text}").lines[0].locate("M")
+    :protection => parse("{rows}\nline K {text}\nmarker A 0m\nmarker B 1m").lines[1].protection
+  }
+}
+
+test "wherever a mileage is written, no unit is carried into the one before it" (typed: Typed) {
+  use = each(Use.all)
+  text = typed.text()
+  yards = number(typed.miles) * 1760 + number(typed.chains) * 22 + number(typed.yards)
+  row = if use is :marker | :protection { "line 4: " } else { "" }
+  if typed.slip() is some(why) {
+    expect use.read(text) fails Rejection { reason: "{row}{text} isn't a mileage: {why}" }
+  } else if use is :protection and yards == 0 {
+    expect use.read(text) fails Rejection { reason: "{row}the protection distance can't be zero" }
+  } else {
+    expect use.read(text) == yards
+  }
+}
