@@ -10,7 +10,7 @@
 - **May worksites touch end to end?** Taken as yes. The spec asks for no gap between them.
 - **May two possessions hold the same track at the same time?** The spec doesn't say. Taken as no, which is the safer answer.
 - **Can a night be in two weeks' plans?** Each folder is taken to stand alone, so a Sunday night can be booked on the same track in both weeks' folders. The alternative is to hold each folder to its own dates, or to check its neighbors.
-- **Should a likely slip be refused?** Taken as no. A date in the past is accepted, and `10m85ch` is read as 11m05ch, though a confirmed possession can't be cancelled.
+- **Should a likely slip be refused?** Taken as no. A date in the past is accepted, though a confirmed possession can't be cancelled.
 - **Can an open booking's name, limits or hours be changed?** The spec has no such step, so no. If another desk takes its name or its track first, it has to be discarded and typed again.
 
 ## Rules that must always hold
@@ -28,7 +28,7 @@
 ## Other rules
 - Names are compared without regard to case, except a desk's. Only a whole name is accepted, and never a guess from part of one. A name can't contain a double quote or a control character.
 - A possession's name is unique in the plan. A worksite's or a train's is unique in its possession.
-- A marker's name can't read as a mileage in any case, so a network file with a marker called `10m` or `10M` is refused.
+- A marker's name can't read as a mileage in any case, even a mistyped one, so a network file with a marker called `10m`, `10M` or `10m85ch` is refused.
 - A line runs from its lowest marker to its highest, and every place has to be on it. No mileage is above 100,000 miles.
 - Hours are by the wall clock, with no time zone. An end that's earlier than the start is on the next day, and one that equals the start is rejected.
 - Possessions may meet end to end, in mileage or in time.

@@ -50,7 +50,7 @@ That rejects Fence, which is 100 yards from a limit, and writes this to the plan
 | `plan [POSSESSION]` | Lists the plan, or shows one possession. It ends with a warning for each that no longer fits the network. |
 | `help`, `quit` | Lists the commands, or leaves the desk. |
 
-A place is a marker, a mileage in miles, chains and yards (`12m34ch5y`), or a marker with an offset (`Quarry-5ch`). Note that `m` is miles. Put double quotes around a name with spaces.
+A place is a marker, a mileage in miles, chains and yards (`12m34ch5y`), or a marker with an offset (`Quarry-5ch`). Note that `m` is miles. A later unit can't add up to a whole one of the unit before it, so `100ch` is good, but `10m80ch`, `10ch22y` and `10m1760y` are rejected, here and in the network file. Put double quotes around a name with spaces.
 
 The network file is read when the desk opens. `confirm` reads it again, before it asks and after the yes, and the desk works from that version afterwards. A booking that no longer fits is rejected, and stays open. If the desk couldn't open with the file, `confirm` is rejected, and the desk keeps the network that it had. A confirmed possession that doesn't fit the network as last read stays in the plan unchanged. Its warning isn't a rejection.
 

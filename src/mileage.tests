@@ -9,6 +9,11 @@ test "anything else isn't a mileage" {
   expect parse(each("100000m1y", "9223372036854775807m", "99999999999999999999y")) is none
 }
 
+test "a slip is reported however large its numbers are" {
+  text = each("100000m80ch", "99999999999999999999m80ch", "1m99999999999999999999ch")
+  expect parse(text) fails Rejection { reason: "{text} isn't a mileage: a mile has 80 chains" }
+}
+
 test "a position is written in miles and chains" {
   expect format(0) == "0m00ch" and format(1759) == "0m79ch21y" and format(21_868) == "12m34ch"
 }

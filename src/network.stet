@@ -44,8 +44,10 @@ fn Network.add_row(edit self, row: [Text]) {
       edit line = @lines.last() else fail Rejection { reason: "a marker has to follow its line" }
       names.check_unused(line.marker_names(), name, "marker")
 
-      // A name may be typed in any case, so 10M is as much a mileage as 10m is.
-      if mileage.parse(unicode.name_key(name)) is not none {
+      // A name may be typed in any case, so 10M is as much a mileage as 10m is. One such as
+      // 10m85ch would be rejected as a slip whenever it was typed.
+      is_like_mileage = (mileage.parse(unicode.name_key(name)) is not none) catch _ { true }
+      if is_like_mileage {
         fail Rejection { reason: "the name {name} would be mistaken for a mileage" }
       }
 

@@ -20,6 +20,12 @@ test "a place is a marker, a mileage or a marker with an offset" {
   expect line.locate("Post+1y") == 2640 and line.locate("Post+1y-1y") == 2639
 }
 
+test "a name that only has a mistyped mileage in it is still a name" {
+  name = each("Post+1m85ch", "Post-1m85ch", "1m85ch Post")
+  line = parse("{sample}\nmarker \"{name}\" 1m1y").lines[0]
+  expect line.locate(name) == 1761 and line.locate("{name}-1y") == 1760
+}
+
 test "a place has to be on the line" {
   line = parse(sample).lines[0]
   place = each("Stoke-on-Sea+1y", "Stoke-on-Sea-100000m", "79ch", "2m1y")
@@ -42,6 +48,7 @@ test "a mistake in the file is reported" {
     ("line A 1y\nmarker B 1m\nmarker b 2m", "line 3: there's already a marker called B"),
     ("line A 1y\nmarker 2m 1m", "line 2: the name 2m would be mistaken for a mileage"),
     ("line A 1y\nmarker 10M 10m2ch", "line 2: the name 10M would be mistaken for a mileage"),
+    ("line A 1y\nmarker 1m85ch 1m", "line 2: the name 1m85ch would be mistaken for a mileage"),
   )
   expect parse(text) fails Rejection { reason }
 }
