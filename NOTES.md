@@ -3,15 +3,6 @@
 ## Open questions about the spec
 - **Should a misspelled `possession` stop a script too?** Taken as no, since other rejections carry on. So after `posession ...`, a script's worksites still go into the booking that's open, and its `confirm` and `yes` write it. The alternative is to stop at any unknown command while a booking is open.
 - **What is a paste at a terminal that doesn't mark one,** such as `TERM=dumb`? It's taken as lines that are typed one at a time, so it isn't stopped. Pipe a script in there instead.
-- **Who states the entry order?** Taken to be the desk, since it "shows the order in which the trains must enter". The planner says where each train works, and the desk finds the order or rejects the change.
-- **Can a train work at several worksites?** Taken as yes, and it then occupies them all for the night. With one worksite each, there would always be an order.
-- **Can two trains share a worksite?** Taken as yes: the later one stops in it, behind the earlier one, and so doesn't pass through it. Lengths of trains aren't known, so nothing checks that they fit.
-- **What is the required protection distance?** The spec gives no figure, so each line has its own in the network file, and a planner can't change it at the desk.
-- **May worksites touch end to end?** Taken as yes. The spec asks for no gap between them.
-- **May two possessions hold the same track at the same time?** The spec doesn't say. Taken as no, which is the safer answer.
-- **Can a night be in two weeks' plans?** Each folder is taken to stand alone, so a Sunday night can be booked on the same track in both weeks' folders. The alternative is to hold each folder to its own dates, or to check its neighbors.
-- **Should a likely slip be refused?** Taken as no. A date in the past is accepted, though a confirmed possession can't be cancelled.
-- **Can an open booking's name, limits or hours be changed?** The spec has no such step, so no. If another desk takes its name or its track first, it has to be discarded and typed again.
 
 ## Rules that must always hold
 1. Every worksite lies inside its possession, and at least the protection distance from each limit.
@@ -29,12 +20,15 @@
 - Names are compared without regard to case, except a desk's. Only a whole name is accepted, and never a guess from part of one. A name can't contain a double quote or a control character.
 - A possession's name is unique in the plan. A worksite's or a train's is unique in its possession.
 - A marker's name can't read as a mileage in any case, even a mistyped one, so a network file with a marker called `10m`, `10M` or `10m85ch` is refused.
+- A planner can't change a line's protection distance at the desk.
 - A line runs from its lowest marker to its highest, and every place has to be on it. No mileage is above 100,000 miles.
 - Hours are by the wall clock, with no time zone. An end that's earlier than the start is on the next day, and one that equals the start is rejected.
-- Possessions may meet end to end, in mileage or in time.
-- A plan is whatever has been confirmed in its folder, and dates aren't held to one week. The folder's files can't be links to somewhere outside it.
+- Worksites may touch end to end. So may possessions, in mileage or in time.
+- A plan is whatever has been confirmed in its folder, and dates aren't held to one week. A date in the past is accepted. The folder's files can't be links to somewhere outside it.
 - An open booking reserves nothing. The first desk to confirm gets the track, and the other's booking is rejected and stays open.
+- An open booking's name, limits and hours are fixed. To change one, discard it and type it again.
 - A confirmed possession can't be changed or cancelled. Any possession that's booked after it may reuse its worksites, whatever its date.
+- A train may have several worksites, and then occupies them all for the night. Trains may share one: the later stops in it, behind the earlier, and nothing checks that they fit.
 - Trains whose order doesn't matter enter in the order in which they were added.
 - A booking needs no worksites or trains, and a worksite needs no train. A worksite can't be removed while a train works there.
 - A booking can't be confirmed while a limit is beyond the end of its line, or a worksite is nearer to a limit than the line's current protection distance.

@@ -10,6 +10,8 @@ A terminal desk for booking railway possessions. You name a possession, its limi
 
 The folder needs a `network.txt`, which lists each line with its protection distance and its mileage markers (see the example). The desk adds `plan.json`, and keeps your open booking and history under `desks/`, so you can quit and carry on later. Planners who share a folder each choose a desk, as in `tmp/main week --desk ann`.
 
+Each folder stands alone. Clashes are found only within a folder, so weeks that share a night belong in one.
+
 Tab completes line, marker, worksite and train names from a few of their letters, so `dm` becomes `"Down Main"`. Ending a line with `?` lists the names that fit there. Commands can also be piped in:
 
     tmp/main week <<'END'
