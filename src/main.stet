@@ -138,6 +138,9 @@ fn Session.confirm(edit self) {
     after Keyboard.agrees(_, _) returned true { Folder.add_to_plan returned _ }
   }
 
+  // It's checked twice, and what's written is still the work that the planner was asked about.
+  claim before Folder.add_to_plan(_, confirmed, _) { has_same_work(confirmed, old @desk.booking) }
+
   name = quote(@desk.open_booking().possession.name)
   Console.print(report.booking_text(@recheck_booking(), @desk.plan))
   if not @keyboard.agrees("Write {name} to the plan?") {
