@@ -34,3 +34,10 @@ for process in $desks; do wait "$process"; done
 
 echo plan | "$PROGRAM" week > out
 test "$(grep -c '^P[1-4]-' out)" = 200
+
+# A longer protection distance leaves all but the large one too near a limit.
+sed 's/ 220y$/ 221y/' week/network.txt > raised
+mv raised week/network.txt
+echo plan | "$PROGRAM" week > out
+test "$(grep -c '^Warning: P[1-4]-' out)" = 200
+test "$(grep -c '^Warning: ' out)" = 200
