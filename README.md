@@ -82,7 +82,7 @@ These hold for a booking or a plan in memory, once a line has been read into nam
 **The plan**
 - No two possessions in the plan share track on a line of the same name at the same time, and adding one to the plan changes none of the others.
 - The plan accepts a booking exactly when its name and its track are free, and the plan has the worksites that it reuses.
-- What's sent to the plan is the open booking, with its line's protection distance, and with no limit or worksite beyond the line's ends. The line is as the network file gave it when it was read after the yes.
+- What's sent to the plan is the open booking, with its line's protection distance, and with no limit or worksite beyond the line's ends. The line is as the network file gave it when it was read after the yes. Turning the file's text into lines, or keeping the last ones if the text is the same, is only tested.
 - It's sent only after the desk has taken an answer as a yes. `confirm` clears the booking only once the plan has been written.
 - The desk finds a warning for a possession exactly when its line is missing from the network as last read, a limit is beyond the line's ends, or a worksite is nearer to a limit than the line's protection distance. That `plan` prints each one, in order and with the right reason, is only tested.
 
@@ -98,5 +98,5 @@ These hold for a booking or a plan in memory, once a line has been read into nam
 - That names are unique, how they complete, that Tab sees what any desk has just confirmed, and the orders as they're printed. The printed distances are compared with generated layouts.
 - That an open booking takes on its line's new protection distance as soon as it can, and that the desk goes on with the network that `confirm` read, or with the one it had if the file can't be used.
 - The desk as a whole, against a model that walks the track and tries every order of the trains, and two desks with their plan, against a list of the miles and hours that are taken.
-- Saving: that the files hold what was in memory, that a booking survives a kill, a power cut or a failing disk, that a rejection leaves its file as it was, and that desks which confirm at once neither lose a booking nor double-book.
+- Saving: that the files hold what was in memory, that a booking survives a kill, a power cut or a failing disk, that a rejected worksite or train leaves its file as it was, and that desks which confirm at once neither lose a booking nor double-book.
 - Size: 20 lines of 1,000 markers, 500 worksites and 500 trains in a possession, and 200 possessions.
