@@ -92,7 +92,7 @@ fn Keyboard.agrees_at_terminal(edit self, question: Str) -> Bool {
   })
 }
 
-fn read_yes_or_no(answer: [u8]) -> Bool? {
+pub fn read_yes_or_no(answer: [u8]) -> Bool? {
   match answer.trim().lower_ascii().utf8_lossy() {
     "y" | "yes" => true
     "n" | "no" => false

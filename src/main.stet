@@ -3,7 +3,7 @@ import cli
 import io
 import system
 import ./booking { Booking }
-import ./commands { Verb }
+import ./commands
 import ./completion
 import ./desk { Desk }
 import ./folder { Damaged, DeskInUse, Folder }
@@ -84,7 +84,12 @@ fn Session.run(edit self) {
       match e {
         Rejection(rejection) => {
           Console.print(@desk.reject(text, rejection))
-          if @desk.booking is not none and Verb.possession.begins(text) { @stop_script() }
+
+          // A yes or no is left over whenever the line that would have asked for it is rejected.
+          is_stray_answer = keyboard.read_yes_or_no(line) is not none
+          if @desk.booking is not none and commands.may_open_booking(text) and not is_stray_answer {
+            @stop_script()
+          }
         }
         NotAnAnswer(_) => {
           rejection = Rejection { reason: "the line after `confirm` has to be yes or no" }

@@ -839,6 +839,8 @@ table Spelling | text: Str {
   capitals     | "POSSESSION"
   indented     | "  Possession"
   quoted       | "\"possession\""
+  misspelled   | "posession"
+  wordy_answer | "yes please"
 }
 
 table Operands | text: Str {
@@ -905,6 +907,14 @@ test "nothing in a paste touches the open booking once its `possession` has been
     expect desk.wait_for_exit(5s) == 0
     desk.stdout()
   }))
+}
+
+test "a pipe carries on after a stray yes or no, or a comment that can't be read" with scenarios {
+  with_week(() => {
+    stray = each(concat(["yes"]), concat([" Y"]), concat(["No "]), concat(["# caf", [u8(0xe9)]]))
+    ran = run_command("week", input: concat([start_night, "\n", stray, "\ndiscard"]))
+    expect ran.exit_code == 1 and ran.stdout.ends_with("Discarded Night\n")
+  })
 }
 
 // Pipes in the lines, and waits for the desk to have printed this last.
