@@ -52,6 +52,8 @@ pub data StillNeeded { by: Train }
 
 pub data Unprotected { site: Worksite }
 
+pub data LeftUnprotected { site: Worksite, refusal: WorksiteRefusal }
+
 pub type WorksiteRefusal =
   | outside_limits
   | too_close(limit: Yards, distance: Int)
@@ -281,6 +283,42 @@ pub fn Booking.set_protection(edit self, protection: Yards) {
   }
 
   @possession = changed
+}
+
+pub fn Booking.set_hours(edit self, hours: Hours) {
+  claim @possession == Possession { ..old @possession, hours }
+  claim identical(self, Booking { ..old self, possession: @possession })
+
+  @possession = Possession { ..@possession, hours }
+}
+
+// If several worksites would be left unprotected, this fails with the one at the lowest mileage.
+pub fn Booking.set_limits(edit self, limits: Limits, protection: Yards) {
+  claim succeeds
+    == every site in old @worksites.values { limits.clear_by(site.stretch, protection) }
+  claim if succeeds {
+    @possession == Possession { ..old @possession, limits, protection }
+  }
+
+  claim if succeeds { is_permutation(@trains, old @trains) }
+  claim identical(self, Booking { ..old self, possession: @possession, trains: @trains })
+  claim if fails { identical(self, old self) }
+
+  changed = Possession { ..@possession, limits, protection }
+  for site in @worksites.values.sorted_by(site => site.stretch.low) {
+    changed.check_protects(site.stretch) catch refusal { fail LeftUnprotected { site, refusal } }
+  }
+
+  // The trains are added again in their old order, which those whose order doesn't matter keep.
+  var moved = Booking { ..self, possession: changed, trains: [] }
+  for train in @trains {
+    // allow(slow-guard): a train has only a few worksites
+    moved.add_train(train) catch _ {
+      panic("trains with an order from one end have one from the other")
+    }
+  }
+
+  self = moved
 }
 
 // Harm: wherever a worker stands in a worksite, both limits are the protection distance away, on

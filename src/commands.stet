@@ -9,6 +9,8 @@ pub table Verb | operands: Str                        | summary: Str {
   reuse        | "POSSESSION WORKSITE [NEW-NAME]"     | "add a worksite that's in the plan"
   train        | "NAME WORKSITE..."                   | "add a train"
   remove       | "worksite|train NAME"                | "take one out of the booking"
+  limits       | "ENTRY FAR"                          | "change the booking's limits"
+  hours        | "DATE START END"                     | "change the booking's hours"
   show         | ""                                   | "show the booking"
   rejected     | ""                                   | "list what was rejected, and why"
   confirm      | ""                                   | "write the booking to the plan, after a yes"

@@ -37,7 +37,7 @@ fn names_after(desk: Desk, earlier: [Text]) -> List<Text> {
   match (verb, earlier[1..]) {
     (:possession, [_]) => desk.network.line_names()
     (:possession, [_, line] | [_, line, _]) => desk.network.line(line).marker_names()
-    (:worksite, [_] | [_, _]) =>
+    (:worksite, [_] | [_, _]) | (:limits, [] | [_]) =>
       desk.network.line(desk.open_booking().possession.line).marker_names()
     (:worksite, [_, _, _, ..]) => desk.open_booking().train_names()
     (:train, [_, ..]) => desk.open_booking().worksite_names()

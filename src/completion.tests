@@ -37,6 +37,9 @@ test "each word completes from the names that can go there" {
     ("remove ", "worksite train"),
     ("remove worksite b", "Bridge"),
     ("remove TRAIN ", "Crane"),
+    ("li", "limits"),
+    ("limits ", "Ashby Quarry"),
+    ("limits Ashby q", "Quarry"),
   )
   expect complete(busy_desk(), typed).choices.join(" ") == choices
 }

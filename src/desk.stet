@@ -117,6 +117,8 @@ pub fn Desk.run(edit self, line: Str) -> Reply {
       edits.remove_train(edit @open_booking(), name)
       :say("Removed train {quote(name)}")
     }
+    (:limits, [entry, far]) => :say(@change_limits(entry, far))
+    (:hours, [date, start, end]) => :say(@change_hours(date, start, end))
     (:show, []) => :say(report.booking_text(@open_booking(), @plan))
     (:rejected, []) => :say(@rejected_text())
     (:confirm, []) => :confirm
@@ -190,16 +192,10 @@ fn Desk.start_booking(
   }
 
   line = @network.line(line_name)
-  entry = line.locate(entry_place)
-  far = line.locate(far_place)
-  if entry == far {
-    fail Rejection { reason: "its two limits are at the same mileage" }
-  }
-
   possession = Possession {
     name,
     line: line.name,
-    limits: Limits { entry, far },
+    limits: locate_limits(line, entry_place, far_place),
     hours,
     protection: line.protection,
   }
@@ -207,6 +203,31 @@ fn Desk.start_booking(
   @plan.check_free(possession)
   @booking = Booking.new(possession)
   report.heading(possession)
+}
+
+fn locate_limits(line: Line, entry_place: Str, far_place: Str) -> Limits {
+  entry = line.locate(entry_place)
+  far = line.locate(far_place)
+  if entry == far {
+    fail Rejection { reason: "its two limits are at the same mileage" }
+  }
+
+  Limits { entry, far }
+}
+
+fn Desk.change_limits(edit self, entry_place: Str, far_place: Str) -> Text {
+  line = @line_of(@open_booking().possession)
+  limits = locate_limits(line, entry_place, far_place)
+  @plan.check_track_free(Possession { ..@open_booking().possession, limits })
+  edits.set_limits(edit @open_booking(), limits, line.protection)
+  report.booking_text(@open_booking(), @plan)
+}
+
+fn Desk.change_hours(edit self, date: Str, start: Str, end: Str) -> Text {
+  wanted = Possession { ..@open_booking().possession, hours: hours.parse(date, start, end) }
+  @plan.check_track_free(wanted)
+  @open_booking().set_hours(wanted.hours)
+  report.booking_text(@open_booking(), @plan)
 }
 
 fn Desk.add_worksite(edit self, name: Str, from: Str, to: Str, trains: [Text]) -> Text {

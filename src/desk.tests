@@ -56,7 +56,7 @@ test "one booking is open at a time" {
   desk.expect_rejected(start_night, "Night is still open; confirm or discard it")
   expect desk.run("discard") == :say("Discarded Night")
   desk.expect_rejected(
-    each("show", "discard", "worksite A 11m 12m"),
+    each("show", "discard", "worksite A 11m 12m", "limits 10m 12m", "hours 2027-01-11 01:00 02:00"),
     "no booking is open; start one with `possession`",
   )
   desk.expect_rejected(
@@ -218,5 +218,77 @@ test "a kept booking takes on the new distance once its last worksite that's too
   _ = desk.run("remove worksite A")
   expect desk.open_booking().possession.protection == 220
   _ = desk.run("remove worksite B")
+  expect desk.open_booking().possession.protection == 441
+}
+
+test "new limits from the other end reorder the trains, except those that share a worksite" {
+  var desk = desk_with_trains()
+  _ = desk.run("train Hopper Middle")
+  expect desk.run("limits Dishley Ashby") == :say("""
+    Possession Night on "Down Main", 2027-01-11 23:00 to 05:30 next day
+    Entry limit 14m00ch, far limit 10m00ch, protection distance 220y
+    Worksite  Mileage             To entry  To far  To previous    To next
+    Middle    11m00ch to 11m10ch     5060y   1760y  -              880y (Near)
+    Near      10m20ch to 10m40ch     6160y    440y  880y (Middle)  -
+    Trains enter at 14m00ch in this order:
+      1. Crane at Near
+      2. Tamper at Middle
+      3. Hopper at Middle
+    """)
+}
+
+test "new limits or hours are rejected with the reason" {
+  var desk = next_night(`"Down Main" Dishley Cotes`)
+  _ = desk.run(`worksite "High up" 13m 13m60ch`)
+  _ = desk.run("worksite Low 12m20ch 12m30ch")
+  _ = desk.run("hours 2027-01-11 22:00 04:00")
+  (line, reason) = each(
+    ("limits Dishley Quarry", "there's no marker called Quarry"),
+    ("limits 15m Cotes", `15m is beyond the end of "Down Main"`),
+    ("limits 12m Cotes", "its two limits are at the same mileage"),
+    (
+      "limits Dishley Cotes-1y",
+      "Night already has 10m00ch to 12m00ch, 2027-01-11 23:00 to 05:30 next day",
+    ),
+    (
+      "limits 13m65ch 12m25ch",
+      "Low: 12m20ch to 12m30ch isn't inside the possession, which is 12m25ch to 13m65ch",
+    ),
+    (
+      "limits 13m65ch Cotes",
+      `"High up": 13m00ch to 13m60ch is 110y from the limit at 13m65ch, and the protection distance is 220y`,
+    ),
+    ("limits Cotes", "expected `limits ENTRY FAR`"),
+    ("hours 2027-02-30 23:00 05:30", "2027-02-30 isn't a date such as 2027-01-11"),
+    ("hours 2027-01-11 23:00 23:00", "it starts and ends at the same time"),
+    ("hours 23:00 05:30", "expected `hours DATE START END`"),
+  )
+  desk.expect_rejected(line, reason)
+}
+
+test "new hours can't take track that's booked, but may touch it" {
+  var desk = next_night(`"Down Main" Ashby Cotes`)
+  desk.expect_rejected(
+    "hours 2027-01-12 05:29 08:00",
+    "Night already has 10m00ch to 12m00ch, 2027-01-11 23:00 to 05:30 next day",
+  )
+  expect desk.run("hours 2027-01-12 05:30 08:00") == :say("""
+    Possession Next on "Down Main", 2027-01-12 05:30 to 08:00
+    Entry limit 10m00ch, far limit 12m00ch, protection distance 220y
+    No worksites
+    No trains
+    """)
+}
+
+test "new limits go by the line's current distance, which the booking takes on" {
+  var desk = desk_with_trains().reopened("441y")
+  desk.expect_rejected(
+    "limits Ashby Dishley",
+    "Near: 10m20ch to 10m40ch is 440y from the limit at 10m00ch, and the protection distance is 441y",
+  )
+
+  desk = desk_after([start_night.replace("Ashby Cotes", "11m 12m"), "worksite A 11m10ch 11m20ch"])
+    .reopened("441y")
+  _ = desk.run("limits Ashby Cotes")
   expect desk.open_booking().possession.protection == 441
 }

@@ -1,6 +1,6 @@
 // Changes a booking by the names that the planner uses, and puts each refusal into words.
 import idmap { Id }
-import ./booking { Booking, NoEntryOrder, Possession, Train, Worksite, WorksiteRefusal }
+import ./booking { Booking, Limits, NoEntryOrder, Possession, Train, Worksite, WorksiteRefusal }
 import ./mileage { Stretch, Yards }
 import ./names
 import ./report
@@ -86,6 +86,15 @@ fn find_trains(open: Booking, typed: [Text]) -> List<Text> {
   var found = List<Text>()
   for name in typed { found.push(known[names.find(known, name, "train")]) }
   found
+}
+
+pub fn set_limits(edit open: Booking, limits: Limits, protection: Yards) {
+  wanted = Possession { ..open.possession, limits, protection }
+  open.set_limits(limits, protection) catch left {
+    fail Rejection {
+      reason: "{quote(left.site.name)}: {explain(left.refusal, left.site.stretch, wanted)}",
+    }
+  }
 }
 
 fn explain(refusal: WorksiteRefusal, stretch: Stretch, possession: Possession) -> Text {

@@ -14,11 +14,16 @@ type Step =
   | train(Name, Name, Name?)
   | remove_worksite(Name)
   | remove_train(Name)
+  | swap_limits
 
 data Model {
   entry: Int,
   yards: Map<Text, List<Int>> = Map(),   // The yards of track in each worksite.
   trains: Map<Text, Set<Text>> = Map(),  // The worksites of each train.
+}
+
+fn Model.far(self) -> Int {
+  if @entry == 2 { 14 } else { 2 }
 }
 
 fn Model.can_enter(self, order: [Text]) -> Bool {
@@ -69,12 +74,13 @@ fn Model.after(self, step: Step) -> Model? {
       _ = try next.yards.swap_remove(name.name)
     }
     :remove_train(name) => _ = try next.trains.swap_remove(name.name)
+    :swap_limits => next.entry = @far()
   }
 
   if next.has_order() { next } else { none }
 }
 
-fn Step.line(self) -> Text {
+fn Step.line(self, model: Model) -> Text {
   match self {
     :worksite(name, low, length, trains) => {
       sent = trains.filter_map(train => train).map(train => "{train}").join(" ")
@@ -83,6 +89,18 @@ fn Step.line(self) -> Text {
     :train(name, first, second) => "train {name} {first} {second else first}"
     :remove_worksite(name) => "remove worksite {name}"
     :remove_train(name) => "remove train {name}"
+    :swap_limits => "limits {model.far()}y {model.entry}y"
+  }
+}
+
+// Two trains that could enter either way round are still the way round that they were.
+fn Model.expect_ties_kept(self, before: [Text], after: [Text]) {
+  for at, first in before {
+    for second in before[at + 1..] {
+      if @can_enter([first, second]) and @can_enter([second, first]) {
+        expect after.filter(name => name == first or name == second) == [first, second]
+      }
+    }
   }
 }
 
@@ -92,8 +110,9 @@ fn compare(is_rising: Bool, steps: [Step]) {
   var model = Model { entry }
   _ = desk.run("possession P L {entry}y {far}y 2027-01-11 23:00 05:30")
   for step in steps {
+    earlier_order = desk.open_booking().train_names()
     is_accepted = {
-      _ = desk.run(step.line())
+      _ = desk.run(step.line(model))
       true
     } catch _ {
       false
@@ -116,6 +135,7 @@ fn compare(is_rising: Bool, steps: [Step]) {
     }
 
     expect model.can_enter(booking.trains.map(train => train.name))
+    if step is :swap_limits { model.expect_ties_kept(earlier_order, booking.train_names()) }
   }
 }
 
@@ -155,7 +175,7 @@ test "the desk agrees with the model on all sets of three trains at four worksit
     for y in spans {
       for z in spans {
         trains: List<Step> = [:train(:a, x.0, x.1), :train(:b, y.0, y.1), :train(:c, z.0, z.1)]
-        compare(is_rising, start + trains)
+        compare(is_rising, start + trains + [Step.swap_limits])
       }
     }
   }

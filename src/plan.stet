@@ -109,6 +109,10 @@ pub fn Plan.check_free(self, possession: Possession) {
   claim succeeds == @is_free(possession)
 
   names.check_unused(@possession_names(), possession.name, "confirmed possession")
+  @check_track_free(possession)
+}
+
+pub fn Plan.check_track_free(self, possession: Possession) {
   if @bookings.values.first_where(booked => clash(possession, booked.possession)) is some(booked) {
     other = booked.possession
     fail Rejection {
