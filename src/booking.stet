@@ -16,6 +16,15 @@ pub data Origin { booking: Id<Booking>, worksite: Id<Worksite> }
 // Once it's in, a train occupies all of its worksites.
 pub data Train { name: Text, worksites: List<Id<Worksite>> } where worksites.size > 0
 
+// A possession in the plan, as a planner was shown it. Its links are left out, since losing one
+// doesn't make a new version. The id isn't enough, as a plan's file may be replaced.
+pub data Version {
+  id: Id<Booking>,
+  possession: Possession,
+  worksites: List<(Id<Worksite>, Text, Stretch)>,
+  trains: List<Train>,
+}
+
 // The trains are in the order in which they enter.
 pub type Booking {
   pub readonly possession: Possession,
@@ -264,6 +273,13 @@ pub fn Booking.remove_worksite(edit self, id: Id<Worksite>) {
   }
 
   _ = @worksites.remove(id)
+}
+
+// Makes a reused worksite the booking's own.
+pub fn Booking.drop_link(edit self, id: Id<Worksite>) {
+  require @worksites.has(id)
+
+  @worksites.at(id).origin = none
 }
 
 pub fn Booking.set_protection(edit self, protection: Yards) {

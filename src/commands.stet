@@ -16,6 +16,7 @@ pub table Verb | operands: Str                        | summary: Str {
   confirm      | ""                                   | "write the booking to the plan, after a yes"
   discard      | ""                                   | "throw the booking away"
   plan         | "[POSSESSION]"                       | "list the plan, or show one possession"
+  cancel       | "POSSESSION"                         | "take one out of the plan, after a yes"
   help         | ""                                   | "list the commands"
   quit         | ""                                   | "leave the desk"
 }

@@ -1,6 +1,6 @@
 // What each command does. This module reads and writes nothing itself.
 import printf
-import ./booking { Booking, Limits, Origin, Possession, Worksite }
+import ./booking { Booking, Limits, Origin, Possession, Version, Worksite }
 import ./commands { Verb }
 import ./edits
 import ./hours { Hours }
@@ -21,8 +21,8 @@ pub data Desk {
 
 pub data Rejected { line: Text, reason: Text }
 
-// After `confirm`, the caller asks the planner, and then writes the booking to the plan.
-pub type Reply = nothing | say(Text) | confirm | quit
+// After `confirm` or `cancel`, the caller asks the planner, and then changes the plan.
+pub type Reply = nothing | say(Text) | confirm | cancel(Version, preview: Text) | quit
 
 // Takes up the booking that an earlier session left, and returns what to tell the planner.
 pub fn Desk.resume(edit self, kept: Booking) -> Text {
@@ -91,7 +91,7 @@ pub fn Desk.run(edit self, line: Str) -> Reply {
   // A rejected line leaves the booking, and all the rest of the desk, exactly as it was.
   claim if fails { identical(self, old self) }
 
-  // No line changes the plan by itself, not even `confirm`.
+  // No line changes the plan by itself, not even `confirm` or `cancel`.
   claim identical(@plan, old @plan) and identical(@network, old @network)
 
   typed = words.split(line)
@@ -123,10 +123,8 @@ pub fn Desk.run(edit self, line: Str) -> Reply {
     (:rejected, []) => :say(@rejected_text())
     (:confirm, []) => :confirm
     (:plan, []) => :say(@with_warnings(report.plan_text(@plan), @plan.by_start()))
-    (:plan, [name]) => {
-      booked = @plan.bookings.at(@plan.find(name))
-      :say(@with_warnings(report.booking_text(booked, @plan), [booked]))
-    }
+    (:plan, [name]) => :say(@confirmed_text(@plan.bookings.at(@plan.find(name))))
+    (:cancel, [name]) => @propose_cancelling(name)
     (:discard, []) => :say(@discard())
     (:help, []) => :say(commands.help())
     (:quit, []) => :quit
@@ -151,6 +149,16 @@ fn Desk.rejected_text(self) -> Text {
   }
 
   rows.join("\n")
+}
+
+fn Desk.confirmed_text(self, booked: Booking) -> Text {
+  @with_warnings(report.booking_text(booked, @plan), [booked])
+}
+
+fn Desk.propose_cancelling(self, name: Str) -> Reply {
+  id = @plan.find(name)
+  lines = [@confirmed_text(@plan.bookings.at(id))] + report.lost_links(@plan, id, [])
+  :cancel(@plan.version(id), lines.join("\n"))
 }
 
 fn Desk.with_warnings(self, text: Str, shown: [Booking]) -> Text {

@@ -292,3 +292,77 @@ test "new limits go by the line's current distance, which the booking takes on" 
   _ = desk.run("limits Ashby Cotes")
   expect desk.open_booking().possession.protection == 441
 }
+
+// Runs the lines, and then confirms the booking as a yes would.
+fn Desk.book(edit self, lines: [Str]) {
+  for line in lines { _ = @run(line) }
+  @plan.add(@ready_booking())
+  @booking = none
+}
+
+// Cancels the possession as a yes would, and returns what the planner was shown first.
+fn Desk.cancel(edit self, name: Str) -> Text {
+  :cancel(shown, preview) = @run("cancel {name}") else panic("the command asks first")
+  @plan.cancel(shown)
+  preview
+}
+
+fn Desk.links(self, name: Str) -> List<Text> {
+  text = @confirmed_text(@plan.bookings.at(@plan.find(name)))
+  text.lines().filter(line => line.contains(" reuses ")).map(line => "{line}")
+}
+
+// Night's worksites are reused by Next and by "Day before", and one of Next's by Last.
+fn desk_with_links() -> Desk {
+  var desk = next_night(`"Down Main" Dishley Ashby`)
+  desk.book(["reuse Night Near", "reuse Night Middle Welding", "train Crane Near"])
+  desk.book([
+    `possession "Day before" "Down Main" Ashby Cotes 2027-01-10 09:00 17:00`,
+    "reuse Night Middle",
+    `reuse Night Near "Near end"`,
+  ])
+  desk.book([`possession Last "Down Main" Ashby Cotes 2027-01-13 23:00 05:30`, "reuse Next Near"])
+  desk
+}
+
+test "a cancellation names the links that it ends, by start and then from the entry" {
+  var desk = desk_with_links()
+  :say(night) = desk.run("plan Night") else panic("the command has a reply")
+  :say(next) = desk.run("plan Next") else panic("the command has a reply")
+  expect desk.cancel("night") == """
+    {night}
+    "Day before" will keep "Near end" as its own
+    "Day before" will keep Middle as its own
+    Next will keep Welding as its own
+    Next will keep Near as its own
+    """
+  expect desk.run("plan Next")
+    == :say(next.lines().filter(line => not line.contains(" reuses ")).join("\n"))
+  expect desk.links("Last") == ["Near reuses Near from Next"]
+}
+
+test "a link doesn't come back when a cancelled possession is booked again" {
+  var desk = next_night(`"Down Main" Dishley Ashby`)
+  _ = desk.run("reuse Night Near")
+  _ = desk.cancel("Night")
+  desk.plan.add(desk_with_trains().ready_booking())
+  expect desk.shown() is some(text) and not text.contains("reuses")
+  desk.book([])
+  expect desk.links("Next").is_empty()
+}
+
+test "a kept booking is known to be in the plan, though it has lost a link there" {
+  var desk = next_night(`"Down Main" Dishley Ashby`)
+  _ = desk.run("reuse Night Near")
+  kept = copy desk.open_booking()
+  desk.book([])
+  _ = desk.cancel("Night")
+  expect desk.resume(kept) == "Next is in the plan" and desk.booking is none
+}
+
+test "a possession that no longer fits is shown with its warning, and can be cancelled" {
+  var desk = desk_with_links()
+  desk.use_network(network.parse(network_text.replace("220y", "441y")))
+  expect desk.cancel("Next")
+    .ends_with("nearer than that to a limit\nLast will keep Near as its own")
+}

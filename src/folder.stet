@@ -3,7 +3,7 @@
 import io
 import json { Json }
 import extra/prompt
-import ./booking { Booking }
+import ./booking { Booking, Version }
 import ./network { Network }
 import ./plan { Plan }
 import ./words { quote }
@@ -50,7 +50,7 @@ pub fn check_network_covers(network: Network, plan: Plan) {
   }
 }
 
-// Brings `plan` up to date with what any desk has confirmed since the last call.
+// Brings `plan` up to date with what any desk has done to it since the last call.
 pub fn Folder.refresh(edit self, edit plan: Plan) {
   saved = read_if_present("{@path}/plan.json")
   if saved == @plan_bytes { return }
@@ -66,6 +66,16 @@ pub fn Folder.add_to_plan(self, confirmed: Booking, network: Network) {
     var plan = decode_plan(saved)
     plan.check_lines_known(network)
     plan.add(confirmed)
+    encode(plan)
+  })
+}
+
+// This too reads the plan again under the lock, so of two desks that answer at once, one is
+// rejected.
+pub fn Folder.cancel_in_plan(self, shown: Version) {
+  io.update("{@path}/plan.json", saved => {
+    var plan = decode_plan(saved)
+    plan.cancel(shown)
     encode(plan)
   })
 }

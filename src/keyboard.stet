@@ -6,13 +6,14 @@ import system
 import terminal
 import extra/prompt
 import extra/term_ui
+import ./commands { Verb }
 import ./completion { Completion }
 
 // `pasted` holds the lines that are still to come from a paste of several.
 pub type Keyboard { editor: prompt.Input?, pasted: Deque<Text> = Deque() }
 
-// The line that was read for a question is neither a yes nor a no.
-pub data NotAnAnswer {}
+// The line that was read for this command's question is neither a yes nor a no.
+pub data NotAnAnswer { asker: Verb }
 
 pub fn Keyboard.plain() -> Keyboard { Keyboard { editor: none } }
 
@@ -66,13 +67,13 @@ fn completions(before_cursor: Str, complete: fn(Str) -> Completion) -> term_ui.C
 }
 
 // Returns true only for a clear yes.
-pub fn Keyboard.agrees(edit self, question: Str) -> Bool {
+pub fn Keyboard.agrees(edit self, asker: Verb, question: Str) -> Bool {
   if @editor is not none { return @agrees_at_terminal(question) }
 
   Console.print("{question} [y/N]")
   answer = read_plain_line() else return false
   if answer.trim().is_empty() { return false }
-  read_yes_or_no(answer) else fail NotAnAnswer {}
+  read_yes_or_no(answer) else fail NotAnAnswer { asker }
 }
 
 fn Keyboard.agrees_at_terminal(edit self, question: Str) -> Bool {

@@ -2,7 +2,7 @@
 import cli
 import io
 import system
-import ./booking { Booking }
+import ./booking { Booking, Version }
 import ./commands
 import ./completion
 import ./desk { Desk }
@@ -23,7 +23,7 @@ claim before Folder.add_to_plan(_, confirmed, _) inside Session.confirm {
 
 // It fits the network file, as that was read after the yes.
 claim before Folder.add_to_plan(_, confirmed, _) inside Session.confirm {
-  (after Keyboard.agrees(_, _) returned true { folder.read_network returned _ })
+  (after Keyboard.agrees(_, _, _) returned true { folder.read_network returned _ })
     and last folder.read_network returned current
     and any line in current.lines { desk.fits_line(confirmed, line) }
 }
@@ -34,6 +34,7 @@ claim never uses files except [
   Folder.keep_booking,
   Folder.add_to_history,
   Folder.add_to_plan,
+  Folder.cancel_in_plan,
 ]
 
 // Books railway possessions. Type `help` at the desk for its commands.
@@ -91,8 +92,11 @@ fn Session.run(edit self) {
             @stop_script()
           }
         }
-        NotAnAnswer(_) => {
-          rejection = Rejection { reason: "the line after `confirm` has to be yes or no" }
+        NotAnAnswer(unclear) => {
+          rejection = Rejection {
+            reason: "the line after `{unclear.asker.name}` has to be yes or no",
+          }
+
           Console.print(@desk.reject(text, rejection))
           @stop_script()
         }
@@ -113,7 +117,7 @@ fn Session.stop_script(edit self) {
 
 fn Session.next_line(edit self) -> List<u8>? {
   @keyboard.next_line(typed => {
-    // The plan may have grown since the last line. If it can't be read, that's reported when this
+    // The plan may have changed since the last line. If it can't be read, that's reported when this
     // line is entered.
     @folder.refresh(edit @desk.plan) catch _ {}
     completion.complete(@desk, typed)
@@ -128,6 +132,7 @@ fn Session.answer(edit self, typed: [u8]) {
     :nothing => {}
     :say(message) => @say(message)
     :confirm => @confirm()
+    :cancel(shown, preview) => @cancel(shown, preview)
     :quit => @is_over = true
   }
 }
@@ -140,7 +145,7 @@ fn Session.confirm(edit self) {
   }
 
   claim if succeeds {
-    after Keyboard.agrees(_, _) returned true { Folder.add_to_plan returned _ }
+    after Keyboard.agrees(_, _, _) returned true { Folder.add_to_plan returned _ }
   }
 
   // It's checked twice, and what's written is still the work that the planner was asked about.
@@ -148,7 +153,7 @@ fn Session.confirm(edit self) {
 
   name = quote(@desk.open_booking().possession.name)
   Console.print(report.booking_text(@recheck_booking(), @desk.plan))
-  if not @keyboard.agrees("Write {name} to the plan?") {
+  if not @keyboard.agrees(:confirm, "Write {name} to the plan?") {
     return Console.print("{name} isn't confirmed, and is still open")
   }
 
@@ -157,6 +162,17 @@ fn Session.confirm(edit self) {
   @folder.add_to_plan(ready, @desk.network)
   @desk.booking = none
   @say("{name} is in the plan")
+}
+
+fn Session.cancel(edit self, shown: Version, preview: Str) {
+  name = quote(shown.possession.name)
+  Console.print(preview)
+  if not @keyboard.agrees(:cancel, "Cancel {name}?") {
+    return Console.print("{name} stays in the plan")
+  }
+
+  @folder.cancel_in_plan(shown)
+  Console.print("{name} is cancelled")
 }
 
 // Nothing has changed but the protection distance.

@@ -1123,3 +1123,32 @@ test "the desk doesn't open with such a slip in the network file" with scenarios
     }
   })
 }
+
+test "a possession is cancelled only after a yes, and the open booking stays open" with scenarios {
+  with_week(() => {
+    _ = type_lines(book_night + ["confirm", "y", start_early])
+    (plan, kept, _) = outcome("week", "")
+    (answer, reply) = each(
+      ("no", "Night stays in the plan"),
+      ("", "Night stays in the plan"),
+      ("discard", "Rejected: the line after `cancel` has to be yes or no\n{stopped}"),
+    )
+    expect type_lines(["cancel night", answer, "# the end"]).stdout
+      .ends_with("1. Crane at Relay\nCancel Night? [y/N]\n{reply}\n")
+    expect outcome("week", "") == (plan, kept, [])
+
+    expect type_lines(["cancel night", "Y", "plan"]).stdout
+      .ends_with("[y/N]\nNight is cancelled\nThe plan is empty\n")
+    expect outcome("week", "").1 == kept
+  })
+}
+
+test "at a terminal, `cancel` takes a typed or a pasted answer" with scenarios {
+  with_week(() => {
+    _ = type_lines([start_night, "confirm", "y"])
+    desk = sit_down()
+    press(desk, "canc\t ni\t\r", "Cancel Night?")
+    press(desk, each("\r", "\u{3}", "n\r"), "Night stays in the plan")
+    press(desk, paste("cancel Night\nyes"), "[y/N] yes\nNight is cancelled")
+  })
+}

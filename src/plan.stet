@@ -1,13 +1,18 @@
-// The week's plan: the bookings that have been confirmed. It only ever grows.
+// The week's plan: the bookings that have been confirmed.
 import idmap { Id, IdMap }
 import json { Json }
-import ./booking { Booking, Origin, Possession, Worksite }
+import ./booking { Booking, Origin, Possession, Version, Worksite }
 import ./mileage { Stretch }
 import ./names
 import ./network { Network }
 import ./words { Rejection, quote }
 
-pub type Plan { pub readonly bookings: IdMap<Booking> = IdMap.new() }
+// A removal disturbs the order of `bookings`, so a cancellation first records it in `past_order`.
+// That keeps the ids of the cancelled possessions too.
+pub type Plan {
+  pub readonly bookings: IdMap<Booking> = IdMap.new(),
+  past_order: List<Id<Booking>> = [],
+}
   // No track is handed over to two possessions at once.
   // allow(slow-guard): a week has hundreds of possessions at most, and only the desk writes them
   claim every i in 0..@bookings.values.size {
@@ -38,23 +43,67 @@ fn finds_origin(bookings: IdMap<Booking>, possession: Possession, site: Worksite
   earlier.possession.line == possession.line and original.stretch == site.stretch
 }
 
+// Each reused worksite whose original isn't among `bookings` becomes the booking's own. An id is
+// never given out twice, so the link can't come back.
+fn drop_lost_links(edit booking: Booking, bookings: IdMap<Booking>) {
+  for id in booking.worksites.ids() {
+    if not finds_origin(bookings, booking.possession, booking.worksites.at(id)) {
+      booking.drop_link(id)
+    }
+  }
+}
+
+fn without_lost_links(bookings: IdMap<Booking>) -> IdMap<Booking> {
+  var mended = copy bookings
+  for id in bookings.ids() { drop_lost_links(edit mended.at(id), bookings) }
+  mended
+}
+
 pub fn Plan.new() -> Plan { Plan {} }
 
+// Returns the id of each possession that has ever been confirmed, from the first to the last.
+fn Plan.all_ids(self) -> List<Id<Booking>> { Set.of(@past_order + @bookings.ids()).keys() }
+
+// The same, without those that have been cancelled.
+fn Plan.ids(self) -> List<Id<Booking>> { @all_ids().filter(id => @bookings.has(id)) }
+
 pub fn Plan.possession_names(self) -> List<Text> {
-  @bookings.values.map(booked => booked.possession.name)
+  @ids().map(id => @bookings.at(id).possession.name)
 }
 
 // Returns the bookings in the order in which their possessions are taken.
 pub fn Plan.by_start(self) -> List<Booking> {
-  @bookings.values.sorted_by(booked => booked.possession.hours.start_ms())
+  @ids().map(id => @bookings.at(id)).sorted_by(booked => booked.possession.hours.start_ms())
 }
 
 pub fn Plan.find(self, name: Str) -> Id<Booking> {
-  @bookings.id_at(names.find(@possession_names(), name, "confirmed possession"))
+  @ids()[names.find(@possession_names(), name, "confirmed possession")]
+}
+
+pub fn Plan.version(self, id: Id<Booking>) -> Version {
+  require @bookings.has(id)
+
+  booked = @bookings.at(id)
+  worksites = booked.worksites.ids().map(site_id => {
+    site = booked.worksites.at(site_id)
+    (site_id, site.name, site.stretch)
+  })
+
+  Version { id, possession: booked.possession, worksites, trains: booked.trains }
+}
+
+pub fn Plan.check_unchanged(self, shown: Version) {
+  if not @bookings.has(shown.id) or @version(shown.id) != shown {
+    fail Rejection {
+      reason: "{quote(shown.possession.name)} has been amended or cancelled since it was shown",
+    }
+  }
 }
 
 // True if this very booking is in the plan, and not just one with its name.
-pub fn Plan.has(self, booking: Booking) -> Bool {
+pub fn Plan.has(self, take kept: Booking) -> Bool {
+  var booking = kept
+  drop_lost_links(edit booking, @bookings)
   @bookings.values.any(
     booked => booked.possession == booking.possession
       and json.encode(booked) == json.encode(booking)
@@ -91,10 +140,12 @@ pub spec fn Plan.is_free(self, possession: Possession) -> Bool {
   }
 }
 
-// The booking's name and track are free, and the plan has each worksite that it reuses.
+// The booking's name and track are free, and each worksite that it reuses is or was in the plan.
 pub spec fn Plan.has_room_for(self, booking: Booking) -> Bool {
   @is_free(booking.possession) and every site in booking.worksites.values {
-    if site.origin is some(origin) { @leads_to(origin, booking.possession.line, site.stretch) }
+    if site.origin is some(origin) {
+      @leads_to(origin, booking.possession.line, site.stretch) or @has_lost(origin)
+    }
   }
 }
 
@@ -105,6 +156,11 @@ spec fn Plan.leads_to(self, origin: Origin, line: Text, stretch: Stretch) -> Boo
     and original.stretch == stretch
 }
 
+// The worksite has left the plan, because its possession was cancelled.
+fn Plan.has_lost(self, origin: Origin) -> Bool {
+  not @bookings.has(origin.booking) and @past_order.has(origin.booking)
+}
+
 pub fn Plan.check_free(self, possession: Possession) {
   claim succeeds == @is_free(possession)
 
@@ -113,21 +169,22 @@ pub fn Plan.check_free(self, possession: Possession) {
 }
 
 pub fn Plan.check_track_free(self, possession: Possession) {
-  if @bookings.values.first_where(booked => clash(possession, booked.possession)) is some(booked) {
-    other = booked.possession
+  if @ids().first_where(id => clash(possession, @bookings.at(id).possession)) is some(id) {
+    other = @bookings.at(id).possession
     fail Rejection {
       reason: "{quote(other.name)} already has {other.limits.stretch().text()}, {other.hours.text()}",
     }
   }
 }
 
-// Fails if `add` would. An origin can only be missing if the plan's file has been replaced.
+// Fails if `add` would. An origin can only be unknown if the plan's file has been replaced.
 pub fn Plan.check_fits(self, open: Booking) {
   claim succeeds == @has_room_for(open)
 
   @check_free(open.possession)
   for site in open.worksites.values {
-    if not finds_origin(@bookings, open.possession, site) {
+    origin = site.origin else continue
+    if not finds_origin(@bookings, open.possession, site) and not @has_lost(origin) {
       fail Rejection {
         reason: "{quote(site.name)} is reused from a worksite that isn't in the plan",
       }
@@ -163,7 +220,16 @@ pub fn Plan.add(edit self, take confirmed: Booking) {
   claim if fails { identical(self, old self) }
 
   @check_fits(confirmed)
-  _ = @bookings.add(confirmed)
+  var booking = confirmed
+  drop_lost_links(edit booking, @bookings)
+  _ = @bookings.add(booking)
+}
+
+pub fn Plan.cancel(edit self, shown: Version) {
+  @check_unchanged(shown)
+  var rest = copy @bookings
+  _ = rest.remove(shown.id)
+  self = Plan { ..self, bookings: without_lost_links(rest), past_order: @all_ids() }
 }
 
 // Harm: signallers are never asked to give the same yard of track to two possessions at one moment.

@@ -96,3 +96,34 @@ test "a saved plan with a reference that leads nowhere, or to other track, isn't
   expect saved.contains(was)
   expect json.decode_saved<Plan>(saved.replace(was, now)) fails json.Error { .. }
 }
+
+test "possessions that start together keep their order as others are cancelled and added" {
+  var plan = Plan.new(), expected: List<Text> = ["D", "C", "B", "A"]
+  for name in expected { plan.add(booked(name, name, 0, 1)) }
+  for _ in 0..2 {
+    name = expected.remove(each(0..3))
+    plan.cancel(plan.version(plan.find(name)))
+    plan = json.decode_saved<Plan>(json.encode(plan))
+    plan.add(booked(name, name, 0, 1))
+    expected.push(name)
+    expect plan.by_start().map(listed => listed.possession.name) == expected
+  }
+}
+
+test "only the version that was shown is cancelled" {
+  var plan = plan_with_night()
+  shown = plan.version(plan.find("Night"))
+  if each(true, false) {
+    again = copy plan.bookings.values[0]
+    plan.cancel(shown)
+    plan.add(again)
+  } else {
+    // The plan's file has been replaced, and another Night has the same id.
+    plan = Plan.new()
+    plan.add(booked("Night", "Up", 1760, 3520))
+  }
+
+  expect plan.cancel(shown) fails Rejection {
+    reason: "Night has been amended or cancelled since it was shown",
+  }
+}

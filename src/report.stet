@@ -1,4 +1,5 @@
 // What the desk prints about a booking and about the plan.
+import idmap { Id }
 import unicode
 import ./booking { Booking, Possession, Train, Worksite }
 import ./distances { Neighbor, from_entry }
@@ -16,6 +17,22 @@ pub fn booking_text(booking: Booking, plan: Plan) -> Text {
 
   parts.push(entry_order(booking))
   parts.join("\n")
+}
+
+// Returns a line for each worksite in the plan that would lose its link, if that possession were
+// left with only the `remaining` worksites.
+pub fn lost_links(plan: Plan, changing: Id<Booking>, remaining: [Id<Worksite>]) -> List<Text> {
+  var lines = List<Text>()
+  for booked in plan.by_start() {
+    for site in from_entry(booked) {
+      origin = site.origin else continue
+      if origin.booking == changing and not remaining.has(origin.worksite) {
+        lines.push("{quote(booked.possession.name)} will keep {quote(site.name)} as its own")
+      }
+    }
+  }
+
+  lines
 }
 
 pub fn heading(possession: Possession) -> Text {
