@@ -17,19 +17,22 @@ pub data Origin { booking: Id<Booking>, worksite: Id<Worksite> }
 pub data Train { name: Text, worksites: List<Id<Worksite>> } where worksites.size > 0
 
 // A possession in the plan, as a planner was shown it. Its links are left out, since losing one
-// doesn't make a new version. The id isn't enough, as a plan's file may be replaced.
+// doesn't make a new version. The id and the count aren't enough, as a plan's file may be replaced.
 pub data Version {
   id: Id<Booking>,
+  times_amended: Size,
   possession: Possession,
   worksites: List<(Id<Worksite>, Text, Stretch)>,
   trains: List<Train>,
 }
 
-// The trains are in the order in which they enter.
+// The trains are in the order in which they enter. An open amendment has the version that it would
+// replace in `amends`.
 pub type Booking {
   pub readonly possession: Possession,
   pub readonly worksites: IdMap<Worksite> = IdMap.new(),
   pub readonly trains: List<Train> = [],
+  pub readonly amends: Version? = none,
 }
   // Every worksite is inside the possession, and the protection distance from each limit.
   claim every site in @worksites.values { @possession.protects(site.stretch) }
@@ -126,8 +129,19 @@ pub fn Booking.new(take possession: Possession) -> Booking { Booking { possessio
 pub spec fn Booking.same_work_as(self, other: Booking) -> Bool {
   identical(@worksites, other.worksites)
     and @trains == other.trains
+    and @amends == other.amends
     and @possession == Possession { ..other.possession, protection: @possession.protection }
 }
+
+// The copy's worksites keep their ids, so links to them survive the amendment.
+pub fn Booking.as_amendment_of(self, version: Version) -> Booking {
+  Booking { ..self, amends: version }
+}
+
+pub fn Booking.as_confirmed(self) -> Booking { Booking { ..self, amends: none } }
+
+// Returns the id of the possession in the plan that this booking would replace.
+pub fn Booking.replaces(self) -> Id<Booking>? { @amends?.id }
 
 pub fn Booking.worksite_names(self) -> List<Text> { @worksites.values.map(site => site.name) }
 

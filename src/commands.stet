@@ -16,6 +16,7 @@ pub table Verb | operands: Str                        | summary: Str {
   confirm      | ""                                   | "write the booking to the plan, after a yes"
   discard      | ""                                   | "throw the booking away"
   plan         | "[POSSESSION]"                       | "list the plan, or show one possession"
+  amend        | "POSSESSION"                         | "open a copy of one that's in the plan, to change it"
   cancel       | "POSSESSION"                         | "take one out of the plan, after a yes"
   help         | ""                                   | "list the commands"
   quit         | ""                                   | "leave the desk"
@@ -32,7 +33,7 @@ pub fn may_open_booking(line: Str) -> Bool {
 
   word = words.scan(line).words.first() else return false
   verb = find(word.text) catch _ { return true }
-  verb is :possession
+  verb is :possession | :amend
 }
 
 fn Verb.usage(self) -> Text { "{@name} {@operands}".trim_end() }

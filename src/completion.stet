@@ -41,7 +41,7 @@ fn names_after(desk: Desk, earlier: [Text]) -> List<Text> {
       desk.network.line(desk.open_booking().possession.line).marker_names()
     (:worksite, [_, _, _, ..]) => desk.open_booking().train_names()
     (:train, [_, ..]) => desk.open_booking().worksite_names()
-    (:reuse | :plan | :cancel, []) => desk.plan.possession_names()
+    (:reuse | :plan | :amend | :cancel, []) => desk.plan.possession_names()
     (:reuse, [possession]) => desk.plan.bookings.at(desk.plan.find(possession)).worksite_names()
     (:remove, []) => ["worksite", "train"]
     (:remove, [kind]) if names.are_same(kind, "worksite") => desk.open_booking().worksite_names()

@@ -33,6 +33,7 @@ test "each word completes from the names that can go there" {
     ("worksite W 1m 2m ", "Crane"),
     ("train T Bridge w", `"Why?"`),
     ("plan ", "Night"),
+    ("amend ", "Night"),
     ("cancel n", "Night"),
     ("reuse night r", `"Relay north" Drains`),
     ("remove ", "worksite train"),

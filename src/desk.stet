@@ -25,11 +25,16 @@ pub data Rejected { line: Text, reason: Text }
 pub type Reply = nothing | say(Text) | confirm | cancel(Version, preview: Text) | quit
 
 // Takes up the booking that an earlier session left, and returns what to tell the planner.
-pub fn Desk.resume(edit self, kept: Booking) -> Text {
+pub fn Desk.resume(edit self, kept: Booking, desk_name: Str) -> Text {
   name = quote(kept.possession.name)
 
   // That session was stopped after it wrote the plan, and before it cleared the desk.
-  if @plan.has(kept) { return "{name} is in the plan" }
+  is_written = match kept.amends {
+    some(version) => @plan.was_amended_at(version, desk_name)
+    none => @plan.has(kept)
+  }
+
+  if is_written { return report.written(kept) }
 
   @booking = kept
   @update_protection()
@@ -124,6 +129,7 @@ pub fn Desk.run(edit self, line: Str) -> Reply {
     (:confirm, []) => :confirm
     (:plan, []) => :say(@with_warnings(report.plan_text(@plan), @plan.by_start()))
     (:plan, [name]) => :say(@confirmed_text(@plan.bookings.at(@plan.find(name))))
+    (:amend, [name]) => :say(@start_amendment(name))
     (:cancel, [name]) => @propose_cancelling(name)
     (:discard, []) => :say(@discard())
     (:help, []) => :say(commands.help())
@@ -187,6 +193,20 @@ pub fn Desk.open_booking(self) -> edit Booking fails Rejection {
   @booking else fail Rejection { reason: "no booking is open; start one with `possession`" }
 }
 
+fn Desk.check_none_open(self) {
+  if @booking is some(open) {
+    fail Rejection { reason: "{quote(open.possession.name)} is still open; confirm or discard it" }
+  }
+}
+
+fn Desk.start_amendment(edit self, name: Str) -> Text {
+  @check_none_open()
+  id = @plan.find(name)
+  @booking = @plan.bookings.at(id).as_amendment_of(@plan.version(id))
+  @update_protection()
+  report.booking_text(@open_booking(), @plan)
+}
+
 fn Desk.start_booking(
   edit self,
   name: Str,
@@ -195,10 +215,7 @@ fn Desk.start_booking(
   far_place: Str,
   hours: Hours,
 ) -> Text {
-  if @booking is some(open) {
-    fail Rejection { reason: "{quote(open.possession.name)} is still open; confirm or discard it" }
-  }
-
+  @check_none_open()
   line = @network.line(line_name)
   possession = Possession {
     name,
@@ -226,14 +243,17 @@ fn locate_limits(line: Line, entry_place: Str, far_place: Str) -> Limits {
 fn Desk.change_limits(edit self, entry_place: Str, far_place: Str) -> Text {
   line = @line_of(@open_booking().possession)
   limits = locate_limits(line, entry_place, far_place)
-  @plan.check_track_free(Possession { ..@open_booking().possession, limits })
+  @plan.check_track_free(
+    Possession { ..@open_booking().possession, limits },
+    @open_booking().replaces(),
+  )
   edits.set_limits(edit @open_booking(), limits, line.protection)
   report.booking_text(@open_booking(), @plan)
 }
 
 fn Desk.change_hours(edit self, date: Str, start: Str, end: Str) -> Text {
   wanted = Possession { ..@open_booking().possession, hours: hours.parse(date, start, end) }
-  @plan.check_track_free(wanted)
+  @plan.check_track_free(wanted, @open_booking().replaces())
   @open_booking().set_hours(wanted.hours)
   report.booking_text(@open_booking(), @plan)
 }
@@ -255,6 +275,10 @@ fn Desk.add_worksite(edit self, name: Str, from: Str, to: Str, trains: [Text]) -
 fn Desk.reuse(edit self, possession_name: Str, worksite_name: Str, new_name: Str?) -> Text {
   booking_id = @plan.find(possession_name)
   earlier = @plan.bookings.at(booking_id)
+  if @booking is some(open) and open.replaces() == booking_id {
+    fail Rejection { reason: "{quote(earlier.possession.name)} can't reuse its own worksites" }
+  }
+
   worksite_id = edits.find_worksite(earlier, worksite_name)
   original = earlier.worksites.at(worksite_id)
   if earlier.possession.line != @open_booking().possession.line {
@@ -329,7 +353,9 @@ spec fn is_on(line: Line, stretch: Stretch) -> Bool {
 }
 
 fn Desk.discard(edit self) -> Text {
-  message = "Discarded {quote(@open_booking().possession.name)}"
+  open = @open_booking()
+  name = quote(open.possession.name)
+  message = if open.amends is none { "Discarded {name}" } else { "Discarded the changes to {name}" }
   @booking = none
   message
 }

@@ -197,7 +197,7 @@ test "a booking can't be confirmed into a plan that lacks what it reuses" {
 // Returns a desk that has taken up this one's booking, after a change to the protection distance.
 fn Desk.reopened(self, protection: Str) -> Desk {
   var desk = Desk { network: network.parse(network_text.replace("220y", protection)), plan: @plan }
-  _ = desk.resume(@open_booking())
+  _ = desk.resume(@open_booking(), "main")
   desk
 }
 
@@ -296,7 +296,8 @@ test "new limits go by the line's current distance, which the booking takes on" 
 // Runs the lines, and then confirms the booking as a yes would.
 fn Desk.book(edit self, lines: [Str]) {
   for line in lines { _ = @run(line) }
-  @plan.add(@ready_booking())
+  ready = @ready_booking()
+  if ready.amends is none { @plan.add(ready) } else { @plan.amend(ready, "main") }
   @booking = none
 }
 
@@ -357,7 +358,7 @@ test "a kept booking is known to be in the plan, though it has lost a link there
   kept = copy desk.open_booking()
   desk.book([])
   _ = desk.cancel("Night")
-  expect desk.resume(kept) == "Next is in the plan" and desk.booking is none
+  expect desk.resume(kept, "main") == "Next is in the plan" and desk.booking is none
 }
 
 test "a possession that no longer fits is shown with its warning, and can be cancelled" {
@@ -365,4 +366,69 @@ test "a possession that no longer fits is shown with its warning, and can be can
   desk.use_network(network.parse(network_text.replace("220y", "441y")))
   expect desk.cancel("Next")
     .ends_with("nearer than that to a limit\nLast will keep Near as its own")
+}
+
+test "an amendment is a copy, whose old version holds its track until it's confirmed" {
+  var desk = desk_with_trains()
+  desk.book([])
+  :say(night) = desk.run("plan Night") else panic("the command has a reply")
+  desk.expect_rejected(
+    "amend Nig",
+    "there's no confirmed possession called Nig (did you mean Night?)",
+  )
+  expect desk.run("amend NIGHT") == :say("Amending Night\n{night}")
+  desk.expect_rejected("amend Nobody", "Night is still open; confirm or discard it")
+  desk.expect_rejected("reuse night Near Again", "Night can't reuse its own worksites")
+  _ = desk.run("limits Ashby Dishley")
+  _ = desk.run("hours 2027-01-12 04:00 08:00")
+  expect desk.run("plan Night") == :say(night)
+
+  rival = `possession Rival "Down Main" Ashby Cotes 2027-01-11 22:00 02:00`
+  Desk { ..desk, booking: none }.expect_rejected(
+    rival,
+    "Night already has 10m00ch to 12m00ch, 2027-01-11 23:00 to 05:30 next day",
+  )
+  desk.book([])
+  expect desk.run(rival) is :say(_)
+}
+
+test "an amendment ends just the links to the worksites that it removes, even if they're typed again" {
+  var desk = desk_with_links()
+  for line in [
+    "amend Night",
+    "remove train Crane",
+    "remove worksite Near",
+    "worksite Near 10m20ch 10m40ch",
+  ] {
+    _ = desk.run(line)
+  }
+
+  expect report.preview(desk.ready_booking(), desk.plan).ends_with("""
+    1. Tamper at Middle
+    "Day before" will keep "Near end" as its own
+    Next will keep Near as its own
+    """)
+  desk.book([])
+  expect desk.links("Next") == ["Welding reuses Middle from Night"]
+  expect desk.links("Last") == ["Near reuses Near from Next"]
+}
+
+test "an amendment can be confirmed after its possession has lost a link" {
+  var desk = desk_with_links(), other = copy desk
+  _ = desk.run("amend Next")
+  if each(true, false) {
+    _ = other.cancel("Night")
+  } else {
+    other.book(["amend Night", "remove train Crane", "remove worksite Near"])
+  }
+
+  desk.plan = other.plan
+  desk.book([])
+  expect desk.links("Next") == other.links("Next") and desk.links("Next").size < 2
+}
+
+test "an amendment takes on the line's new distance as it's opened" {
+  var desk = desk_with_links()
+  desk.use_network(network.parse(network_text.replace("220y", "440y")))
+  expect desk.run("amend Night") is :say(text) and text.contains("protection distance 440y")
 }

@@ -20,6 +20,7 @@ pub data DeskInUse {}
 // The two lists of bytes are what the files held when they were last read or written.
 pub unique type Folder {
   pub readonly path: Path,
+  pub readonly desk_name: Text,
   desk_path: Path,
   _desk_lock: io.Lock,
   plan_bytes: List<u8>? = none,
@@ -32,7 +33,7 @@ pub fn Folder.open(path: Path, desk_name: Str) -> Folder {
   desk_path: Path = "{path}/desks/{desk_name}"
   io.make_folders(desk_path)
   lock = io.lock("{desk_path}/", 0s) catch io.Error { reason: :busy, .. } { fail DeskInUse {} }
-  Folder { path, desk_path, _desk_lock: lock }
+  Folder { path, desk_name, desk_path, _desk_lock: lock }
 }
 
 // A large network is slow to parse, so `known` is used again if the file's text is the same.
@@ -61,11 +62,12 @@ pub fn Folder.refresh(edit self, edit plan: Plan) {
 
 // The plan is read again under a lock, so this rejects a booking that another desk has got ahead
 // of.
-pub fn Folder.add_to_plan(self, confirmed: Booking, network: Network) {
+pub fn Folder.write_to_plan(self, confirmed: Booking, network: Network) {
   io.update("{@path}/plan.json", saved => {
     var plan = decode_plan(saved)
+    plan.check_up_to_date(confirmed)
     plan.check_lines_known(network)
-    plan.add(confirmed)
+    if confirmed.amends is none { plan.add(confirmed) } else { plan.amend(confirmed, @desk_name) }
     encode(plan)
   })
 }

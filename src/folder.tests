@@ -9,7 +9,7 @@ with Fs, Disk, FileInfo, FileControl = FakeDisk.new()
 fn Folder.add_night(self, name: Str, line: Str) {
   var desk = Desk { network: network.parse(network_text.replace("Down Main", line)) }
   _ = desk.run(start_night.replace("Night", name).replace("Down Main", line))
-  @add_to_plan(desk.ready_booking(), desk.network)
+  @write_to_plan(desk.ready_booking(), desk.network)
 }
 
 test "a booking is rejected if another desk gets to the plan just after the last check" {

@@ -12,17 +12,17 @@ import ./report
 import ./words { Rejection, quote }
 
 // The plan is written only after a yes to the question that was asked about that booking.
-claim before Folder.add_to_plan(_, _, _) inside Session.confirm {
+claim before Folder.write_to_plan(_, _, _) inside Session.confirm {
   last Keyboard.agrees returned true
 }
 
 // What's written is the booking that has just been checked against the network and the plan.
-claim before Folder.add_to_plan(_, confirmed, _) inside Session.confirm {
+claim before Folder.write_to_plan(_, confirmed, _) inside Session.confirm {
   last Desk.ready_booking returned ready and identical(ready, confirmed)
 }
 
 // It fits the network file, as that was read after the yes.
-claim before Folder.add_to_plan(_, confirmed, _) inside Session.confirm {
+claim before Folder.write_to_plan(_, confirmed, _) inside Session.confirm {
   (after Keyboard.agrees(_, _, _) returned true { folder.read_network returned _ })
     and last folder.read_network returned current
     and any line in current.lines { desk.fits_line(confirmed, line) }
@@ -33,7 +33,7 @@ claim never uses files except [
   Folder.open,
   Folder.keep_booking,
   Folder.add_to_history,
-  Folder.add_to_plan,
+  Folder.write_to_plan,
   Folder.cancel_in_plan,
 ]
 
@@ -75,7 +75,7 @@ fn Session.run(edit self) {
     Console.print("Tab completes names, and `help` lists the commands.")
   }
 
-  if @folder.kept_booking() is some(kept) { @say(@desk.resume(kept)) }
+  if @folder.kept_booking() is some(kept) { @say(@desk.resume(kept, @folder.desk_name)) }
 
   while not @is_over and @next_line() is some(line) {
     text = line.utf8_lossy()
@@ -139,29 +139,29 @@ fn Session.answer(edit self, typed: [u8]) {
 
 fn Session.confirm(edit self) {
   // The booking leaves the desk only once it's in the plan, and a yes is never ignored.
-  claim has_same_work(@desk.booking, old @desk.booking) or Folder.add_to_plan returned _
+  claim has_same_work(@desk.booking, old @desk.booking) or Folder.write_to_plan returned _
   claim before Folder.keep_booking(_, kept) {
-    has_same_work(kept, old @desk.booking) or Folder.add_to_plan returned _
+    has_same_work(kept, old @desk.booking) or Folder.write_to_plan returned _
   }
 
   claim if succeeds {
-    after Keyboard.agrees(_, _, _) returned true { Folder.add_to_plan returned _ }
+    after Keyboard.agrees(_, _, _) returned true { Folder.write_to_plan returned _ }
   }
 
   // It's checked twice, and what's written is still the work that the planner was asked about.
-  claim before Folder.add_to_plan(_, confirmed, _) { has_same_work(confirmed, old @desk.booking) }
+  claim before Folder.write_to_plan(_, confirmed, _) { has_same_work(confirmed, old @desk.booking) }
 
   name = quote(@desk.open_booking().possession.name)
-  Console.print(report.booking_text(@recheck_booking(), @desk.plan))
-  if not @keyboard.agrees(:confirm, "Write {name} to the plan?") {
+  Console.print(report.preview(@recheck_booking(), @desk.plan))
+  if not @keyboard.agrees(:confirm, report.question(@desk.open_booking())) {
     return Console.print("{name} isn't confirmed, and is still open")
   }
 
   // The planner may have taken a long time to answer.
   ready = @recheck_booking()
-  @folder.add_to_plan(ready, @desk.network)
+  @folder.write_to_plan(ready, @desk.network)
   @desk.booking = none
-  @say("{name} is in the plan")
+  @say(report.written(ready))
 }
 
 fn Session.cancel(edit self, shown: Version, preview: Str) {
@@ -183,6 +183,7 @@ spec fn has_same_work(now: Booking?, before: Booking?) -> Bool {
 // Reads the plan and the network file again, and returns the open booking if it still fits them.
 fn Session.recheck_booking(edit self) -> Booking {
   @folder.refresh(edit @desk.plan)
+  @desk.plan.check_up_to_date(@desk.open_booking())
   {
     current = folder.read_network(@folder.path, @desk.network)
     folder.check_network_covers(current, @desk.plan)

@@ -839,6 +839,7 @@ table Spelling | text: Str {
   capitals     | "POSSESSION"
   indented     | "  Possession"
   quoted       | "\"possession\""
+  amend        | "Amend"
   misspelled   | "posession"
   wordy_answer | "yes please"
 }
@@ -1150,5 +1151,48 @@ test "at a terminal, `cancel` takes a typed or a pasted answer" with scenarios {
     press(desk, "canc\t ni\t\r", "Cancel Night?")
     press(desk, each("\r", "\u{3}", "n\r"), "Night stays in the plan")
     press(desk, paste("cancel Night\nyes"), "[y/N] yes\nNight is cancelled")
+  })
+}
+
+const night_is_stale = "Rejected: Night has been amended or cancelled since it was shown"
+
+test "an amendment that changes nothing is kept from one session to the next" with scenarios {
+  with_week(() => {
+    _ = type_lines([start_night, "confirm", "y", "amend Night"])
+    shown = "Amending Night\n{night_heading}\nNo worksites\nNo trains"
+    (lines, reply) = each(
+      ("discard", "Discarded the changes to Night"[..]),
+      ("confirm\ny", "{shown}\nReplace Night in the plan? [y/N]\nNight is amended"[..]),
+    )
+    expect type_lines([lines]).stdout == "Night is still open from last time\n{reply}\n"
+    expect type_lines(["plan Night"]).stdout == "{night_heading}\nNo worksites\nNo trains\n"
+  })
+}
+
+test "the second desk to amend or cancel is rejected, before any other reason" with scenarios {
+  with_week(() => {
+    _ = type_lines([start_night, "confirm", "y"])
+    (before, prompt, afterward) = each(
+      ("amend Night", "No trains", "confirm"),
+      ("amend Night\nconfirm", "[y/N]", "yes"),
+      ("cancel Night", "[y/N]", "yes"),
+    )
+    slow = start_command("week")
+    send(slow, before, prompt)
+
+    first = each(
+      "amend Night\nconfirm\ny"[..],
+      "cancel Night\ny"[..],
+      "cancel Night\ny\n{start_night}\nconfirm\ny"[..],
+    )
+    expect type_lines([first], "week --desk other").exit_code == 0
+    saved = read_file("week/plan.json")
+    write_file("week/network.txt", "line A")
+    send(slow, "{afterward}\nquit", "{prompt}\n{night_is_stale}")
+    expect slow.wait_for_exit(5s) == 1 and read_file("week/plan.json") == saved
+
+    write_file("week/network.txt", network_text)
+    expect type_lines([]).stdout
+      == if before == "cancel Night" { "" } else { "Night is still open from last time\n" }
   })
 }

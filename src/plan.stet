@@ -8,10 +8,12 @@ import ./network { Network }
 import ./words { Rejection, quote }
 
 // A removal disturbs the order of `bookings`, so a cancellation first records it in `past_order`.
-// That keeps the ids of the cancelled possessions too.
+// That keeps the ids of the cancelled possessions too. `amended_at` lists the desk that made each
+// of a possession's amendments.
 pub type Plan {
   pub readonly bookings: IdMap<Booking> = IdMap.new(),
   past_order: List<Id<Booking>> = [],
+  amended_at: Map<Id<Booking>, List<Text>> = Map(),
 }
   // No track is handed over to two possessions at once.
   // allow(slow-guard): a week has hundreds of possessions at most, and only the desk writes them
@@ -53,7 +55,7 @@ fn drop_lost_links(edit booking: Booking, bookings: IdMap<Booking>) {
   }
 }
 
-fn without_lost_links(bookings: IdMap<Booking>) -> IdMap<Booking> {
+fn without_lost_links(take bookings: IdMap<Booking>) -> IdMap<Booking> {
   var mended = copy bookings
   for id in bookings.ids() { drop_lost_links(edit mended.at(id), bookings) }
   mended
@@ -89,7 +91,8 @@ pub fn Plan.version(self, id: Id<Booking>) -> Version {
     (site_id, site.name, site.stretch)
   })
 
-  Version { id, possession: booked.possession, worksites, trains: booked.trains }
+  times_amended = @amended_at.get(id)?.size else 0
+  Version { id, times_amended, possession: booked.possession, worksites, trains: booked.trains }
 }
 
 pub fn Plan.check_unchanged(self, shown: Version) {
@@ -98,6 +101,17 @@ pub fn Plan.check_unchanged(self, shown: Version) {
       reason: "{quote(shown.possession.name)} has been amended or cancelled since it was shown",
     }
   }
+}
+
+// Fails if the booking is an amendment that another change has got ahead of.
+pub fn Plan.check_up_to_date(self, open: Booking) {
+  if open.amends is some(shown) { @check_unchanged(shown) }
+}
+
+// True if it was this desk that replaced that version. Another may have made the very same changes.
+pub fn Plan.was_amended_at(self, version: Version, desk_name: Str) -> Bool {
+  desks = @amended_at.get(version.id) else return false
+  desks.get(version.times_amended) is some(winner) and winner == desk_name
 }
 
 // True if this very booking is in the plan, and not just one with its name.
@@ -132,17 +146,20 @@ pub fn Plan.check_lines_known(self, network: Network) {
   }
 }
 
-// No confirmed possession has this one's name, or any of its track in its hours.
-pub spec fn Plan.is_free(self, possession: Possession) -> Bool {
-  every booked in @bookings.values {
-    not names.are_same(booked.possession.name, possession.name)
-      and not clash(possession, booked.possession)
+// No confirmed possession has this one's name, or any of its track in its hours, unless it's the
+// one that's being replaced.
+pub spec fn Plan.is_free(self, possession: Possession, replaced: Id<Booking>?) -> Bool {
+  every id: Id<Booking> {
+    if id != replaced and @bookings.get(id) is some(booked) {
+      not names.are_same(booked.possession.name, possession.name)
+        and not clash(possession, booked.possession)
+    }
   }
 }
 
 // The booking's name and track are free, and each worksite that it reuses is or was in the plan.
 pub spec fn Plan.has_room_for(self, booking: Booking) -> Bool {
-  @is_free(booking.possession) and every site in booking.worksites.values {
+  @is_free(booking.possession, booking.replaces()) and every site in booking.worksites.values {
     if site.origin is some(origin) {
       @leads_to(origin, booking.possession.line, site.stretch) or @has_lost(origin)
     }
@@ -156,20 +173,27 @@ spec fn Plan.leads_to(self, origin: Origin, line: Text, stretch: Stretch) -> Boo
     and original.stretch == stretch
 }
 
-// The worksite has left the plan, because its possession was cancelled.
+// The worksite has left the plan, because its possession was cancelled or amended.
 fn Plan.has_lost(self, origin: Origin) -> Bool {
-  not @bookings.has(origin.booking) and @past_order.has(origin.booking)
+  earlier = @bookings.get(origin.booking) else return @past_order.has(origin.booking)
+  not earlier.worksites.has(origin.worksite) and @amended_at.has(origin.booking)
 }
 
-pub fn Plan.check_free(self, possession: Possession) {
-  claim succeeds == @is_free(possession)
-
-  names.check_unused(@possession_names(), possession.name, "confirmed possession")
-  @check_track_free(possession)
+fn Plan.ids_except(self, replaced: Id<Booking>?) -> List<Id<Booking>> {
+  @ids().filter(id => id != replaced)
 }
 
-pub fn Plan.check_track_free(self, possession: Possession) {
-  if @ids().first_where(id => clash(possession, @bookings.at(id).possession)) is some(id) {
+pub fn Plan.check_free(self, possession: Possession, replaced: Id<Booking>? = none) {
+  claim succeeds == @is_free(possession, replaced)
+
+  taken = @ids_except(replaced).map(id => @bookings.at(id).possession.name)
+  names.check_unused(taken, possession.name, "confirmed possession")
+  @check_track_free(possession, replaced)
+}
+
+pub fn Plan.check_track_free(self, possession: Possession, replaced: Id<Booking>?) {
+  if @ids_except(replaced).first_where(id => clash(possession, @bookings.at(id).possession))
+      is some(id) {
     other = @bookings.at(id).possession
     fail Rejection {
       reason: "{quote(other.name)} already has {other.limits.stretch().text()}, {other.hours.text()}",
@@ -177,11 +201,11 @@ pub fn Plan.check_track_free(self, possession: Possession) {
   }
 }
 
-// Fails if `add` would. An origin can only be unknown if the plan's file has been replaced.
+// An origin can only be unknown if the plan's file has been replaced.
 pub fn Plan.check_fits(self, open: Booking) {
   claim succeeds == @has_room_for(open)
 
-  @check_free(open.possession)
+  @check_free(open.possession, open.replaces())
   for site in open.worksites.values {
     origin = site.origin else continue
     if not finds_origin(@bookings, open.possession, site) and not @has_lost(origin) {
@@ -205,6 +229,8 @@ pub fn Plan.origin_of(
 }
 
 pub fn Plan.add(edit self, take confirmed: Booking) {
+  require confirmed.amends is none
+
   claim succeeds == (old self).has_room_for(old confirmed)
   claim if succeeds {
     identical(@bookings.values, old @bookings.values + [old confirmed])
@@ -223,6 +249,16 @@ pub fn Plan.add(edit self, take confirmed: Booking) {
   var booking = confirmed
   drop_lost_links(edit booking, @bookings)
   _ = @bookings.add(booking)
+}
+
+pub fn Plan.amend(edit self, amendment: Booking, desk_name: Str) {
+  shown = amendment.amends else panic("a new booking is added, and replaces nothing")
+  @check_unchanged(shown)
+  @check_fits(amendment)
+  var changed = copy @bookings
+  changed.at(shown.id) = amendment.as_confirmed()
+  @bookings = without_lost_links(changed)
+  @amended_at.get_or_insert(shown.id, []).push(desk_name)
 }
 
 pub fn Plan.cancel(edit self, shown: Version) {

@@ -9,6 +9,7 @@ import ./words { quote }
 
 pub fn booking_text(booking: Booking, plan: Plan) -> Text {
   var parts: List<Text> = [heading(booking.possession), worksite_table(booking)]
+  if booking.amends is not none { parts.insert(0, "Amending {quote(booking.possession.name)}") }
   for site in from_entry(booking) {
     if plan.origin_of(booking.possession, site) is some((earlier, original)) {
       parts.push("{quote(site.name)} reuses {quote(original.name)} from {quote(earlier.name)}")
@@ -16,6 +17,13 @@ pub fn booking_text(booking: Booking, plan: Plan) -> Text {
   }
 
   parts.push(entry_order(booking))
+  parts.join("\n")
+}
+
+// Returns what the planner is shown before being asked to confirm the booking.
+pub fn preview(booking: Booking, plan: Plan) -> Text {
+  var parts: List<Text> = [booking_text(booking, plan)]
+  if booking.replaces() is some(id) { parts.append(lost_links(plan, id, booking.worksites.ids())) }
   parts.join("\n")
 }
 
@@ -33,6 +41,16 @@ pub fn lost_links(plan: Plan, changing: Id<Booking>, remaining: [Id<Worksite>]) 
   }
 
   lines
+}
+
+pub fn question(booking: Booking) -> Text {
+  name = quote(booking.possession.name)
+  if booking.amends is none { "Write {name} to the plan?" } else { "Replace {name} in the plan?" }
+}
+
+pub fn written(booking: Booking) -> Text {
+  name = quote(booking.possession.name)
+  if booking.amends is none { "{name} is in the plan" } else { "{name} is amended" }
 }
 
 pub fn heading(possession: Possession) -> Text {
