@@ -1574,3 +1574,122 @@ test "a week of amendments and cancellations, session by session" with scenarios
     misspell_possession()
   })
 }
+
+// The plan and a kept booking that reuses its worksite, as they were saved before `amend` existed.
+const early_plan = `{"bookings":[[[[0,0],{"possession":{"name":"A","line":"Down Main","limits":{"entry":17600,"far":21120},"hours":{"date":"2027-01-11","start":"23:00:00","end":"05:30:00"},"protection":220},"worksites":[[[[0,0],{"name":"W","stretch":{"low":19360,"high":19382}}]],[]],"trains":[{"name":"T","worksites":[[0,0]]}]}]],[]]}`
+const early_booking = `{"possession":{"name":"B","line":"Down Main","limits":{"entry":17600,"far":21120},"hours":{"date":"2027-01-12","start":"23:00:00","end":"05:30:00"},"protection":220},"worksites":[[[[0,0],{"name":"W","stretch":{"low":19360,"high":19382},"origin":{"booking":[0,0],"worksite":[0,0]}}]],[]],"trains":[]}`
+
+test "a folder from before amendments opens, and its possessions can be changed" with scenarios {
+  with_week(() => {
+    _ = type_lines([])
+    write_file("week/plan.json", early_plan)
+    write_file("week/desks/main/booking.json", early_booking)
+    expect type_lines(["amend A", "limits 10m 14m", "confirm", "y"], "week --desk other").exit_code
+      == 0
+    expect type_lines(["show"]).stdout.ends_with("W reuses W from A\nNo trains\n")
+
+    write_file("week/plan.json", early_plan)
+    ran = type_lines(["cancel A", "y", "confirm", "y"])
+    expect ran.exit_code == 0 and not ran.stdout.contains("reuses")
+  })
+}
+
+// Brings the desk to the question, with a change that no other desk makes.
+fn desk_at_question(name: Str, is_cancelling: Bool, end: Str) -> HostProcess {
+  desk = start_command("week --desk {name}")
+  lines = if is_cancelling {
+    "cancel Night"
+  } else {
+    "amend Night\nhours 2027-01-11 23:00 {end}\nconfirm"
+  }
+
+  send(desk, lines, "[y/N]")
+  desk
+}
+
+test "of three desks that answer at once, just one changes the possession" with scenarios {
+  set_time_limit(120s)
+  with_week(() => {
+    _ = type_lines([start_night, "confirm", "y"])
+    changes = [("ann", false, "01:00"), ("bo", each(true, false), "02:00"), ("cy", true, "")]
+    desks = changes.map(((name, is_cancelling, end)) => desk_at_question(name, is_cancelling, end))
+    for desk in if each(true, false) { desks } else { desks.reversed() } {
+      desk.type_text("y\nquit\n")
+    }
+
+    codes = desks.map(desk => desk.wait_for_exit(60s))
+    expect desks.count(desk => desk.stdout().ends_with("{night_is_stale}\n")) == 2
+    (_, is_cancelled, end) = changes[codes.find(0) else panic("one desk succeeds")]
+    expect type_lines(["plan"]).stdout
+      .ends_with(if is_cancelled { "The plan is empty\n" } else { "to {end} next day\n" })
+  })
+}
+
+const reuse_relay: [Str] = [
+  `possession Next "Down Main" Ashby Cotes 2027-01-12 23:00 05:30`,
+  "reuse Night Relay",
+]
+
+const drop_relay: [Str] = ["amend Night", "remove train Crane", "remove worksite Relay"]
+
+test "a booking is confirmed at the same time as its original is removed or cancelled"
+    with scenarios {
+  set_time_limit(120s)
+  with_week(() => {
+    _ = type_lines(book_night + ["confirm", "y"] + reuse_relay)
+    lines = each(drop_relay + ["confirm"], ["cancel Night"])
+    other = start_command("week --desk other")
+    send(other, lines.join("\n"), "[y/N]")
+    desk = start_command("week")
+    send(desk, "confirm", "[y/N]")
+    for each_desk in each([desk, other], [other, desk]) { each_desk.type_text("y\nquit\n") }
+    expect desk.wait_for_exit(60s) == 0 and other.wait_for_exit(60s) == 0
+    expect type_lines(["plan Next"]).stdout.ends_with("2640y  -            -\nNo trains\n")
+  })
+}
+
+test "two desks that amend one possession at once act as if one went after the other"
+    with scenarios {
+  with_week(() => {
+    _ = type_lines(book_night + ["confirm", "y"] + drop_relay)
+    _ = type_lines(["amend Night", "limits Ashby Dishley"], "week --desk other")
+    check_concurrent(
+      "week",
+      "week --desk other",
+      first_input: "confirm\ny\n",
+      second_input: "confirm\ny\n",
+    )
+  })
+}
+
+test "whatever fails during an amendment, it's either open or wholly in the plan" with scenarios {
+  with_week(() => {
+    _ = type_lines(book_night + ["confirm", "y"] + reuse_relay + ["confirm", "y"] + drop_relay)
+    interrupted = simulate(() => type_lines(["confirm", "y"]))
+
+    // An amendment that was written isn't left open, to be rejected as out of date.
+    next = type_lines(["confirm", "y"]).stdout
+    was_open = next.starts_with("Night is still open")
+    expect next.ends_with(
+      "Next will keep Relay as its own\nReplace Night in the plan? [y/N]\nNight is amended\n"
+    ) == was_open
+    if interrupted.stdout.contains("Night is amended") { expect not was_open }
+
+    afterward = type_lines(["plan Night", "plan Next"])
+    expect afterward.exit_code == 0 and afterward.stdout.contains("No worksites")
+    expect not afterward.stdout.contains("reuses")
+  })
+}
+
+test "whatever fails during a cancellation, the possession and its links go together"
+    with scenarios {
+  with_week(() => {
+    _ = type_lines(book_night + ["confirm", "y"] + reuse_relay + ["confirm", "y"])
+    interrupted = simulate(() => type_lines(["cancel Night", "y"]))
+
+    afterward = type_lines(["plan Next", "plan"])
+    is_gone = not afterward.stdout.contains("\nNight ")
+    expect afterward.exit_code == 0 and afterward.stdout.contains("reuses") != is_gone
+    if interrupted.stdout.contains("Night is cancelled") { expect is_gone }
+  })
+}
