@@ -3,6 +3,7 @@
 import ./desk { Desk }
 import ./network
 import ./plan { Plan }
+import ./report
 
 // The possession runs from yard 2 to yard 14, and worksites have to keep 2 yards from its limits.
 type Yard = Int where 0 <= it <= 16
@@ -282,4 +283,217 @@ test "a possession has a warning exactly when it doesn't fit the network" (
   }
 
   expect later.said("plan") == listed and not desk.said("plan").contains("Warning")
+}
+
+// A model of two desks that change one plan. It has no ids: each worksite that's typed and each
+// version that's confirmed gets a new number. Every possession has the same track, so two clash if
+// they have the same day, and worksites with the same name are at the same place.
+data Site { name: Name, number: Int, original: Int? = none }
+data Entry { name: Name, day: Day, sites: List<Site> = [], version: Int? = none }
+data Office { plan: List<Entry> = [], open: [Entry?; 2] = [none, none], count: Int = 0 }
+
+type Day = Int where 1 <= it <= 5
+type Seat = Int where 0 <= it <= 1
+
+type Action =
+  | start(Name, Day)
+  | amend(Name)
+  | hours(Day)
+  | worksite(Name)
+  | reuse(Name, Name)
+  | remove(Name)
+  | discard
+  | confirm
+  | cancel(Name)
+
+fn Office.entry(self, name: Name) -> read Entry? { @plan.first_where(entry => entry.name == name) }
+
+fn Office.holder_of(self, original: Int?) -> read Entry? {
+  @plan.first_where(entry => entry.sites.any(site => site.number == original))
+}
+
+// The entry's day is free, though it may be held by the version that it was copied from.
+fn Office.has_day_for(self, open: Entry) -> Bool {
+  @plan.all(
+    entry => entry.day != open.day or (open.version is not none and entry.name == open.name)
+  )
+}
+
+// Returns none if the action has to be rejected.
+fn Office.after(self, seat: Seat, action: Action) -> Office? {
+  var next = Office { ..self, count: @count + 1 }
+  match action {
+    :start(name, day) => {
+      entry = Entry { name, day }
+      if @open[seat] is not none or @entry(name) is not none or not @has_day_for(entry) {
+        return none
+      }
+
+      next.open[seat] = entry
+    }
+    :amend(name) => {
+      if @open[seat] is not none { return none }
+      next.open[seat] = try @entry(name)
+    }
+    :hours(day) => {
+      entry = Entry { ..try @open[seat], day }
+      if not @has_day_for(entry) { return none }
+      next.open[seat] = entry
+    }
+    :worksite(name) =>
+      next.open[seat] = try (try @open[seat]).with_site(Site { name, number: @count })
+    :reuse(from, name) => {
+      open = try @open[seat]
+      original = try (try @entry(from)).sites.first_where(site => site.name == name)
+      if open.version is not none and from == open.name { return none }
+      next.open[seat] = try open.with_site(Site { name, number: @count, original: original.number })
+    }
+    :remove(name) => {
+      edit open = try next.open[seat]
+      _ = open.sites.remove(try open.sites.find_where(site => site.name == name))
+    }
+    :discard => _ = try next.open[seat].take()
+    :confirm => {
+      open = try next.open[seat].take()
+      if @entry(open.name)?.version != open.version or not @has_day_for(open) { return none }
+      next.plan.retain(entry => entry.name != open.name)
+      next.plan.push(Entry { ..open, version: @count })
+    }
+    :cancel(name) => _ = next.plan.remove(try @plan.find_where(entry => entry.name == name))
+  }
+
+  next
+}
+
+fn Entry.with_site(self, site: Site) -> Entry? {
+  if @sites.any(other => other.name == site.name) { return none }
+  Entry { ..self, sites: (@sites + [site]).sorted_by(listed => Int(listed.name)) }
+}
+
+// Returns the `will keep` lines for the change from this plan to the next.
+fn Office.notices(self, next: Office) -> List<Text> {
+  var lines = List<Text>()
+  for entry in @plan.sorted_by(entry => entry.day) {
+    for site in entry.sites {
+      if @holder_of(site.original) is not none and next.holder_of(site.original) is none {
+        lines.push("{entry.name} will keep {site.name} as its own")
+      }
+    }
+  }
+
+  lines
+}
+
+fn Office.expect_shown(self, entry: Entry, text: Str) {
+  expect text.contains("Possession {entry.name} on L, 2027-01-1{entry.day} ")
+  for name in Name.all {
+    expect text.contains("\n{name}   ") == entry.sites.any(site => site.name == name)
+  }
+
+  links = entry.sites.filter_map(site => {
+    "{site.name} reuses {site.name} from {(try @holder_of(site.original)).name}"
+  })
+
+  expect lines_with(text, " reuses ") == links
+}
+
+fn lines_with(text: Str, part: Str) -> List<Text> {
+  text.lines().filter(line => line.contains(part)).map(line => "{line}")
+}
+
+fn Action.line(self) -> Text {
+  match self {
+    :start(name, day) => "possession {name} L 0y 20y 2027-01-1{day} 09:00 17:00"
+    :amend(name) => "amend {name}"
+    :hours(day) => "hours 2027-01-1{day} 09:00 17:00"
+    :worksite(name) => "worksite {name} {Int(name) + 5}y {Int(name) + 6}y"
+    :reuse(from, name) => "reuse {from} {name}"
+    :remove(name) => "remove worksite {name}"
+    :discard => "discard"
+    :confirm => "confirm"
+    :cancel(name) => "cancel {name}"
+  }
+}
+
+// Runs the line, and says yes to any question. Returns what was printed before that.
+fn Desk.carry_out(edit self, line: Str) -> Text {
+  match @run(line) {
+    :cancel(shown, preview) => {
+      @plan.cancel(shown)
+      preview
+    }
+    :confirm => {
+      ready = @ready_booking()
+      preview = report.preview(ready, @plan)
+      if ready.amends is none { @plan.add(ready) } else { @plan.amend(ready, "main") }
+      @booking = none
+      preview
+    }
+    else => ""
+  }
+}
+
+fn compare_office(actions: [(Seat, Action)]) {
+  empty = Desk { network: network.parse("line L 2y\nmarker A 0y\nmarker B 20y") }
+  var office = Office {}, desks = [empty, empty]
+  for (seat, action) in actions {
+    // Once an amendment's possession has gone, the ticket doesn't say what its name stands for.
+    is_orphan =
+      desks[seat].booking?.replaces() is some(id) and not desks[seat].plan.bookings.has(id)
+    if is_orphan and action is :hours(_) | :reuse(_, _) { continue }
+
+    printed: Text? = desks[seat].carry_out(action.line()) catch _ { none }
+    expected = office.after(seat, action)
+    expect printed.map(text => lines_with(text, " will keep "))
+      == expected.map(next => office.notices(next))
+    if expected is some(next) { office = next }
+
+    desks[1 - seat].plan = desks[seat].plan
+    expect desks[seat].plan.bookings.size() == office.plan.size
+    for entry in office.plan {
+      office.expect_shown(entry, desks[seat].said("plan {entry.name}"))
+    }
+
+    for at, open in office.open {
+      expect (desks[at].booking is none) == (open is none)
+      if open is some(entry) { office.expect_shown(entry, desks[at].said("show")) }
+    }
+  }
+}
+
+// Random actions seldom get as far as a link, so these begin with a chain of them.
+const linked_plan: List<Action> = [
+  :start(:a, 3),
+  :worksite(:a),
+  :worksite(:b),
+  :confirm,
+  :start(:b, 2),
+  :reuse(:a, :a),
+  :reuse(:a, :b),
+  :worksite(:c),
+  :confirm,
+  :start(:c, 1),
+  :reuse(:b, :a),
+  :reuse(:a, :b),
+  :reuse(:b, :c),
+  :confirm,
+]
+
+// A desk opens an amendment or a new booking, edits it, and may confirm it.
+data Sitting { seat: Seat, name: Name, edits: [Action?; 3], is_confirmed: Bool }
+
+fn Sitting.actions(self) -> List<(Seat, Action)> {
+  var actions: List<Action> = [:amend(@name), :start(@name, 4)]
+  actions.append(@edits.filter_map(action => action))
+  if @is_confirmed { actions.append([:confirm, :discard]) }
+  actions.map(action => (@seat, action))
+}
+
+test "two desks that amend and cancel agree with a model of versions and links" (
+  sittings: List<Sitting>,
+) {
+  set_time_limit(120s)
+  compare_office(
+    linked_plan.map(action => (Seat(0), action)) + sittings.flat_map(sitting => sitting.actions())
+  )
 }
