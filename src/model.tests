@@ -479,11 +479,12 @@ const linked_plan: List<Action> = [
   :confirm,
 ]
 
-// A desk opens an amendment or a new booking, edits it, and may confirm it.
-data Sitting { seat: Seat, name: Name, edits: [Action?; 3], is_confirmed: Bool }
+// A desk opens an amendment or a new booking, removes a worksite if it has one, edits it, and may
+// confirm it.
+data Sitting { seat: Seat, name: Name, removed: Name, edits: [Action?; 3], is_confirmed: Bool }
 
 fn Sitting.actions(self) -> List<(Seat, Action)> {
-  var actions: List<Action> = [:amend(@name), :start(@name, 4)]
+  var actions: List<Action> = [:amend(@name), :start(@name, 4), :remove(@removed)]
   actions.append(@edits.filter_map(action => action))
   if @is_confirmed { actions.append([:confirm, :discard]) }
   actions.map(action => (@seat, action))
