@@ -498,3 +498,16 @@ test "two desks that amend and cancel agree with a model of versions and links" 
     linked_plan.map(action => (Seat(0), action)) + sittings.flat_map(sitting => sitting.actions())
   )
 }
+
+// Random sittings seldom confirm a booking that was open while the other desk changed the plan.
+test "they agree with it when a desk confirms after the other has had its turn" (
+  waiting: Sitting,
+  other: Sitting,
+) {
+  set_time_limit(120s)
+  opened = Sitting { ..waiting, seat: 0, edits: [none; 3], is_confirmed: false }.actions()
+  turn = Sitting { ..other, seat: 1, is_confirmed: true }.actions()
+  compare_office(
+    linked_plan.map(action => (Seat(0), action)) + opened + turn + [(Seat(0), Action.confirm)]
+  )
+}
