@@ -292,6 +292,9 @@ pub fn Booking.remove_worksite(edit self, id: Id<Worksite>) {
 // Makes a reused worksite the booking's own.
 pub fn Booking.drop_link(edit self, id: Id<Worksite>) {
   require @worksites.has(id)
+  claim @worksites.get(id) == Worksite { ..(old @worksites).at(id), origin: none }
+  claim differ_only_at(@worksites, old @worksites, id)
+  claim identical(self, Booking { ..old self, worksites: @worksites })
 
   @worksites.at(id).origin = none
 }
@@ -331,6 +334,12 @@ pub fn Booking.set_limits(edit self, limits: Limits, protection: Yards) {
   }
 
   claim if succeeds { is_permutation(@trains, old @trains) }
+  claim if fails LeftUnprotected { site, .. } {
+    not limits.clear_by(site.stretch, protection) and every other in @worksites.values {
+      if other.stretch.low < site.stretch.low { limits.clear_by(other.stretch, protection) }
+    }
+  }
+
   claim identical(self, Booking { ..old self, possession: @possession, trains: @trains })
   claim if fails { identical(self, old self) }
 
@@ -402,6 +411,14 @@ pub proof fn only_real_obstacles_count(booking: Booking, earlier: Train, later: 
         )
     }
   }
+}
+
+// Harm: trains that have an order from one end are never in each other's way from the other, which
+// is why `set_limits` needn't reject them.
+pub proof fn trains_can_enter_from_either_end(booking: Booking, limits: Limits, i: Size, j: Size) {
+  require i < j < booking.trains.size
+  claim not blocks(limits, booking.worksites, booking.trains[i], booking.trains[j])
+    or not blocks(limits, booking.worksites, booking.trains[j], booking.trains[i])
 }
 
 // Harm: trains that could enter safely in some order are never said to be in a deadlock. `booking`

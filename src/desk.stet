@@ -162,6 +162,12 @@ fn Desk.confirmed_text(self, booked: Booking) -> Text {
 }
 
 fn Desk.propose_cancelling(self, name: Str) -> Reply {
+  claim if succeeds {
+    result is :cancel(shown, _)
+      and names.are_same(shown.possession.name, name)
+      and @plan.is_current(shown)
+  }
+
   id = @plan.find(name)
   lines = [@confirmed_text(@plan.bookings.at(id))] + report.lost_links(@plan, id, [])
   :cancel(@plan.version(id), lines.join("\n"))
@@ -200,6 +206,15 @@ fn Desk.check_none_open(self) {
 }
 
 fn Desk.start_amendment(edit self, name: Str) -> Text {
+  // What's opened is a copy of the possession with that name, and can replace only that version.
+  claim if succeeds {
+    @booking is some(open)
+      and open.amends is some(shown)
+      and names.are_same(shown.possession.name, name)
+      and @plan.is_current(shown)
+      and open.as_confirmed().same_work_as(@plan.bookings.at(shown.id).as_confirmed())
+  }
+
   @check_none_open()
   id = @plan.find(name)
   @booking = @plan.bookings.at(id).as_amendment_of(@plan.version(id))
@@ -241,6 +256,11 @@ fn locate_limits(line: Line, entry_place: Str, far_place: Str) -> Limits {
 }
 
 fn Desk.change_limits(edit self, entry_place: Str, far_place: Str) -> Text {
+  // The booking ends up on its line, with the distance that the network gives now.
+  claim if succeeds {
+    @booking is some(open) and any line in @network.lines { fits_line(open, line) }
+  }
+
   line = @line_of(@open_booking().possession)
   limits = locate_limits(line, entry_place, far_place)
   @plan.check_track_free(

@@ -28,6 +28,11 @@ claim before Folder.write_to_plan(_, confirmed, _) inside Session.confirm {
     and any line in current.lines { desk.fits_line(confirmed, line) }
 }
 
+// A possession is cancelled only after a yes to the question that was asked about it.
+claim before Folder.cancel_in_plan(_, _) inside Session.cancel {
+  last Keyboard.agrees returned true
+}
+
 claim never uses files except [
   files.read,
   Folder.open,
@@ -165,6 +170,13 @@ fn Session.confirm(edit self) {
 }
 
 fn Session.cancel(edit self, shown: Version, preview: Str) {
+  claim before Folder.cancel_in_plan(_, version) { version == shown }
+  claim if succeeds {
+    after Keyboard.agrees(_, _, _) returned true { Folder.cancel_in_plan returned _ }
+  }
+
+  claim identical(@desk.booking, old @desk.booking)
+
   name = quote(shown.possession.name)
   Console.print(preview)
   if not @keyboard.agrees(:cancel, "Cancel {name}?") {

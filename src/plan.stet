@@ -45,20 +45,115 @@ fn finds_origin(bookings: IdMap<Booking>, possession: Possession, site: Worksite
   earlier.possession.line == possession.line and original.stretch == site.stretch
 }
 
+// `now` is `was`, except that it has lost just those links that don't lead to one of `bookings`.
+pub spec fn keeps_all_but_lost_links(now: Booking, was: Booking, bookings: IdMap<Booking>) -> Bool {
+  now.possession == was.possession
+    and now.trains == was.trains
+    and now.amends == was.amends
+    and every id: Id<Worksite> {
+      now.worksites.get(id)
+        == was.worksites.get(id).map(site => mended(site, was.possession, bookings))
+    }
+}
+
+spec fn mended(site: Worksite, possession: Possession, bookings: IdMap<Booking>) -> Worksite {
+  if site.origin is some(origin) and leads_to(bookings, origin, possession.line, site.stretch) {
+    site
+  } else {
+    Worksite { ..site, origin: none }
+  }
+}
+
 // Each reused worksite whose original isn't among `bookings` becomes the booking's own. An id is
 // never given out twice, so the link can't come back.
 fn drop_lost_links(edit booking: Booking, bookings: IdMap<Booking>) {
-  for id in booking.worksites.ids() {
+  claim keeps_all_but_lost_links(booking, old booking, bookings)
+
+  ids = booking.worksites.ids()
+  for at, id in ids {
+    invariant booking.possession == old booking.possession
+      and booking.trains == old booking.trains
+      and booking.amends == old booking.amends
+    invariant every other: Id<Worksite> {
+      was = (old booking).worksites.get(other)
+      booking.worksites.get(other)
+        == if ids[..at].has(other) {
+          was.map(site => mended(site, booking.possession, bookings))
+        } else {
+          was
+        }
+    }
+
     if not finds_origin(bookings, booking.possession, booking.worksites.at(id)) {
       booking.drop_link(id)
     }
   }
 }
 
-fn without_lost_links(take bookings: IdMap<Booking>) -> IdMap<Booking> {
-  var mended = copy bookings
-  for id in bookings.ids() { drop_lost_links(edit mended.at(id), bookings) }
-  mended
+fn without_lost_links(bookings: IdMap<Booking>) -> IdMap<Booking> {
+  claim every id: Id<Booking> {
+    result.has(id) == bookings.has(id)
+      and if bookings.has(id) {
+        keeps_all_but_lost_links(result.at(id), bookings.at(id), result)
+      }
+  }
+
+  claim every booked in result.values {
+    every site in booked.worksites.values { finds_origin(result, booked.possession, site) }
+  }
+
+  var rest = copy bookings
+  ids = bookings.ids()
+  for at, id in ids {
+    invariant every other: Id<Booking> { rest.has(other) == bookings.has(other) }
+    invariant every other in ids[..at] {
+      keeps_all_but_lost_links(rest.at(other), bookings.at(other), bookings)
+    }
+
+    invariant every other in ids[at..] { identical(rest.at(other), bookings.at(other)) }
+
+    drop_lost_links(edit rest.at(id), bookings)
+  }
+
+  proof same_originals(rest, bookings)
+  prove every at in 0..rest.values.size {
+    every site in rest.values[at].worksites.values {
+      finds_origin(rest, rest.values[at].possession, site)
+    }
+  } by {
+    none_is_lost(rest.at(rest.id_at(at)), bookings.at(rest.id_at(at)), rest)
+  }
+
+  rest
+}
+
+// Dropping links moves no worksite, so the links that were kept still lead where they did.
+proof fn same_originals(now: IdMap<Booking>, was: IdMap<Booking>) {
+  require every id: Id<Booking> {
+    now.has(id) == was.has(id)
+      and if was.has(id) { keeps_all_but_lost_links(now.at(id), was.at(id), was) }
+  }
+
+  claim every id: Id<Booking> {
+    if was.has(id) { keeps_all_but_lost_links(now.at(id), was.at(id), now) }
+  }
+
+  prove every origin: Origin {
+    every line: Text {
+      every stretch: Stretch {
+        leads_to(now, origin, line, stretch) == leads_to(was, origin, line, stretch)
+      }
+    }
+  }
+}
+
+proof fn none_is_lost(now: Booking, was: Booking, bookings: IdMap<Booking>) {
+  require keeps_all_but_lost_links(now, was, bookings)
+  claim every site in now.worksites.values { finds_origin(bookings, now.possession, site) }
+
+  prove every at in 0..now.worksites.values.size {
+    now.worksites.get(now.worksites.id_at(at)) == now.worksites.values[at]
+  }
 }
 
 pub fn Plan.new() -> Plan { Plan {} }
@@ -67,7 +162,11 @@ pub fn Plan.new() -> Plan { Plan {} }
 fn Plan.all_ids(self) -> List<Id<Booking>> { Set.of(@past_order + @bookings.ids()).keys() }
 
 // The same, without those that have been cancelled.
-fn Plan.ids(self) -> List<Id<Booking>> { @all_ids().filter(id => @bookings.has(id)) }
+fn Plan.ids(self) -> List<Id<Booking>> {
+  claim every id: Id<Booking> { result.has(id) == @bookings.has(id) }
+
+  @all_ids().filter(id => @bookings.has(id))
+}
 
 pub fn Plan.possession_names(self) -> List<Text> {
   @ids().map(id => @bookings.at(id).possession.name)
@@ -85,6 +184,21 @@ pub fn Plan.find(self, name: Str) -> Id<Booking> {
 pub fn Plan.version(self, id: Id<Booking>) -> Version {
   require @bookings.has(id)
 
+  // Harm: no difference but a link can hide between two possessions with the same version.
+  claim result.id == id
+    and result.possession == @bookings.at(id).possession
+    and result.trains == @bookings.at(id).trains
+  claim every site_id: Id<Worksite> {
+    if @bookings.at(id).worksites.get(site_id) is some(site) {
+      result.worksites.has((site_id, site.name, site.stretch))
+    }
+  }
+
+  claim every listed in result.worksites {
+    @bookings.at(id).worksites.get(listed.0) is some(site)
+      and listed == (listed.0, site.name, site.stretch)
+  }
+
   booked = @bookings.at(id)
   worksites = booked.worksites.ids().map(site_id => {
     site = booked.worksites.at(site_id)
@@ -93,6 +207,10 @@ pub fn Plan.version(self, id: Id<Booking>) -> Version {
 
   times_amended = @amended_at.get(id)?.size else 0
   Version { id, times_amended, possession: booked.possession, worksites, trains: booked.trains }
+}
+
+pub spec fn Plan.is_current(self, shown: Version) -> Bool {
+  @bookings.has(shown.id) and @version(shown.id) == shown
 }
 
 pub fn Plan.check_unchanged(self, shown: Version) {
@@ -161,13 +279,13 @@ pub spec fn Plan.is_free(self, possession: Possession, replaced: Id<Booking>?) -
 pub spec fn Plan.has_room_for(self, booking: Booking) -> Bool {
   @is_free(booking.possession, booking.replaces()) and every site in booking.worksites.values {
     if site.origin is some(origin) {
-      @leads_to(origin, booking.possession.line, site.stretch) or @has_lost(origin)
+      leads_to(@bookings, origin, booking.possession.line, site.stretch) or @has_lost(origin)
     }
   }
 }
 
-spec fn Plan.leads_to(self, origin: Origin, line: Text, stretch: Stretch) -> Bool {
-  @bookings.get(origin.booking) is some(earlier)
+spec fn leads_to(bookings: IdMap<Booking>, origin: Origin, line: Text, stretch: Stretch) -> Bool {
+  bookings.get(origin.booking) is some(earlier)
     and earlier.possession.line == line
     and earlier.worksites.get(origin.worksite) is some(original)
     and original.stretch == stretch
@@ -192,6 +310,12 @@ pub fn Plan.check_free(self, possession: Possession, replaced: Id<Booking>? = no
 }
 
 pub fn Plan.check_track_free(self, possession: Possession, replaced: Id<Booking>?) {
+  claim succeeds == every id: Id<Booking> {
+    if id != replaced and @bookings.get(id) is some(booked) {
+      not clash(possession, booked.possession)
+    }
+  }
+
   if @ids_except(replaced).first_where(id => clash(possession, @bookings.at(id).possession))
       is some(id) {
     other = @bookings.at(id).possession
@@ -233,7 +357,9 @@ pub fn Plan.add(edit self, take confirmed: Booking) {
 
   claim succeeds == (old self).has_room_for(old confirmed)
   claim if succeeds {
-    identical(@bookings.values, old @bookings.values + [old confirmed])
+    @bookings.values.last() is some(added)
+      and identical(@bookings.values, old @bookings.values + [added])
+      and keeps_all_but_lost_links(added, old confirmed, old @bookings)
   }
 
   // An open booking at any desk may hold the id of one that's here.
@@ -252,20 +378,86 @@ pub fn Plan.add(edit self, take confirmed: Booking) {
 }
 
 pub fn Plan.amend(edit self, amendment: Booking, desk_name: Str) {
+  claim succeeds
+    == (amendment.amends is some(shown)
+      and (old self).is_current(shown)
+      and (old self).has_room_for(amendment))
+  claim if succeeds {
+    amendment.amends is some(shown)
+      and @bookings.get(shown.id) is some(now)
+      and keeps_all_but_lost_links(now, amendment.as_confirmed(), @bookings)
+      and @keeps_all_but(shown.id, old self)
+  }
+
+  // Harm: of two desks that were shown the same version, only the first gets its way.
+  claim if succeeds and amendment.amends is some(shown) { not @is_current(shown) }
+  claim if fails { identical(self, old self) }
+
   shown = amendment.amends else panic("a new booking is added, and replaces nothing")
   @check_unchanged(shown)
   @check_fits(amendment)
   var changed = copy @bookings
   changed.at(shown.id) = amendment.as_confirmed()
+  prove are_apart(changed) by { apart_by_id(self) }
   @bookings = without_lost_links(changed)
+  proof apart_by_position(@bookings)
   @amended_at.get_or_insert(shown.id, []).push(desk_name)
 }
 
+// Every other possession is as it was, except for its links to worksites that have gone.
+spec fn Plan.keeps_all_but(self, changed: Id<Booking>, before: Plan) -> Bool {
+  every id: Id<Booking> {
+    if id != changed {
+      @bookings.has(id) == before.bookings.has(id)
+        and @amended_at.get(id) == before.amended_at.get(id)
+        and if @bookings.has(id) {
+          keeps_all_but_lost_links(@bookings.at(id), before.bookings.at(id), @bookings)
+        }
+    }
+  }
+}
+
 pub fn Plan.cancel(edit self, shown: Version) {
+  claim succeeds == (old self).is_current(shown)
+  claim if succeeds {
+    not @bookings.has(shown.id) and @keeps_all_but(shown.id, old self)
+  }
+
+  claim if fails { identical(self, old self) }
+
   @check_unchanged(shown)
   var rest = copy @bookings
   _ = rest.remove(shown.id)
-  self = Plan { ..self, bookings: without_lost_links(rest), past_order: @all_ids() }
+  prove are_apart(rest) by { apart_by_id(self) }
+  @past_order = @all_ids()
+  @bookings = without_lost_links(rest)
+  proof apart_by_position(@bookings)
+}
+
+// The plan's rule on clashes, by id. Unlike a position, an id stays the same through a removal.
+spec fn are_apart(bookings: IdMap<Booking>) -> Bool {
+  every one: Id<Booking> {
+    every other: Id<Booking> {
+      if one != other and bookings.has(one) and bookings.has(other) {
+        not clash(bookings.at(one).possession, bookings.at(other).possession)
+      }
+    }
+  }
+}
+
+proof fn apart_by_id(plan: Plan) { claim are_apart(plan.bookings) }
+
+proof fn apart_by_position(bookings: IdMap<Booking>) {
+  require are_apart(bookings)
+  claim every i in 0..bookings.values.size {
+    every j in 0..i {
+      not clash(bookings.values[i].possession, bookings.values[j].possession)
+    }
+  }
+
+  prove every i in 0..bookings.values.size {
+    bookings.has(bookings.id_at(i)) and bookings.position_of(bookings.id_at(i)) == i
+  }
 }
 
 // Harm: signallers are never asked to give the same yard of track to two possessions at one moment.
