@@ -71,9 +71,6 @@ fn drop_lost_links(edit booking: Booking, bookings: IdMap<Booking>) {
 
   ids = booking.worksites.ids()
   for at, id in ids {
-    invariant booking.possession == old booking.possession
-      and booking.trains == old booking.trains
-      and booking.amends == old booking.amends
     invariant every other: Id<Worksite> {
       was = (old booking).worksites.get(other)
       booking.worksites.get(other)
@@ -398,7 +395,6 @@ pub fn Plan.amend(edit self, amendment: Booking, desk_name: Str) {
   @check_fits(amendment)
   var changed = copy @bookings
   changed.at(shown.id) = amendment.as_confirmed()
-  prove are_apart(changed) by { apart_by_id(self) }
   @bookings = without_lost_links(changed)
   proof apart_by_position(@bookings)
   @amended_at.get_or_insert(shown.id, []).push(desk_name)
@@ -428,7 +424,7 @@ pub fn Plan.cancel(edit self, shown: Version) {
   @check_unchanged(shown)
   var rest = copy @bookings
   _ = rest.remove(shown.id)
-  prove are_apart(rest) by { apart_by_id(self) }
+  prove are_apart(rest)
   @past_order = @all_ids()
   @bookings = without_lost_links(rest)
   proof apart_by_position(@bookings)
@@ -444,8 +440,6 @@ spec fn are_apart(bookings: IdMap<Booking>) -> Bool {
     }
   }
 }
-
-proof fn apart_by_id(plan: Plan) { claim are_apart(plan.bookings) }
 
 proof fn apart_by_position(bookings: IdMap<Booking>) {
   require are_apart(bookings)
