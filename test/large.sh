@@ -1,6 +1,7 @@
 #!/bin/sh
 # Runs the built program on far more than a real week has: 20,000 markers, one possession with 500
-# worksites and 500 trains, and then 200 more possessions confirmed from four desks at once.
+# worksites and 500 trains, and then 200 more possessions confirmed from four desks at once. The
+# large one is then amended and cancelled.
 set -eu
 
 mkdir week
@@ -41,3 +42,33 @@ mv raised week/network.txt
 echo plan | "$PROGRAM" week > out
 test "$(grep -c '^Warning: P[1-4]-' out)" = 200
 test "$(grep -c '^Warning: ' out)" = 200
+
+# The large one is turned round, and a second possession reuses all of its worksites.
+awk 'BEGIN {
+  print "amend Big\nlimits M999 M0\nhours 2027-01-10 23:00 05:30\nconfirm\nyes"
+  print "possession Copy L0 M0 M999 2027-01-13 23:00 05:30"
+  for (n = 1; n <= 500; n++) print "reuse Big W" n
+  print "confirm\nyes"
+}' | "$PROGRAM" week > out
+echo 'plan Big' | "$PROGRAM" week > out
+grep -qx '  1. T1 at W1' out
+grep -qx '  500. T500 at W500' out
+
+# Cancelling it ends all 500 links, and leaves the others in their order.
+echo plan | "$PROGRAM" week | grep '^P[1-4]-' > before
+printf 'cancel Big\nyes\nplan Copy\n' | "$PROGRAM" week > out
+test "$(grep -c '^Copy will keep ' out)" = 500
+test "$(grep -c ' reuses ' out)" = 0
+echo plan | "$PROGRAM" week | grep '^P[1-4]-' > after
+test "$(cut -d ' ' -f 1 before)" = "$(cut -d ' ' -f 1 after)"
+
+# Four desks amend one possession, and then all confirm at once.
+for desk in 1 2 3 4; do
+  printf 'amend Copy\nremove worksite W%s\n' "$desk" | "$PROGRAM" week --desk "$desk" > out
+done
+for desk in 1 2 3 4; do
+  printf 'confirm\nyes\n' | "$PROGRAM" week --desk "$desk" > "out$desk" &
+done
+wait
+test "$(cat out[1-4] | grep -cx 'Copy is amended')" = 1
+test "$(cat out[1-4] | grep -c 'has been amended or cancelled since it was shown$')" = 3
