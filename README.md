@@ -1,6 +1,6 @@
 # Possession Booking Desk
 
-A terminal desk for booking railway possessions. You name a possession, its limits and its hours, and add worksites and engineering trains. The desk shows each worksite's distances, works out the order in which the trains must enter, rejects what's unsafe with the reason, and writes the booking to the week's plan when you confirm it.
+A terminal desk for booking railway possessions. You name a possession, its limits and its hours, and add worksites and engineering trains. The desk shows each worksite's distances, works out the order in which the trains must enter, rejects what's unsafe with the reason, and writes the booking to the week's plan when you confirm it. A confirmed possession can be amended or cancelled.
 
 ## Running it
 
@@ -12,7 +12,7 @@ The folder needs a `network.txt`, which lists each line with its protection dist
 
 Each folder stands alone. Clashes are found only within a folder, so weeks that share a night belong in one.
 
-Tab completes line, marker, worksite and train names from a few of their letters, so `dm` becomes `"Down Main"`. Ending a line with `?` lists the names that fit there. Commands can also be piped in:
+Tab completes line, marker, possession, worksite and train names from a few of their letters, so `dm` becomes `"Down Main"`. Ending a line with `?` lists the names that fit there. Commands can also be piped in:
 
     tmp/main week <<'END'
     possession Monday "Down Main" "Ashby Junction" "Cotes Crossing" 2027-01-11 23:00 05:30
@@ -47,16 +47,23 @@ That rejects Fence, which is 100 yards from a limit, and writes this to the plan
 | `reuse POSSESSION WORKSITE [NEW-NAME]` | Adds a worksite from a possession that's in the plan. |
 | `train NAME WORKSITE...` | Adds a train that occupies those worksites. |
 | `remove worksite NAME`, `remove train NAME` | Takes one out of the booking. |
+| `limits ENTRY FAR`, `hours DATE START END` | Changes the booking's limits or hours. Its name and line stay fixed. |
 | `show`, `rejected` | Shows the booking, or what was rejected and why. |
 | `confirm`, `discard` | Writes the booking to the plan after a yes, or throws it away. |
 | `plan [POSSESSION]` | Lists the plan, or shows one possession. It ends with a warning for each that no longer fits the network. |
+| `amend POSSESSION` | Opens a copy of a possession that's in the plan, as this desk's booking. |
+| `cancel POSSESSION` | Takes a possession out of the plan after a yes, which frees its name and its track. |
 | `help`, `quit` | Lists the commands, or leaves the desk. |
 
 A place is a marker, a mileage in miles, chains and yards (`12m34ch5y`), or a marker with an offset (`Quarry-5ch`). Note that `m` is miles. A later unit can't add up to a whole one of the unit before it, so `100ch` is good, but `10m80ch`, `10ch22y` and `10m1760y` are rejected, here and in the network file. Put double quotes around a name with spaces.
 
-The network file is read when the desk opens. `confirm` reads it again, before it asks and after the yes, and the desk works from that version afterwards. A booking that no longer fits is rejected, and stays open. If the desk couldn't open with the file, `confirm` is rejected, and the desk keeps the network that it had. A confirmed possession that doesn't fit the network as last read stays in the plan unchanged. Its warning isn't a rejection.
+The network file is read when the desk opens. `confirm` reads it again, before it asks and after the yes, and the desk works from that version afterwards. A booking that no longer fits is rejected, and stays open. If the desk couldn't open with the file, `confirm` is rejected, and the desk keeps the network that it had. A confirmed possession that doesn't fit the network as last read stays in the plan unchanged. Its warning isn't a rejection, and you can act on it with `amend` or `cancel`.
 
-If a `possession` line is rejected while a booking is open, or the line after `confirm` is rejected as an answer, a pipe prints `Stopped: the rest of the input wasn't run` and ends. In a paste, such a `possession` drops the remaining lines, and the prompt returns. After any other rejection the desk carries on.
+An amendment is edited, kept, confirmed and discarded like any booking, and is shown under `Amending NAME`. The old version holds its track until the amendment is confirmed. Several desks may amend one possession, and the first to confirm wins. The others are rejected, before the network file is read, and their amendments stay open. A `cancel` is rejected in the same way if the possession changes while it waits for its yes.
+
+If a worksite is removed from the plan, or its possession is cancelled, each worksite that reused it stays where it is, but loses the link for good. The desk lists those that are in the plan before it asks.
+
+While a booking is open, a rejected `possession` or `amend` stops a script, and so does an unknown command other than a stray yes or no. A pipe prints `Stopped: the rest of the input wasn't run` and ends. A paste drops its remaining lines, and the prompt returns. A pipe also stops if the line after `confirm` or `cancel` is rejected as an answer. After any other rejection the desk carries on.
 
 The exit code is 1 if a piped line was rejected, 2 if the options or the folder's files can't be used, and otherwise 0.
 
@@ -67,23 +74,29 @@ These hold for a booking or a plan in memory, once a line has been read into nam
 **Worksites**
 - Every worksite in a booking is inside its possession and at least the booking's protection distance from each limit, and no two overlap.
 - A new worksite also keeps the distance that the network gives, as the desk last read it. One that meets these rules and has an unused name is accepted, unless the trains that are sent to it are unknown or have no entry order.
+- New limits are refused for a worksite's sake exactly when one would be outside them or too near, and the one that's picked out has the lowest mileage. Otherwise the booking takes on its line's distance, as the desk last read it.
 - A worksite's distance to each limit is measured from its nearer end. Its neighbors are the nearest worksites on each side, with the yards between them. Printing those numbers is only tested.
 
 **Trains**
 - In a booking's entry order, no train runs over a worksite that an earlier train occupies. A new train goes ahead of only those that would be in its way.
 - A new train, or any number of trains that are sent to a new worksite, are refused a place in the order only when no order of all the trains would be safe.
+- New limits keep all the trains, in a safe order. That those whose order doesn't matter keep it is only tested.
 
 **Changes**
 - A rejected line leaves the booking exactly as it was, except that a rejected `confirm` may give it a new protection distance.
 - Adding or removing a worksite or a train, or taking on a new protection distance, changes nothing else in the booking, except that trains which are sent to a new worksite gain it, and the entry order is worked out again.
+- New hours change nothing else in the booking. New limits change only the limits, the protection distance and the entry order.
 - What's removed is the worksite or train that was named. A train can always be removed, and so can a worksite where no train works.
 - A train's worksites are always in its booking. In the plan, a reused worksite always leads to a worksite on the same track.
 
 **The plan**
 - No two possessions in the plan share track on a line of the same name at the same time, and adding one to the plan changes none of the others.
-- The plan accepts a booking exactly when its name and its track are free, and the plan has the worksites that it reuses.
+- The plan accepts a new booking exactly when its name and its track are free, and each worksite that it reuses is in the plan or belonged to a possession that has been amended or cancelled. It goes in unchanged, except that it loses the links that no longer lead anywhere.
+- `amend` opens a copy of the possession that was named, and `amend` and `cancel` both note its version. That covers its limits, hours, worksites and trains, and how often it has been amended, but not its links. That this version is what's printed is only tested.
+- The plan accepts a cancellation exactly when it still has that version. An amendment also has to pass a new booking's checks, against the other possessions. Once either has been accepted, the plan no longer has that version, so a second is refused.
+- A refused change leaves the plan as it was. An accepted one replaces or removes that possession. Each of the others stays as it was, except that it loses just those links whose originals have gone.
 - What's sent to the plan is the open booking, with its line's protection distance, and with no limit or worksite beyond the line's ends. The line is as the network file gave it when it was read after the yes. Turning the file's text into lines, or keeping the last ones if the text is the same, is only tested.
-- It's sent only after the desk has taken an answer as a yes. `confirm` clears the booking only once the plan has been written.
+- A booking or a cancellation is sent only after the desk has taken an answer as a yes, and `cancel` leaves the open booking alone. `confirm` clears the booking only once the plan has been written.
 - The desk finds a warning for a possession exactly when its line is missing from the network as last read, a limit is beyond the line's ends, or a worksite is nearer to a limit than the line's protection distance. That `plan` prints each one, in order and with the right reason, is only tested.
 
 ## What's checked as it runs
@@ -94,9 +107,10 @@ These hold for a booking or a plan in memory, once a line has been read into nam
 ## What's only tested
 
 - Turning what you type into commands, mileages, moments in time, names and a yes or no, and reading the network file. That includes which hours fall on the next day.
-- Asking for that yes, that a paste does what the same lines do in a pipe, and that either stops before it touches a booking that its `possession` found open.
+- Asking for that yes, that a paste does what the same lines do in a pipe, and that either stops before it touches a booking that its `possession`, `amend` or unknown command found open.
 - That names are unique, how they complete, that Tab sees what any desk has just confirmed, and the orders as they're printed. The printed distances are compared with generated layouts.
 - That an open booking takes on its line's new protection distance as soon as it can, and that the desk goes on with the network that `confirm` read, or with the one it had if the file can't be used.
-- The desk as a whole, against a model that walks the track and tries every order of the trains, and two desks with their plan, against a list of the miles and hours that are taken.
-- Saving: that the files hold what was in memory, that a booking survives a kill, a power cut or a failing disk, that a rejected worksite or train leaves its file as it was, and that desks which confirm at once neither lose a booking nor double-book.
+- That possessions which start together keep their order, that the `will keep` lines are right, and that a lost link never comes back.
+- The desk as a whole, against a model that walks the track and tries every order of the trains, and two desks with their plan, against a list of the miles and hours that are taken and a model of versions and links.
+- Saving: that the files hold what was in memory, that a booking survives a kill, a power cut or a failing disk, that a rejected worksite or train leaves its file as it was, and that desks which confirm at once neither lose a booking nor double-book. An amendment or a cancellation is saved wholly or not at all, only one of several desks that answer at once changes a possession, and a folder from before amendments still opens.
 - Size: 20 lines of 1,000 markers, 500 worksites and 500 trains in a possession, and 200 possessions.
