@@ -91,7 +91,7 @@ These hold for a booking or a plan in memory, once a line has been read into nam
 
 **The plan**
 - No two possessions in the plan share track on a line of the same name at the same time, and adding one to the plan changes none of the others.
-- The plan accepts a new booking exactly when its name and its track are free, and each worksite that it reuses is in the plan or belonged to a possession that has been amended or cancelled. It goes in unchanged, except that it loses the links that no longer lead anywhere.
+- The plan accepts a new booking exactly when its name and its track are free, and each worksite that it reuses is in the plan or is on record as having left it. It goes in unchanged, except that it loses the links that no longer lead anywhere. That an amendment or a cancellation keeps that record is only tested.
 - `amend` opens a copy of the possession that was named, and `amend` and `cancel` both note its version. That covers its limits, hours, worksites and trains, and how often it has been amended, but not its links. That this version is what's printed is only tested.
 - The plan accepts a cancellation exactly when it still has that version. An amendment also has to pass a new booking's checks, against the other possessions. Once either has been accepted, the plan no longer has that version, so a second is refused.
 - A refused change leaves the plan as it was. An accepted one replaces or removes that possession. Each of the others stays as it was, except that it loses just those links whose originals have gone.
