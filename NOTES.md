@@ -1,21 +1,21 @@
 # Notes
 
 ## Open questions about the spec
-- **Should a possession be cancellable once its line has left the network file?** Taken as no, since the desk still doesn't open with such a file. Put the line back, cancel the possession, and then take the line out.
-- **Should a yes still count if another desk has reused one of the possession's worksites while the question waited?** Taken as yes, since the possession itself hasn't changed. That worksite loses its link with no `will keep` line. The alternative is to ask again.
+- **Should `move` be able to end a `reuses` link?** Taken as no. A worksite may go anywhere that has room, but rule 6 outranks that, so a move that would part a worksite from its original, or from one in the plan that reuses it, is rejected. Such a worksite still has to be removed and typed again. The alternative is to allow the move and end the link, with a `will keep` line.
 
 ## Rules that must always hold
 1. Every worksite lies inside its possession, and at least the protection distance from each limit.
 2. Worksites in one possession don't overlap.
 3. No train has to pass through a worksite that an earlier train occupies. A booking with no such order is rejected, and one that has an order isn't rejected for lack of one.
-4. A rejected worksite, train, `limits`, `hours`, `amend` or `cancel` leaves the booking and the plan exactly as they were.
+4. A rejected worksite, train, `move`, `limits`, `hours`, `amend` or `cancel` leaves the booking and the plan exactly as they were.
 5. The plan changes only after a yes, wholly or not at all, and then only in the possession that was named and the links to it.
-6. A train always finds its worksites, and a link in the plan always finds its original. A link is lost only when its original is removed or cancelled, and then for good.
+6. A train always finds its worksites, and a link in the plan always finds its original, on the same track. A link is lost only when its original is removed or cancelled, and then for good.
 7. No track is handed over to two possessions at once.
 8. Once a script's `possession`, `amend` or unknown command is rejected, other than a stray yes or no, none of that script's later lines changes, confirms or discards the booking that was open.
 9. A booking that's written to the plan fits the network file as it stands after the yes.
 10. A possession has a warning exactly when it doesn't fit the network.
 11. Nobody replaces or cancels a version of a possession that they weren't shown, even when desks answer at once.
+12. A move changes the mileage of that one worksite alone, and no train gains or loses a worksite.
 
 ## Other rules
 - Names are compared without regard to case, except a desk's. Only a whole name is accepted, and never a guess from part of one. A name can't contain a double quote or a control character.
@@ -29,19 +29,22 @@
 - An open booking reserves nothing. The first desk to confirm gets the track, and the other's booking is rejected and stays open.
 - An open booking's name and line are fixed. To change one, discard it and type it again.
 - `limits` reports a bad place first, then a clash, and then a worksite. Neither it nor `hours` checks that the booking's name is still free, or that an amendment is up to date. `confirm` does.
+- `move` reports an unknown worksite first, then a bad place, then what `worksite` would say of the stretch, then trains that would have no entry order, and then a link. A move to the same stretch is checked too, and keeps its links.
 - `hours` and `cancel` work whether or not the possession fits the network, and `cancel` doesn't read the network file.
 - An amendment that changes nothing still counts as one. A possession that's cancelled and booked again is a different one, even if it's the same in every way.
 - Possessions that start together are listed in the order in which they were first confirmed.
 - A booking may reuse the worksites of any other possession in the plan, whatever its date.
+- A yes still counts if another desk has reused one of the possession's worksites while the question waited. If the change removes that worksite, the link is lost with no `will keep` line.
+- If one desk moves a worksite while another reuses it, the first to confirm wins. The other's `confirm` is rejected, even after a yes, until its worksite is moved to match or is removed.
 - If the plan's file is replaced by hand, an open booking can't be confirmed while it reuses a worksite that the new file never had, or amends a possession that differs there.
 - If a desk is stopped between writing the plan and clearing its booking, its next session says that the booking is in the plan, or is amended. A new booking that another desk has since amended or cancelled is opened again instead.
 - A train may have several worksites, and then occupies them all for the night. Trains may share one: the later stops in it, behind the earlier, and nothing checks that they fit.
 - Trains whose order doesn't matter enter in the order in which they were added, from either end.
 - A booking needs no worksites or trains, and a worksite needs no train. A worksite can't be removed while a train works there.
 - A booking can't be confirmed while a limit is beyond the end of its line, or a worksite is nearer to a limit than the line's current protection distance.
-- An open booking, including an amendment that has just been opened, shows its old protection distance until no worksite is nearer than the current one. A new worksite always has to keep the current one.
+- An open booking, including an amendment that has just been opened, shows its old protection distance until no worksite is nearer than the current one. A new or moved worksite always has to keep the current one.
 - If the distance changes while the desk waits for a yes, and the booking still fits, it's written with the new distance and isn't shown again. With no booking open, `confirm` doesn't read the network file.
-- The desk doesn't open if the network file lacks a line that the plan uses, since a renamed line could be booked twice. For the same reason, `confirm` is rejected while the file lacks one.
+- The desk doesn't open if the network file lacks a line that the plan uses, since a renamed line could be booked twice. For the same reason, `confirm` is rejected while the file lacks one. To cancel a possession whose line has gone, put the line back first.
 - If another desk books a line that this one hasn't read yet, that possession has a warning here until this desk reads the network file again.
 - In a paste, a yes or no on the line after `confirm` or `cancel` is its answer, as it is in a pipe. With any other line there, the desk waits for an answer and then carries on, but Ctrl-C at the question drops the rest of the paste.
 - A stray yes or no is a line with only `y`, `yes`, `n` or `no` on it, in any case. So `yes please` is an unknown command.
