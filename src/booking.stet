@@ -289,6 +289,35 @@ pub fn Booking.remove_worksite(edit self, id: Id<Worksite>) {
   _ = @worksites.remove(id)
 }
 
+// A worksite that passes another changes which trains are in each other's way, so they're all added
+// again in their old order. Those whose order doesn't matter keep it.
+pub fn Booking.move_worksite(edit self, id: Id<Worksite>, stretch: Stretch) {
+  require @worksites.has(id)
+
+  var moved = @layout_after_move(id, stretch)
+  for train in @trains {
+    // allow(slow-guard): a train has only a few worksites
+    moved.add_train(train)
+  }
+
+  self = moved
+}
+
+// Returns a copy of the booking that has the worksite at this stretch, and no trains.
+pub fn Booking.layout_after_move(self, id: Id<Worksite>, stretch: Stretch) -> Booking {
+  require @worksites.has(id)
+
+  @possession.check_protects(stretch)
+  others = @worksites.ids().filter(other => other != id)
+  if others.first_where(other => @worksites.at(other).stretch.overlaps(stretch)) is some(other) {
+    fail WorksiteRefusal.overlaps(@worksites.at(other))
+  }
+
+  var worksites = copy @worksites
+  worksites.at(id).stretch = stretch
+  Booking { ..self, worksites, trains: [] }
+}
+
 // Makes a reused worksite the booking's own.
 pub fn Booking.drop_link(edit self, id: Id<Worksite>) {
   require @worksites.has(id)

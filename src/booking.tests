@@ -98,3 +98,44 @@ test "a train keeps its worksite when another worksite is removed" {
   _ = booking.add_worksite(site(1100, 1150))
   expect booking.worksites.at(booking.trains[0].worksites[0]).name == "W1700"
 }
+
+fn Booking.move_to(edit self, position: Size, low: Yards, high: Yards) {
+  @move_worksite(@worksites.id_at(position), Stretch { low, high })
+}
+
+test "a worksite may move onto its own track, but not onto another's or too near a limit" {
+  var booking = four_worksites(1000, 2000)
+  expect booking.move_to(2, 1399, 1550) fails WorksiteRefusal.overlaps(Worksite {
+    name: "W1300",
+    ..,
+  })
+
+  expect booking.move_to(2, 1800, 1901) fails WorksiteRefusal.too_close(2000, 99)
+  (low, high) = each((1500, 1600), (1400, 1700), (1550, 1551), (1800, 1900))
+  booking.move_to(2, low, high)
+  expect booking.worksites.values[2] == Worksite { name: "W1500", stretch: Stretch { low, high } }
+}
+
+test "a worksite that passes another reorders the trains, except those that share a worksite" {
+  (entry, far, expected) =
+    each((1000, 2000, "first second other"), (2000, 1000, "other first second"))
+  var booking = four_worksites(entry, far)
+  booking.add_train_at("first", [0])
+  booking.add_train_at("other", [2])
+  booking.add_train_at("second", [0])
+  booking.move_to(0, 1600, 1700)
+  expect booking.order() == expected
+}
+
+test "a move that leaves the trains no entry order is refused" {
+  (entry, far) = each((1000, 2000), (2000, 1000))
+  var booking = four_worksites(entry, far)
+  booking.add_train_at("long", [1, 2])
+  booking.add_train_at("short", [0])
+  before = json.encode(booking)
+
+  // One train's worksite goes between the other's, or the other's go on both sides of it.
+  (position, low) = each((0, 1400), (1, 1100))
+  expect booking.move_to(position, low, low + 100) fails NoEntryOrder { .. }
+  expect json.encode(booking) == before
+}
