@@ -8,6 +8,7 @@ pub table Verb | operands: Str                        | summary: Str {
   worksite     | "NAME FROM TO [TRAIN...]"            | "add a worksite, and send trains to it"
   reuse        | "POSSESSION WORKSITE [NEW-NAME]"     | "add a worksite that's in the plan"
   train        | "NAME WORKSITE..."                   | "add a train"
+  move         | "WORKSITE FROM TO"                   | "give a worksite new ends"
   remove       | "worksite|train NAME"                | "take one out of the booking"
   limits       | "ENTRY FAR"                          | "change the booking's limits"
   hours        | "DATE START END"                     | "change the booking's hours"

@@ -39,6 +39,11 @@ test "each word completes from the names that can go there" {
     ("remove ", "worksite train"),
     ("remove worksite b", "Bridge"),
     ("remove TRAIN ", "Crane"),
+    ("mo", "move remove"),
+    ("move ", `"Why?" Bridge`),
+    ("move Bridge ", "Ashby Quarry"),
+    ("move Bridge Ashby+6ch q", "Quarry"),
+    ("move Bridge 1m 2m ", ""),
     ("li", "limits"),
     ("limits ", "Ashby Quarry"),
     ("limits Ashby q", "Quarry"),

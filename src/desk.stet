@@ -113,6 +113,7 @@ pub fn Desk.run(edit self, line: Str) -> Reply {
       edits.add_train(edit @open_booking(), name, operands[1..])
       :say(report.entry_order(@open_booking()))
     }
+    (:move, [name, from, to]) => :say(@move_worksite(name, from, to))
     (:remove, [kind, name]) if names.are_same(kind, "worksite") => {
       edits.remove_worksite(edit @open_booking(), name)
       @update_protection()
@@ -278,18 +279,28 @@ fn Desk.change_hours(edit self, date: Str, start: Str, end: Str) -> Text {
   report.booking_text(@open_booking(), @plan)
 }
 
+fn locate_stretch(line: Line, from: Str, to: Str) -> Stretch {
+  Stretch.between(line.locate(from), line.locate(to))
+    else fail Rejection { reason: "its two ends are at the same mileage" }
+}
+
 fn Desk.add_worksite(edit self, name: Str, from: Str, to: Str, trains: [Text]) -> Text {
   claim if fails { identical(self, old self) }
 
   line = @line_of(@open_booking().possession)
-  stretch = Stretch.between(line.locate(from), line.locate(to))
-    else fail Rejection { reason: "its two ends are at the same mileage" }
-
-  site = Worksite { name, stretch }
+  site = Worksite { name, stretch: locate_stretch(line, from, to) }
   @book_worksite(site, trains)
   open = @open_booking()
   row = report.one_worksite(open, site)
   if trains.is_empty() { row } else { "{row}\n{report.entry_order(open)}" }
+}
+
+fn Desk.move_worksite(edit self, name: Str, from: Str, to: Str) -> Text {
+  id = edits.find_worksite(@open_booking(), name)
+  line = @line_of(@open_booking().possession)
+  edits.move_worksite(edit @open_booking(), id, locate_stretch(line, from, to), line.protection)
+  @update_protection()
+  report.booking_text(@open_booking(), @plan)
 }
 
 fn Desk.reuse(edit self, possession_name: Str, worksite_name: Str, new_name: Str?) -> Text {

@@ -432,3 +432,52 @@ test "an amendment takes on the line's new distance as it's opened" {
   desk.use_network(network.parse(network_text.replace("220y", "440y")))
   expect desk.run("amend Night") is :say(text) and text.contains("protection distance 440y")
 }
+
+test "a worksite that's moved past another keeps its name and its trains, which are reordered" {
+  var desk = desk_with_trains()
+  _ = desk.run("train Hopper Near")
+  expect desk.run("move NEAR Cotes-220y 11m10ch") == :say("""
+    Possession Night on "Down Main", 2027-01-11 23:00 to 05:30 next day
+    Entry limit 10m00ch, far limit 12m00ch, protection distance 220y
+    Worksite  Mileage             To entry  To far  To previous  To next
+    Middle    11m00ch to 11m10ch     1760y   1540y  -            0y (Near)
+    Near      11m10ch to 11m70ch     1980y    220y  0y (Middle)  -
+    Trains enter at 10m00ch in this order:
+      1. Crane at Near
+      2. Hopper at Near
+      3. Tamper at Middle
+    """)
+}
+
+test "a move is rejected in the words that a new worksite would be" {
+  var desk = desk_with_trains().reopened(each("220y", "110y", "441y"))
+  places = each("11m Quarry", "9m 10m85ch", "11m 11m", "11m 13m", "11m Cotes-109y", "10m70ch 11m1y")
+  reason = {
+    _ = desk.run("worksite X {places}")
+    ""
+  } catch rejection {
+    rejection.reason
+  }
+
+  desk.expect_rejected("move Near {places}", reason)
+  desk.expect_rejected("move Nowhere {places}", "there's no worksite called Nowhere")
+}
+
+test "a move that leaves the trains no entry order is rejected whole" {
+  var desk = desk_with_trains()
+  _ = desk.run("worksite Far 11m40ch 11m60ch Tamper")
+  desk.expect_rejected(
+    "move Near 11m20ch 11m30ch",
+    "there's no entry order for Crane at Near with Tamper at Middle and Far: {why_no_order}",
+  )
+}
+
+test "a worksite that's too near a limit can't be moved to where it already is" {
+  var desk = desk_with_trains().reopened("441y")
+  desk.expect_rejected(
+    "move Near 10m20ch 10m40ch",
+    "10m20ch to 10m40ch is 440y from the limit at 10m00ch, and the protection distance is 441y",
+  )
+}
+
+test "`help` lists `move`" { expect commands.help().contains("\nmove WORKSITE FROM TO  ") }

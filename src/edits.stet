@@ -88,6 +88,22 @@ fn find_trains(open: Booking, typed: [Text]) -> List<Text> {
   found
 }
 
+// `protection` is the line's distance, as it is for a new worksite.
+pub fn move_worksite(edit open: Booking, id: Id<Worksite>, stretch: Stretch, protection: Yards) {
+  require open.worksites.has(id)
+
+  current = Possession { ..open.possession, protection }
+  {
+    current.check_protects(stretch)
+    open.move_worksite(id, stretch)
+  } catch e {
+    fail match e {
+      WorksiteRefusal(refusal) => Rejection { reason: explain(refusal, stretch, current) }
+      NoEntryOrder(clash) => no_entry_order(open, clash)
+    }
+  }
+}
+
 pub fn set_limits(edit open: Booking, limits: Limits, protection: Yards) {
   wanted = Possession { ..open.possession, limits, protection }
   open.set_limits(limits, protection) catch left {
