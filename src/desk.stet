@@ -298,7 +298,10 @@ fn Desk.add_worksite(edit self, name: Str, from: Str, to: Str, trains: [Text]) -
 fn Desk.move_worksite(edit self, name: Str, from: Str, to: Str) -> Text {
   id = edits.find_worksite(@open_booking(), name)
   line = @line_of(@open_booking().possession)
-  edits.move_worksite(edit @open_booking(), id, locate_stretch(line, from, to), line.protection)
+  var moved = copy @open_booking()
+  edits.move_worksite(edit moved, id, locate_stretch(line, from, to), line.protection)
+  @plan.check_move(@open_booking(), moved, id)
+  @booking = moved
   @update_protection()
   report.booking_text(@open_booking(), @plan)
 }

@@ -481,3 +481,59 @@ test "a worksite that's too near a limit can't be moved to where it already is" 
 }
 
 test "`help` lists `move`" { expect commands.help().contains("\nmove WORKSITE FROM TO  ") }
+
+test "a reused worksite can't be moved off its original's track" {
+  var desk = next_night(`"Down Main" Dishley Ashby`)
+  _ = desk.run("reuse Night Middle Welding")
+  if each(true, false) {
+    desk.book([])
+    _ = desk.run("amend Next")
+  }
+
+  desk.expect_rejected(
+    "move Welding {each("11m 11m9ch", "11m 11m11ch", "13m 13m10ch")}",
+    "Welding reuses Middle from Night, so it has to be at 11m00ch to 11m10ch",
+  )
+  desk.book(["move Welding 11m10ch 11m"])
+  expect desk.links("Next") == ["Welding reuses Middle from Night"]
+}
+
+test "a worksite can't be moved while the plan reuses it, though its neighbor can" {
+  var desk = next_night(`"Down Main" Dishley Ashby`)
+  desk.book(["reuse Night Middle Welding"])
+  _ = desk.run("amend Night")
+  desk.expect_rejected(
+    "move Middle 11m 11m11ch",
+    "Middle is reused by Next, so it has to be at 11m00ch to 11m10ch",
+  )
+  desk.book(["move Middle 11m 11m10ch", "move Near 11m20ch 11m30ch"])
+  expect desk.links("Next") == ["Welding reuses Middle from Night"]
+}
+
+test "a worksite can be moved once the other end of its link has gone" {
+  var desk = next_night(`"Down Main" Dishley Ashby`)
+  _ = desk.run("reuse Night Near")
+  if each(true, false) {
+    _ = desk.cancel("Night")
+  } else {
+    desk.book([])
+    _ = desk.run("amend Night")
+    _ = desk.cancel("Next")
+  }
+
+  desk.book(["move Near 11m20ch 11m30ch"])
+  booked = desk.plan.bookings.values[0]
+  expect desk.confirmed_text(booked).contains("\nNear      11m20ch to 11m30ch")
+  expect desk.links(booked.possession.name).is_empty()
+}
+
+test "a link to another desk's new worksite doesn't hold one in an overtaken amendment" {
+  var desk = desk_with_trains()
+  desk.book([])
+  var other = copy desk
+  for line in ["amend Night", "worksite Mine 11m20ch 11m30ch"] { _ = desk.run(line) }
+  other.book(["amend Night", "worksite Theirs 11m40ch 11m50ch"])
+  other.book([`possession Next "Down Main" 10m 12m 2027-01-12 23:00 05:30`, "reuse Night Theirs"])
+  desk.plan = other.plan
+  expect desk.run("move Mine 11m20ch 11m31ch") is :say(_)
+}

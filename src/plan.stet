@@ -337,6 +337,48 @@ pub fn Plan.check_fits(self, open: Booking) {
   }
 }
 
+// A link joins two worksites on the same track, and a move can't end one. So this fails if the
+// worksite that has just been moved is apart from its original, or from one that reuses it.
+pub fn Plan.check_move(self, open: Booking, moved: Booking, id: Id<Worksite>) {
+  require open.worksites.has(id) and moved.worksites.has(id)
+
+  stretch = moved.worksites.at(id).stretch
+  if stretch == open.worksites.at(id).stretch { return }
+  @check_at_original(open.possession, open.worksites.at(id), stretch)
+
+  // An amendment that's out of date will never be written, and its ids may mean other worksites.
+  @check_up_to_date(open) catch _ { return }
+  @check_at_reusers(moved, [id])
+}
+
+fn Plan.check_at_original(self, possession: Possession, site: Worksite, stretch: Stretch) {
+  (earlier, original) = @origin_of(possession, site) else return
+  if original.stretch != stretch {
+    fail Rejection {
+      reason: "{quote(site.name)} reuses {quote(original.name)} from {quote(earlier.name)}, "
+        + "so it has to be at {original.stretch.text()}",
+    }
+  }
+}
+
+// Fails if the plan reuses one of these worksites of an amendment, and has it somewhere else.
+fn Plan.check_at_reusers(self, open: Booking, ids: [Id<Worksite>]) {
+  replaced = open.replaces() else return
+  for booked in @bookings.values {
+    for site in booked.worksites.values {
+      origin = site.origin else continue
+      if origin.booking != replaced { continue }
+      original = open.worksites.get(origin.worksite) else continue
+      if original.stretch != site.stretch and ids.has(origin.worksite) {
+        fail Rejection {
+          reason: "{quote(original.name)} is reused by {quote(booked.possession.name)}, "
+            + "so it has to be at {site.stretch.text()}",
+        }
+      }
+    }
+  }
+}
+
 // Returns the possession and the worksite that this worksite was booked from.
 pub fn Plan.origin_of(
   self,
