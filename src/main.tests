@@ -1693,3 +1693,67 @@ test "whatever fails during a cancellation, the possession and its links go toge
     if interrupted.stdout.contains("Night is cancelled") { expect is_gone }
   })
 }
+
+const move_relay: [Str] = ["amend Night", "move Relay 10m25ch 10m45ch"]
+const relay_is_reused = "Rejected: Relay is reused by Next, so it has to be at 10m20ch to 10m40ch"
+
+const relay_has_moved =
+  "Rejected: Relay reuses Relay from Night, so it has to be at 10m25ch to 10m45ch"
+
+// Types the lines at a desk, which then goes as far as the question, or stops short of `confirm`.
+// The result's second part is the line that comes next.
+fn desk_before_writing(lines: [Str], is_asked: Bool) -> (HostProcess, Text) {
+  expect type_lines(lines).exit_code == 0
+  desk = start_command("week")
+  if is_asked { send(desk, "confirm", "[y/N]") }
+  (desk, if is_asked { "yes" } else { "confirm" })
+}
+
+test "a move isn't written once another desk has confirmed a reuse of the worksite" with scenarios {
+  with_week(() => {
+    (desk, next) =
+      desk_before_writing(book_night + ["confirm", "y"] + move_relay, each(false, true))
+    expect type_lines(reuse_relay + ["confirm", "y"], "week --desk other").exit_code == 0
+    saved = read_file("week/plan.json")
+    send(desk, next, relay_is_reused)
+    expect read_file("week/plan.json") == saved
+
+    send(desk, "move Relay 10m20ch 10m40ch\nconfirm\nyes", "Night is amended")
+    send(desk, "plan Next", "Relay reuses Relay from Night\nNo trains")
+  })
+}
+
+test "a reuse isn't written until it follows an original that another desk has moved"
+    with scenarios {
+  with_week(() => {
+    (desk, next) =
+      desk_before_writing(book_night + ["confirm", "y"] + reuse_relay, each(false, true))
+    expect type_lines(move_relay + ["confirm", "y"], "week --desk other").exit_code == 0
+    saved = read_file("week/plan.json")
+    send(desk, next, relay_has_moved)
+    expect read_file("week/plan.json") == saved
+
+    send(
+      desk,
+      "show",
+      "Relay reuses Relay from Night, which has moved to 10m25ch to 10m45ch\nNo trains",
+    )
+    send(desk, "move Relay 10m25ch 10m46ch", relay_has_moved)
+    send(desk, "move Relay 10m25ch 10m45ch\nconfirm\nyes", "Next is in the plan")
+    send(desk, "plan Next", "Relay reuses Relay from Night\nNo trains")
+  })
+}
+
+test "a move and a reuse that are confirmed at once act as if one went after the other"
+    with scenarios {
+  with_week(() => {
+    _ = type_lines(book_night + ["confirm", "y"] + reuse_relay)
+    _ = type_lines(move_relay, "week --desk other")
+    check_concurrent(
+      "week",
+      "week --desk other",
+      first_input: "confirm\ny\n",
+      second_input: "confirm\ny\n",
+    )
+  })
+}

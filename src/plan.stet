@@ -272,11 +272,26 @@ pub spec fn Plan.is_free(self, possession: Possession, replaced: Id<Booking>?) -
   }
 }
 
-// The booking's name and track are free, and each worksite that it reuses is or was in the plan.
+// The booking's name and track are free, it moves no worksite that the plan reuses, and each that
+// it reuses is on the same track in the plan, or has left it.
 pub spec fn Plan.has_room_for(self, booking: Booking) -> Bool {
-  @is_free(booking.possession, booking.replaces()) and every site in booking.worksites.values {
-    if site.origin is some(origin) {
-      leads_to(@bookings, origin, booking.possession.line, site.stretch) or @has_lost(origin)
+  @is_free(booking.possession, booking.replaces())
+    and @is_at_reusers(booking)
+    and every site in booking.worksites.values {
+      if site.origin is some(origin) {
+        leads_to(@bookings, origin, booking.possession.line, site.stretch) or @has_lost(origin)
+      }
+    }
+}
+
+spec fn Plan.is_at_reusers(self, booking: Booking) -> Bool {
+  every booked in @bookings.values {
+    every site in booked.worksites.values {
+      if site.origin is some(origin)
+          and origin.booking == booking.replaces()
+          and booking.worksites.get(origin.worksite) is some(original) {
+        original.stretch == site.stretch
+      }
     }
   }
 }
@@ -329,12 +344,15 @@ pub fn Plan.check_fits(self, open: Booking) {
   @check_free(open.possession, open.replaces())
   for site in open.worksites.values {
     origin = site.origin else continue
+    @check_at_original(open.possession, site, site.stretch)
     if not finds_origin(@bookings, open.possession, site) and not @has_lost(origin) {
       fail Rejection {
         reason: "{quote(site.name)} is reused from a worksite that isn't in the plan",
       }
     }
   }
+
+  @check_at_reusers(open, open.worksites.ids())
 }
 
 // A link joins two worksites on the same track, and a move can't end one. So this fails if the
@@ -379,16 +397,21 @@ fn Plan.check_at_reusers(self, open: Booking, ids: [Id<Worksite>]) {
   }
 }
 
-// Returns the possession and the worksite that this worksite was booked from.
+// Returns the possession and the worksite that this worksite was booked from. If this one is in an
+// open booking, an amendment may have moved the other since.
 pub fn Plan.origin_of(
   self,
   possession: Possession,
   site: Worksite,
 ) -> (read Possession, read Worksite)? {
   origin = try site.origin
-  if not finds_origin(@bookings, possession, site) { return none }
-  earlier = @bookings.at(origin.booking)
-  (earlier.possession, earlier.worksites.at(origin.worksite))
+  earlier = try @bookings.get(origin.booking)
+  original = try earlier.worksites.get(origin.worksite)
+
+  // If they differ for any other reason, the plan's file has been replaced.
+  may_be_original = original.stretch == site.stretch or @amended_at.has(origin.booking)
+  if earlier.possession.line != possession.line or not may_be_original { return none }
+  (earlier.possession, original)
 }
 
 pub fn Plan.add(edit self, take confirmed: Booking) {

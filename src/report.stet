@@ -12,7 +12,11 @@ pub fn booking_text(booking: Booking, plan: Plan) -> Text {
   if booking.amends is not none { parts.insert(0, "Amending {quote(booking.possession.name)}") }
   for site in from_entry(booking) {
     if plan.origin_of(booking.possession, site) is some((earlier, original)) {
-      parts.push("{quote(site.name)} reuses {quote(original.name)} from {quote(earlier.name)}")
+      link = "{quote(site.name)} reuses {quote(original.name)} from {quote(earlier.name)}"
+      has_moved = original.stretch != site.stretch
+      parts.push(
+        if has_moved { "{link}, which has moved to {original.stretch.text()}" } else { link }
+      )
     }
   }
 
