@@ -1,6 +1,7 @@
 // Compares the desk with a slow model that's written from the spec. The model walks the track a
 // yard at a time, and tries every order of the trains.
 import ./desk { Desk }
+import ./mileage { Stretch }
 import ./network
 import ./plan { Plan }
 import ./report
@@ -16,6 +17,7 @@ type Step =
   | remove_worksite(Name)
   | remove_train(Name)
   | swap_limits
+  | move(Name, Yard, Length)
 
 data Model {
   entry: Int,
@@ -76,6 +78,10 @@ fn Model.after(self, step: Step) -> Model? {
     }
     :remove_train(name) => _ = try next.trains.swap_remove(name.name)
     :swap_limits => next.entry = @far()
+    :move(name, low, length) => {
+      _ = try next.yards.swap_remove(name.name)
+      return next.after(:worksite(name, low, length, [none, none]))
+    }
   }
 
   if next.has_order() { next } else { none }
@@ -91,6 +97,7 @@ fn Step.line(self, model: Model) -> Text {
     :remove_worksite(name) => "remove worksite {name}"
     :remove_train(name) => "remove train {name}"
     :swap_limits => "limits {model.far()}y {model.entry}y"
+    :move(name, low, length) => "move {name} {low + length}y {low}y"
   }
 }
 
@@ -136,7 +143,9 @@ fn compare(is_rising: Bool, steps: [Step]) {
     }
 
     expect model.can_enter(booking.trains.map(train => train.name))
-    if step is :swap_limits { model.expect_ties_kept(earlier_order, booking.train_names()) }
+    if step is :swap_limits | :move(_, _, _) {
+      model.expect_ties_kept(earlier_order, booking.train_names())
+    }
   }
 }
 
@@ -195,6 +204,27 @@ test "the desk agrees with the model on all ways to send two of three trains to 
         for (first, second) in spans_of([:a, :b, :c]) {
           compare(is_rising, start + trains + [Step.worksite(:c, low, 1, [second, first])])
         }
+      }
+    }
+  }
+}
+
+test "the desk agrees with the model on all ways to move one of three worksites with three trains" {
+  set_time_limit(120s)
+  spans = spans_of([:a, :b, :c])
+  start: List<Step> = [
+    bare_worksite(:a, 9),
+    :worksite(:b, 5, 1, [none; 2]),
+    :worksite(:c, 7, 1, [none; 2]),
+  ]
+  is_rising = each(true, false)
+  name = each(Name.a, Name.b, Name.c)
+  for x in spans {
+    for y in spans {
+      for z in spans {
+        trains: List<Step> = [:train(:a, x.0, x.1), :train(:b, y.0, y.1), :train(:c, z.0, z.1)]
+        moves = [4, 8, 11, 6].map(low => Step.move(name, low, 1))
+        compare(is_rising, start + trains + moves)
       }
     }
   }
@@ -287,8 +317,9 @@ test "a possession has a warning exactly when it doesn't fit the network" (
 
 // A model of two desks that change one plan. It has no ids: each worksite that's typed and each
 // version that's confirmed gets a new number. Every possession has the same track, so two clash if
-// they have the same day, and worksites with the same name are at the same place.
-data Site { name: Name, number: Int, original: Int? = none }
+// they have the same day, and worksites with the same name are at the same place, or a yard on from
+// it.
+data Site { name: Name, number: Int, original: Int? = none, is_shifted: Bool = false }
 data Entry { name: Name, day: Day, sites: List<Site> = [], version: Int? = none }
 data Office { plan: List<Entry> = [], open: [Entry?; 2] = [none, none], count: Int = 0 }
 
@@ -302,6 +333,7 @@ type Action =
   | worksite(Name)
   | reuse(Name, Name)
   | remove(Name)
+  | move(Name, is_shifted: Bool)
   | discard
   | confirm
   | cancel(Name)
@@ -316,6 +348,15 @@ fn Office.holder_of(self, original: Int?) -> read Entry? {
 fn Office.has_day_for(self, open: Entry) -> Bool {
   @plan.all(
     entry => entry.day != open.day or (open.version is not none and entry.name == open.name)
+  )
+}
+
+// The worksite is in the same place as its original, if that's in the plan.
+fn Office.is_at_original(self, site: Site) -> Bool {
+  @plan.all(
+    entry => entry.sites.all(
+      other => other.number != site.original or other.is_shifted == site.is_shifted
+    )
   )
 }
 
@@ -346,11 +387,25 @@ fn Office.after(self, seat: Seat, action: Action) -> Office? {
       open = try @open[seat]
       original = try (try @entry(from)).sites.first_where(site => site.name == name)
       if open.version is not none and from == open.name { return none }
-      next.open[seat] = try open.with_site(Site { name, number: @count, original: original.number })
+      next.open[seat] =
+        try open.with_site(Site { ..original, number: @count, original: original.number })
     }
     :remove(name) => {
       edit open = try next.open[seat]
       _ = open.sites.remove(try open.sites.find_where(site => site.name == name))
+    }
+    :move(name, is_shifted) => {
+      edit open = try next.open[seat]
+      edit site = try open.sites.first_where(site => site.name == name)
+      if site.is_shifted == is_shifted { return self }
+      site.is_shifted = is_shifted
+      is_reused_elsewhere = @plan.any(
+        entry => entry.sites.any(
+          other => other.original == site.number and other.is_shifted != is_shifted
+        )
+      )
+      if not @is_at_original(site) { return none }
+      if is_reused_elsewhere and @entry(open.name)?.version == open.version { return none }
     }
     :discard => _ = try next.open[seat].take()
     :confirm => {
@@ -358,6 +413,9 @@ fn Office.after(self, seat: Seat, action: Action) -> Office? {
       if @entry(open.name)?.version != open.version or not @has_day_for(open) { return none }
       next.plan.retain(entry => entry.name != open.name)
       next.plan.push(Entry { ..open, version: @count })
+      if not next.plan.all(entry => entry.sites.all(site => next.is_at_original(site))) {
+        return none
+      }
     }
     :cancel(name) => _ = next.plan.remove(try @plan.find_where(entry => entry.name == name))
   }
@@ -390,8 +448,14 @@ fn Office.expect_shown(self, entry: Entry, text: Str) {
     expect text.contains("\n{name}   ") == entry.sites.any(site => site.name == name)
   }
 
+  for site in entry.sites {
+    expect text.contains("\n{site.name}         {stretch_of(site.name, site.is_shifted).text()} ")
+  }
+
   links = entry.sites.filter_map(site => {
-    "{site.name} reuses {site.name} from {(try @holder_of(site.original)).name}"
+    link = "{site.name} reuses {site.name} from {(try @holder_of(site.original)).name}"
+    other_place = stretch_of(site.name, not site.is_shifted).text()
+    if @is_at_original(site) { link } else { "{link}, which has moved to {other_place}" }
   })
 
   expect lines_with(text, " reuses ") == links
@@ -401,12 +465,22 @@ fn lines_with(text: Str, part: Str) -> List<Text> {
   text.lines().filter(line => line.contains(part)).map(line => "{line}")
 }
 
+fn stretch_of(name: Name, is_shifted: Bool) -> Stretch {
+  low = 5 + 2 * Int(name) + Int(is_shifted)
+  Stretch { low, high: low + 1 }
+}
+
+fn places(name: Name, is_shifted: Bool) -> Text {
+  stretch_of(name, is_shifted).text().replace(" to ", " ")
+}
+
 fn Action.line(self) -> Text {
   match self {
     :start(name, day) => "possession {name} L 0y 20y 2027-01-1{day} 09:00 17:00"
     :amend(name) => "amend {name}"
     :hours(day) => "hours 2027-01-1{day} 09:00 17:00"
-    :worksite(name) => "worksite {name} {Int(name) + 5}y {Int(name) + 6}y"
+    :worksite(name) => "worksite {name} {places(name, false)}"
+    :move(name, is_shifted) => "move {name} {places(name, is_shifted)}"
     :reuse(from, name) => "reuse {from} {name}"
     :remove(name) => "remove worksite {name}"
     :discard => "discard"
@@ -510,4 +584,24 @@ test "they agree with it when a desk confirms after the other has had its turn" 
   compare_office(
     linked_plan.map(action => (Seat(0), action)) + opened + turn + [(Seat(0), Action.confirm)]
   )
+}
+
+// Random sittings seldom move a worksite at one desk and reuse it at the other.
+test "they agree with it on every order of a move and a reuse, and of their confirmations" {
+  set_time_limit(120s)
+  mover: List<Action> = [:amend(:a), :move(:a, true), :confirm, :move(:a, false), :confirm]
+  reuser: List<Action> = [:start(:b, 2), :reuse(:a, :a), :confirm, :move(:a, true), :confirm]
+  var actions =
+    [Action.start(:a, 1), Action.worksite(:a), Action.confirm].map(action => (Seat(0), action))
+  var queues = [mover, reuser]
+  while not queues[0].is_empty() and not queues[1].is_empty() {
+    seat: Seat = each(0, 1)
+    actions.push((seat, queues[seat].remove(0)))
+  }
+
+  for seat in 0..2 {
+    actions.append(queues[seat].map(action => (Seat(seat), action)))
+  }
+
+  compare_office(actions)
 }
