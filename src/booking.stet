@@ -294,8 +294,20 @@ pub fn Booking.remove_worksite(edit self, id: Id<Worksite>) {
 pub fn Booking.move_worksite(edit self, id: Id<Worksite>, stretch: Stretch) {
   require @worksites.has(id)
 
+  // If there's room, it's refused only if two trains would each be in the other's way.
+  claim succeeds
+    == ((old self).layout_after_move(id, stretch) returns layout
+      and not layout.has_deadlock(old @trains))
+  claim if succeeds {
+    @is_after_move(old self, id, stretch) and @possession == old @possession
+  }
+
+  claim if fails { identical(self, old self) }
+
   var moved = @layout_after_move(id, stretch)
-  for train in @trains {
+  for at, train in @trains {
+    invariant is_permutation(moved.trains, @trains[..at])
+
     // allow(slow-guard): a train has only a few worksites
     moved.add_train(train)
   }
@@ -303,9 +315,39 @@ pub fn Booking.move_worksite(edit self, id: Id<Worksite>, stretch: Stretch) {
   self = moved
 }
 
+// Only that worksite's mileage has changed, and perhaps the entry order and the protection
+// distance. Each train has the worksites that it had.
+pub spec fn Booking.is_after_move(
+  self,
+  before: Booking,
+  id: Id<Worksite>,
+  stretch: Stretch,
+) -> Bool {
+  before.worksites.get(id) is some(site)
+    and @worksites.get(id) == Worksite { ..site, stretch }
+    and differ_only_at(@worksites, before.worksites, id)
+    and is_permutation(@trains, before.trains)
+    and @amends == before.amends
+    and @possession == Possession { ..before.possession, protection: @possession.protection }
+}
+
 // Returns a copy of the booking that has the worksite at this stretch, and no trains.
 pub fn Booking.layout_after_move(self, id: Id<Worksite>, stretch: Stretch) -> Booking {
   require @worksites.has(id)
+
+  claim succeeds
+    == (@possession.protects(stretch) and every other: Id<Worksite> {
+      if other != id and @worksites.get(other) is some(site) { not site.stretch.overlaps(stretch) }
+    })
+
+  claim if succeeds {
+    result.worksites.get(id) == Worksite { ..@worksites.at(id), stretch }
+  }
+
+  claim if succeeds { differ_only_at(result.worksites, @worksites, id) }
+  claim if succeeds {
+    identical(result, Booking { ..self, worksites: result.worksites, trains: [] })
+  }
 
   @possession.check_protects(stretch)
   others = @worksites.ids().filter(other => other != id)

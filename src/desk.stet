@@ -1,4 +1,5 @@
 // What each command does. This module reads and writes nothing itself.
+import idmap { Id }
 import printf
 import ./booking { Booking, Limits, Origin, Possession, Version, Worksite }
 import ./commands { Verb }
@@ -296,6 +297,22 @@ fn Desk.add_worksite(edit self, name: Str, from: Str, to: Str, trains: [Text]) -
 }
 
 fn Desk.move_worksite(edit self, name: Str, from: Str, to: Str) -> Text {
+  // The worksite that was named is all that moves, and it keeps the distance that the network
+  // gives.
+  claim if succeeds {
+    old @booking is some(was) and @booking is some(now) and any id: Id<Worksite> {
+      edits.is_called(was, id, name)
+        and now.worksites.get(id) is some(site)
+        and now.is_after_move(was, id, site.stretch)
+        and any line in @network.lines {
+          line.name == now.possession.line
+            and now.possession.limits.clear_by(site.stretch, line.protection)
+        }
+    }
+  }
+
+  claim if fails { identical(self, old self) }
+
   id = edits.find_worksite(@open_booking(), name)
   line = @line_of(@open_booking().possession)
   var moved = copy @open_booking()

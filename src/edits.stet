@@ -92,6 +92,12 @@ fn find_trains(open: Booking, typed: [Text]) -> List<Text> {
 pub fn move_worksite(edit open: Booking, id: Id<Worksite>, stretch: Stretch, protection: Yards) {
   require open.worksites.has(id)
 
+  claim succeeds
+    == (open.possession.limits.clear_by(stretch, protection)
+      and (old open).layout_after_move(id, stretch) returns layout
+      and not layout.has_deadlock(old open.trains))
+  claim if succeeds { open.is_after_move(old open, id, stretch) }
+
   current = Possession { ..open.possession, protection }
   {
     current.check_protects(stretch)
@@ -181,7 +187,7 @@ fn new_train(open: Booking, name: Str, worksite_names: [Text]) -> Train {
   Train { name, worksites }
 }
 
-spec fn is_called(open: Booking, id: Id<Worksite>, name: Str) -> Bool {
+pub spec fn is_called(open: Booking, id: Id<Worksite>, name: Str) -> Bool {
   open.worksites.get(id) is some(site) and names.are_same(site.name, name)
 }
 

@@ -381,6 +381,13 @@ fn Plan.check_at_original(self, possession: Possession, site: Worksite, stretch:
 
 // Fails if the plan reuses one of these worksites of an amendment, and has it somewhere else.
 fn Plan.check_at_reusers(self, open: Booking, ids: [Id<Worksite>]) {
+  claim if @is_at_reusers(open) { succeeds }
+  claim if succeeds and every id: Id<Worksite> {
+    if open.worksites.has(id) { ids.has(id) }
+  } {
+    @is_at_reusers(open)
+  }
+
   replaced = open.replaces() else return
   for booked in @bookings.values {
     for site in booked.worksites.values {
@@ -449,6 +456,23 @@ pub fn Plan.amend(edit self, amendment: Booking, desk_name: Str) {
       and @bookings.get(shown.id) is some(now)
       and keeps_all_but_lost_links(now, amendment.as_confirmed(), @bookings)
       and @keeps_all_but(shown.id, old self)
+  }
+
+  // Harm: another possession never loses its link to a worksite that the amendment keeps.
+  claim if succeeds
+      and amendment.amends is some(shown)
+      and amendment.possession.line == shown.possession.line {
+    every id: Id<Booking> {
+      every site_id: Id<Worksite> {
+        if id != shown.id
+            and (old @bookings).get(id) is some(was)
+            and was.worksites.get(site_id) is some(site)
+            and site.origin is some(origin)
+            and (origin.booking != shown.id or amendment.worksites.has(origin.worksite)) {
+          @bookings.get(id) is some(now) and now.worksites.get(site_id) == site
+        }
+      }
+    }
   }
 
   // Harm: of two desks that were shown the same version, only the first gets its way.
