@@ -1,7 +1,7 @@
 #!/bin/sh
 # Runs the built program on far more than a real week has: 20,000 markers, one possession with 500
 # worksites and 500 trains, and then 200 more possessions confirmed from four desks at once. The
-# large one is then amended and cancelled.
+# large one then has its worksites moved, and is amended and cancelled.
 set -eu
 
 mkdir week
@@ -43,6 +43,21 @@ echo plan | "$PROGRAM" week > out
 test "$(grep -c '^Warning: P[1-4]-' out)" = 200
 test "$(grep -c '^Warning: ' out)" = 200
 
+# Each of 20 worksites in the large one is moved past all the others, and back again.
+awk 'BEGIN {
+  print "amend Big"
+  for (n = 1; n <= 20; n++) print "move W" n " M" n + 500 " M" n + 500 "+20ch"
+  print "confirm\nyes"
+}' | "$PROGRAM" week > out
+echo 'plan Big' | "$PROGRAM" week > out
+grep -qx '  1. T20 at W20' out
+grep -qx '  500. T21 at W21' out
+awk 'BEGIN {
+  print "amend Big"
+  for (n = 1; n <= 20; n++) print "move W" n " M" n " M" n "+10ch"
+  print "confirm\nyes"
+}' | "$PROGRAM" week > out
+
 # The large one is turned round, and a second possession reuses all of its worksites.
 awk 'BEGIN {
   print "amend Big\nlimits M999 M0\nhours 2027-01-10 23:00 05:30\nconfirm\nyes"
@@ -53,6 +68,11 @@ awk 'BEGIN {
 echo 'plan Big' | "$PROGRAM" week > out
 grep -qx '  1. T1 at W1' out
 grep -qx '  500. T500 at W500' out
+
+# Neither end of a link can be moved now.
+printf 'amend Big\nmove W500 M600 M601\ndiscard\namend Copy\nmove W500 M600 M601\ndiscard\n' |
+  "$PROGRAM" week > out || test $? = 1
+test "$(grep -c '^Rejected: W500 .*, so it has to be at 500m00ch to 500m10ch$' out)" = 2
 
 # Cancelling it ends all 500 links, and leaves the others in their order.
 echo plan | "$PROGRAM" week | grep '^P[1-4]-' > before
