@@ -46,6 +46,7 @@ That rejects Fence, which is 100 yards from a limit, and writes this to the plan
 | `worksite NAME FROM TO [TRAIN...]` | Adds a worksite. Any trains that you name will work there too. |
 | `reuse POSSESSION WORKSITE [NEW-NAME]` | Adds a worksite from a possession that's in the plan. |
 | `train NAME WORKSITE...` | Adds a train that occupies those worksites. |
+| `move WORKSITE FROM TO` | Gives a worksite new ends. It keeps its name and its trains. |
 | `remove worksite NAME`, `remove train NAME` | Takes one out of the booking. |
 | `limits ENTRY FAR`, `hours DATE START END` | Changes the booking's limits or hours. Its name and line stay fixed. |
 | `show`, `rejected` | Shows the booking, or what was rejected and why. |
@@ -61,6 +62,8 @@ The network file is read when the desk opens. `confirm` reads it again, before i
 
 An amendment is edited, kept, confirmed and discarded like any booking, and is shown under `Amending NAME`. The old version holds its track until the amendment is confirmed. Several desks may amend one possession, and the first to confirm wins. The others are rejected, before the network file is read, and their amendments stay open. A `cancel` is rejected in the same way if the possession changes while it waits for its yes.
 
+A moved worksite is checked as a new one is, so you can clear a warning about the protection distance by moving worksites one at a time. If it passes another, the trains' order is worked out again, and the move is rejected if they'd have none. A worksite can't be moved away from one that it reuses, or from one in the plan that reuses it. To end that link, remove the worksite and type it again. If another desk moves an original while your booking is open, `show` says where it has gone, and you can confirm once you've moved yours there too, or removed it.
+
 If a worksite is removed from the plan, or its possession is cancelled, each worksite that reused it stays where it is, but loses the link for good. The desk lists those that are in the plan before it asks.
 
 While a booking is open, a rejected `possession` or `amend` stops a script, and so does an unknown command other than a stray yes or no. A pipe prints `Stopped: the rest of the input wasn't run` and ends. A paste drops its remaining lines, and the prompt returns. A pipe also stops if the line after `confirm` or `cancel` is rejected as an answer. After any other rejection the desk carries on.
@@ -74,27 +77,29 @@ These hold for a booking or a plan in memory, once a line has been read into nam
 **Worksites**
 - Every worksite in a booking is inside its possession and at least the booking's protection distance from each limit, and no two overlap.
 - A new worksite also keeps the distance that the network gives, as the desk last read it. One that meets these rules and has an unused name is accepted, unless the trains that are sent to it are unknown or have no entry order.
+- A moved worksite keeps that distance too. Links aside, a move is accepted exactly when its stretch meets these rules against the other worksites, and the trains still have an entry order.
 - New limits are refused for a worksite's sake exactly when one would be outside them or too near, and the one that's picked out has the lowest mileage. Otherwise the booking takes on its line's distance, as the desk last read it.
 - A worksite's distance to each limit is measured from its nearer end. Its neighbors are the nearest worksites on each side, with the yards between them. Printing those numbers is only tested.
 
 **Trains**
 - In a booking's entry order, no train runs over a worksite that an earlier train occupies. A new train goes ahead of only those that would be in its way.
 - A new train, or any number of trains that are sent to a new worksite, are refused a place in the order only when no order of all the trains would be safe.
-- New limits keep all the trains, in a safe order. That those whose order doesn't matter keep it is only tested.
+- New limits and moves keep all the trains, in a safe order. That those whose order doesn't matter keep it is only tested.
 
 **Changes**
 - A rejected line leaves the booking exactly as it was, except that a rejected `confirm` may give it a new protection distance.
 - Adding or removing a worksite or a train, or taking on a new protection distance, changes nothing else in the booking, except that trains which are sent to a new worksite gain it, and the entry order is worked out again.
 - New hours change nothing else in the booking. New limits change only the limits, the protection distance and the entry order.
+- A move changes the mileage of the worksite that was named, and nothing else but the entry order and the protection distance. No train gains or loses a worksite.
 - What's removed is the worksite or train that was named. A train can always be removed, and so can a worksite where no train works.
 - A train's worksites are always in its booking. In the plan, a reused worksite always leads to a worksite on the same track.
 
 **The plan**
 - No two possessions in the plan share track on a line of the same name at the same time, and adding one to the plan changes none of the others.
-- The plan accepts a new booking exactly when its name and its track are free, and each worksite that it reuses is in the plan or is on record as having left it. It goes in unchanged, except that it loses the links that no longer lead anywhere. That an amendment or a cancellation keeps that record is only tested.
+- The plan accepts a new booking exactly when its name and its track are free, and each worksite that it reuses is in the plan, on the same track, or is on record as having left it. It goes in unchanged, except that it loses the links that no longer lead anywhere. That an amendment or a cancellation keeps that record is only tested.
 - `amend` opens a copy of the possession that was named, and `amend` and `cancel` both note its version. That covers its limits, hours, worksites and trains, and how often it has been amended, but not its links. That this version is what's printed is only tested.
-- The plan accepts a cancellation exactly when it still has that version. An amendment also has to pass a new booking's checks, against the other possessions. Once either has been accepted, the plan no longer has that version, so a second is refused.
-- A refused change leaves the plan as it was. An accepted one replaces or removes that possession. Each of the others stays as it was, except that it loses just those links whose originals have gone.
+- The plan accepts a cancellation exactly when it still has that version. An amendment also has to pass a new booking's checks, against the other possessions, and can't have moved a worksite that the plan reuses. Once either has been accepted, the plan no longer has that version, so a second is refused.
+- A refused change leaves the plan as it was. An accepted one replaces or removes that possession. Each of the others stays as it was, except that it loses just those links whose originals have gone. None loses its link to a worksite that an amendment on the same line keeps.
 - What's sent to the plan is the open booking, with its line's protection distance, and with no limit or worksite beyond the line's ends. The line is as the network file gave it when it was read after the yes. Turning the file's text into lines, or keeping the last ones if the text is the same, is only tested.
 - A booking or a cancellation is sent only after the desk has taken an answer as a yes, and `cancel` leaves the open booking alone. `confirm` clears the booking only once the plan has been written.
 - The desk finds a warning for a possession exactly when its line is missing from the network as last read, a limit is beyond the line's ends, or a worksite is nearer to a limit than the line's protection distance. That `plan` prints each one, in order and with the right reason, is only tested.
@@ -110,6 +115,7 @@ These hold for a booking or a plan in memory, once a line has been read into nam
 - Asking for that yes, that a paste does what the same lines do in a pipe, and that either stops before it touches a booking that its `possession`, `amend` or unknown command found open.
 - That names are unique, how they complete, that Tab sees what any desk has just confirmed, and the orders as they're printed. The printed distances are compared with generated layouts.
 - That an open booking takes on its line's new protection distance as soon as it can, and that the desk goes on with the network that `confirm` read, or with the one it had if the file can't be used.
+- That `move` itself rejects just those moves that would part two linked worksites, and the words and the order of its rejections.
 - That possessions which start together keep their order, that the `will keep` lines are right, and that a lost link never comes back.
 - The desk as a whole, against a model that walks the track and tries every order of the trains, and two desks with their plan, against a list of the miles and hours that are taken and a model of versions and links.
 - Saving: that the files hold what was in memory, that a booking survives a kill, a power cut or a failing disk, that a rejected worksite or train leaves its file as it was, and that desks which confirm at once neither lose a booking nor double-book. An amendment or a cancellation is saved wholly or not at all, only one of several desks that answer at once changes a possession, and a folder from before amendments still opens.
