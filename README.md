@@ -72,23 +72,26 @@ The exit code is 1 if a piped line was rejected, 2 if the options or the folder'
 
 ## What's proved
 
-These hold for a booking or a plan in memory, once a line has been read into names, mileages and hours. That each command then asks for the right change, as when `reuse` copies the worksite that you named, is only tested.
+These hold for a booking or a plan in memory, once a line has been read into names, mileages and hours. That each command then asks for the right change, as when `reuse` copies the worksite that you named, is only tested. "The network" here means the network file as this desk last read it.
+
+The proofs don't cover a `plan.json` that's replaced by hand while a booking is open. The desk can then drop an amendment that was never written, or link a worksite to the wrong original (see REVIEWS.md).
 
 **Worksites**
 - Every worksite in a booking is inside its possession and at least the booking's protection distance from each limit, and no two overlap.
-- A new worksite also keeps the distance that the network gives, as the desk last read it. One that meets these rules and has an unused name is accepted, unless the trains that are sent to it are unknown or have no entry order.
-- A moved worksite keeps that distance too. Links aside, a move is accepted exactly when its stretch meets these rules against the other worksites, and the trains still have an entry order.
-- New limits are refused for a worksite's sake exactly when one would be outside them or too near, and the one that's picked out has the lowest mileage. Otherwise the booking takes on its line's distance, as the desk last read it.
+- A new worksite also keeps its line's distance in the network. One that meets these rules and has an unused name is accepted, unless the trains that are sent to it are unknown or have no entry order.
+- A moved worksite keeps that distance too. A move is accepted exactly when the new stretch meets these rules and the trains still have an entry order, unless it would part a worksite from one that's linked to it by `reuse`. That last check is only tested.
+- A worksite stops new limits exactly when it would be outside them or too near. If several do, the refusal is about the one with the lowest mileage. Once new limits are accepted, the booking has its line's distance in the network.
 - A worksite's distance to each limit is measured from its nearer end. Its neighbors are the nearest worksites on each side, with the yards between them. Printing those numbers is only tested.
 
 **Trains**
 - In a booking's entry order, no train runs over a worksite that an earlier train occupies. A new train goes ahead of only those that would be in its way.
 - A new train, or any number of trains that are sent to a new worksite, are refused a place in the order only when no order of all the trains would be safe.
-- New limits and moves keep all the trains, in a safe order. That those whose order doesn't matter keep it is only tested.
+- New limits and moves keep all the trains, in a safe order. Where several orders are safe, which one they get is only tested.
 
 **Changes**
 - A rejected line leaves the booking exactly as it was, except that a rejected `confirm` may give it a new protection distance.
-- Adding or removing a worksite or a train, or taking on a new protection distance, changes nothing else in the booking, except that trains which are sent to a new worksite gain it, and the entry order is worked out again.
+- Adding or removing a worksite or a train changes nothing else, with two exceptions. Trains that are sent to a new worksite gain it, and may enter in another order. Removing a worksite may let the booking take on a new protection distance.
+- Taking on a new protection distance changes nothing else.
 - New hours change nothing else in the booking. New limits change only the limits, the protection distance and the entry order.
 - A move changes the mileage of the worksite that was named, and nothing else but the entry order and the protection distance. No train gains or loses a worksite.
 - What's removed is the worksite or train that was named. A train can always be removed, and so can a worksite where no train works.
@@ -96,13 +99,17 @@ These hold for a booking or a plan in memory, once a line has been read into nam
 
 **The plan**
 - No two possessions in the plan share track on a line of the same name at the same time, and adding one to the plan changes none of the others.
-- The plan accepts a new booking exactly when its name and its track are free, and each worksite that it reuses is in the plan, on the same track, or is on record as having left it. It goes in unchanged, except that it loses the links that no longer lead anywhere. That an amendment or a cancellation keeps that record is only tested.
-- `amend` opens a copy of the possession that was named, and `amend` and `cancel` both note its version. That covers its limits, hours, worksites and trains, and how often it has been amended, but not its links. That this version is what's printed is only tested.
-- The plan accepts a cancellation exactly when it still has that version. An amendment also has to pass a new booking's checks, against the other possessions, and can't have moved a worksite that the plan reuses. Once either has been accepted, the plan no longer has that version, so a second is refused.
-- A refused change leaves the plan as it was. An accepted one replaces or removes that possession. Each of the others stays as it was, except that it loses just those links whose originals have gone. None loses its link to a worksite that an amendment on the same line keeps.
-- What's sent to the plan is the open booking, with its line's protection distance, and with no limit or worksite beyond the line's ends. The line is as the network file gave it when it was read after the yes. Turning the file's text into lines, or keeping the last ones if the text is the same, is only tested.
-- A booking or a cancellation is sent only after the desk has taken an answer as a yes, and `cancel` leaves the open booking alone. `confirm` clears the booking only once the plan has been written.
-- The desk finds a warning for a possession exactly when its line is missing from the network as last read, a limit is beyond the line's ends, or a worksite is nearer to a limit than the line's protection distance. That `plan` prints each one, in order and with the right reason, is only tested.
+- The plan accepts a new booking exactly when its name and its track are free, and each worksite that it reuses is either in the plan, on the same track, or taken to have been removed. Telling a removed worksite from one that was never there is only tested.
+- A booking goes into the plan unchanged, except that it loses any link whose original has gone.
+- `amend` opens a copy of the possession that was named.
+- The plan accepts a cancellation exactly when the possession is still as it was at `cancel`. That means the same limits, hours, worksites and trains, and the same count of amendments, though it may have lost a link.
+- The plan accepts an amendment exactly when the possession is likewise as it was at `amend`, and the amendment passes a new booking's checks and moves no worksite that another possession reuses.
+- Once an amendment or a cancellation is accepted, another that began from the same version is refused if it comes next. That it's still refused after further changes is only tested, and so is printing that version for the planner.
+- A refused change leaves the plan as it was. An accepted one replaces or removes that possession. The others stay as they were, except that they lose their links to worksites that have gone. They keep their links to the worksites that an amendment keeps.
+- What's sent to the plan is the open booking. It has its line's protection distance, and no limit or worksite beyond the line's ends, by the network file as it was read after the yes.
+- A booking or a cancellation is sent only after the desk has taken an answer as a yes, and `cancel` leaves the open booking alone.
+- `confirm` clears the booking only once the plan has been written. A desk that's opening also clears a kept booking if it seems to be in the plan already, and that is only tested.
+- The desk finds a warning for a possession exactly when its line is missing from the network, a limit is beyond the line's ends, or a worksite is nearer to a limit than the line's protection distance. That `plan` prints each one, in order and with the right reason, is only tested.
 
 ## What's checked as it runs
 
@@ -111,11 +118,11 @@ These hold for a booking or a plan in memory, once a line has been read into nam
 
 ## What's only tested
 
-- Turning what you type into commands, mileages, moments in time, names and a yes or no, and reading the network file. That includes which hours fall on the next day.
+- Turning what you type into commands, mileages, moments in time, names and a yes or no, and turning the network file's text into lines. That includes which hours fall on the next day, and keeping the last lines if the text is the same.
 - Asking for that yes, that a paste does what the same lines do in a pipe, and that either stops before it touches a booking that its `possession`, `amend` or unknown command found open.
 - That names are unique, how they complete, that Tab sees what any desk has just confirmed, and the orders as they're printed. The printed distances are compared with generated layouts.
 - That an open booking takes on its line's new protection distance as soon as it can, and that the desk goes on with the network that `confirm` read, or with the one it had if the file can't be used.
-- That `move` itself rejects just those moves that would part two linked worksites, and the words and the order of its rejections.
+- The words and the order of `move`'s rejections.
 - That possessions which start together keep their order, that the `will keep` lines are right, and that a lost link never comes back.
 - The desk as a whole, against a model that walks the track and tries every order of the trains, and two desks with their plan, against a list of the miles and hours that are taken and a model of versions and links.
 - Saving: that the files hold what was in memory, that a booking survives a kill, a power cut or a failing disk, that a rejected worksite or train leaves its file as it was, and that desks which confirm at once neither lose a booking nor double-book. An amendment or a cancellation is saved wholly or not at all, only one of several desks that answer at once changes a possession, and a folder from before amendments still opens.
