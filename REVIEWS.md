@@ -76,3 +76,48 @@ Each of these does what README.md or NOTES.md says, but could hurt a planner.
 - **Trains that share a worksite needn't fit.** Three were accepted in a worksite one yard long.
 - **Slips in the hours are accepted.** `05:30 05:00` books 23½ hours, and last year's date is taken as it is. On the night when the clocks go back, one possession may end at 01:30 and another start then, though that time comes twice.
 - **Track can be booked twice if the plan is elsewhere.** A second folder doesn't see the first's possessions. If `plan.json` is deleted while a desk is open, the desk starts an empty plan without saying so.
+
+## 2027-01-07, a second look
+
+I found one more bug, which loses a kept booking when a week's folder is swapped while a desk is open. The code hasn't changed since the review above, so its bugs and gaps stand too.
+
+**What I tried**, all through the built program, and where that review hadn't looked:
+- The whole folder renamed, a link to it pointed elsewhere, and `desks/` or `booking.json` deleted, each while a desk was open. Odd names for the folder, and `plan.json` as a link within it.
+- 995 runs of `confirm`, an amendment, `cancel` and `move`, each with a kill, an I/O error or a full disk at one system call. The next session always had the state from before or from after, and nothing was called saved that wasn't.
+- Each number in `plan.json` and `booking.json` changed in turn (425 runs), and 1,500 scripts of garbled commands and queries. Nothing panicked.
+- At a terminal: a command typed at the question, signals, a hang-up in a paste, pastes with tabs and CR LF, redirected output, a tiny window, history and a damaged history file.
+- Completion of names that begin alike, or are Greek, Turkish or Japanese. `STRASSE` is accepted for `Straße` but doesn't complete to it, which I don't count as a bug.
+- 1,500 lines of 30 markers (0.2 s to open), one line of 5,000 (0.6 s) or 20,000 (11 s), 1,000 possessions (about 40 ms for each `confirm`), and 12 possessions of 500 worksites and 500 trains, 11 of them reusing the first's (under 2 s each).
+
+### Bug
+
+**4. If the folder is swapped while a desk is open, that desk destroys the booking that's kept in the new folder.**
+
+Start in an empty folder, where `desk` is the built program. Next week's folder has a booking that isn't confirmed yet, and the weeks are rolled over while a desk is open on this one:
+
+    mkdir week next
+    for f in week next; do cp "$PROJECT/example/network.txt" $f/; done
+    desk next <<'END'
+    possession Friday "Down Main" 10m 15m 2027-01-22 23:00 05:30
+    worksite Fence 13m 14m
+    END
+    {
+      echo 'possession Monday "Down Main" 10m 15m 2027-01-11 23:00 05:30'
+      sleep 1; mv week last; mv next week
+      echo 'worksite Relay 11m 12m'
+    } | desk week
+    echo show | desk week
+    echo show | desk last
+
+- Right answer: `week` still has Friday open. SPEC.md says that "a booking is kept until it's confirmed", and nobody confirmed or discarded it. The open desk could carry on in the folder that it opened, or stop and say why.
+- What it did: it accepted Relay without a warning and exited with 0. Both folders now have Monday open, `week` with Relay and `last` without it. Friday is in no file.
+- A link does the same. Run `ln -s week current` and open `desk current`, then run `ln -sfn next current` in place of the two `mv`s, and type `confirm` and `yes`. The desk says `Monday is in the plan`, but it's in next week's plan, and this week's is empty. Friday is deleted, even if another planner has `desk next` open on it, and that planner isn't told.
+- The loss needs both folders to use the same desk name, as they do by default.
+
+### For the owner to decide
+Each of these does what README.md or NOTES.md says, but could hurt a planner.
+- **A corrected marker is booked at its old mileage.** Barrow Viaduct was changed from 11m20ch to 11m60ch while a desk was open. A worksite typed there afterwards was written at 11m20ch, half a mile out, with no warning, though `confirm` had read the new file.
+- **A paste that the terminal doesn't mark can confirm the wrong booking.** With `TERM=dumb` and Monday open, a pasted script for Tuesday had its `possession` rejected. Its worksite then went into Monday, and its `yes` wrote Monday to the plan.
+- **A cancelled possession can come back.** A desk was killed just after it wrote Wed to the plan, and another desk cancelled Wed. The first then said `Wed is still open from last time`, and confirmed it again with no word of the cancellation.
+- **An amendment that can never be confirmed looks healthy.** After another desk cancelled Monday, its amendment was `still open from last time` and accepted a `move`. Only `confirm` said so, and the edits can then only be discarded.
+- **Rejections are forgotten while their booking is kept.** A planner who resumes a booking that had a worksite rejected is told `Nothing has been rejected`, and may confirm it without that worksite.
