@@ -1967,3 +1967,46 @@ test "a week of moves, session by session" with scenarios {
     move_past_a_neighbor()
   })
 }
+
+const start_monday = `possession Monday "Down Main" 10m 15m 2027-01-11 23:00 05:30`
+
+fn write_viaduct(protection: Str, viaduct: Str) {
+  markers = "marker Ashby 10m\nmarker \"Barrow Viaduct\" {viaduct}\nmarker Meadow 15m"
+  write_file("week/network.txt", "line \"Down Main\" {protection}\n{markers}\n")
+}
+
+test "a marker that's corrected while a desk is open is booked at its new mileage" with scenarios {
+  with_week(() => {
+    write_viaduct("220y", "11m20ch")
+    desk = start_command("week")
+    send(desk, start_monday, "protection distance 220y")
+    write_viaduct("220y", "11m60ch")
+    send(desk, "worksite Drains \"Barrow Viaduct\" 11m70ch\nconfirm\nyes", "Monday is in the plan")
+
+    // A place that has been typed keeps its mileage.
+    write_viaduct("220y", "11m65ch")
+    send(
+      desk,
+      "plan Monday",
+      "Drains    11m60ch to 11m70ch     3080y   5500y  -            -\nNo trains",
+    )
+  })
+}
+
+test "an open desk warns as soon as the protection distance is raised" with scenarios {
+  with_week(() => {
+    (desk, _) = desk_with_monday(true)
+    send(desk, "yes", "Monday is in the plan")
+    write_file("week/network.txt", main_lines("440y"))
+    send(desk, "plan", "Relay\n{monday_warning.trim_end()}")
+    send(desk, "cancel Monday", "{monday_warning}Cancel Monday? [y/N]")
+  })
+}
+
+test "Tab offers a marker that has just been added to the network file" with scenarios {
+  with_week(() => {
+    desk = sit_down()
+    write_file("week/network.txt", "{network_text}\nmarker Wharf 1m")
+    press(desk, "possession P Branch wh\t", "possession P Branch Wharf")
+  })
+}
