@@ -2010,3 +2010,68 @@ test "Tab offers a marker that has just been added to the network file" with sce
     press(desk, "possession P Branch wh\t", "possession P Branch Wharf")
   })
 }
+
+// A version of the network file. The plan uses the line L, so a file without it can't be used.
+data Survey { protection: Slot, marker: Slot, is_short: Bool, damage: Damage? }
+type Damage = garbled | lacks_line
+
+fn Survey.text(self) -> Text {
+  """
+    line {if @damage is :lacks_line { "K" } else { "L" }} {@protection + 1}y
+    marker Start 0y
+    marker Post {@marker + 1}y
+    marker End{@marker} {if @is_short { 19 } else { 20 }}y
+    {if @damage is :garbled { "line" } else { "" }}
+    """
+}
+
+table Typed  | text: Str {
+  possession | "discard\npossession New L Post 20y 2027-01-12 23:00 05:30"
+  amend      | "discard\namend Old"
+  worksite   | "worksite W Post 5y"
+  reuse      | "reuse Old Kept"
+  train      | "train T W"
+  move       | "move W Post+1y 6y"
+  remove     | "remove worksite W"
+  limits     | "limits Post-1y End1"
+  hours      | "hours 2027-01-11 22:00 04:00"
+  show       | "show"
+  plan       | "plan"
+  cancel     | "cancel Old\nno"
+  query      | "limits e?"
+}
+
+type Surveyed = List<(Survey, Typed)> where it.size <= 6
+
+test "an open desk answers each line as a new one would, from the last good network file" (
+  steps: Surveyed,
+) with scenarios {
+  set_time_limit(120s)
+  with_week(() => {
+    first = Survey { protection: 1, marker: 1, is_short: false, damage: none }.text()
+    for week in ["week", "fresh"] {
+      write_file("{week}/network.txt", first)
+      old_night = "possession Old L 0y 20y 2027-01-11 23:00 05:30\nworksite Kept 10y 18y"
+      expect type_lines([old_night, "confirm", "y"], week).exit_code == 0
+    }
+
+    desk = start_command("week")
+    send(desk, "possession New L 0y 20y 2027-01-12 23:00 05:30", "protection distance 2y")
+    for (survey, typed) in steps {
+      kept = read_file("week/desks/main/booking.json") else panic("a booking is open")
+      write_file("fresh/desks/main/booking.json", kept)
+      write_file("week/network.txt", survey.text())
+      if survey.damage is none { write_file("fresh/network.txt", survey.text()) }
+
+      // The new desk's first line says that the booking is still open.
+      (_, some(answer)) =
+        type_lines([typed.text], "fresh").stdout.cut('\n') else panic("it has a first line")
+      send(desk, typed.text, "{desk.stdout()}{answer.trim_suffix("\n")}")
+      if answer.starts_with("Rejected") or typed is :cancel {
+        expect read_file("week/desks/main/booking.json") == kept
+      }
+
+      if read_file("week/desks/main/booking.json") is none { break }
+    }
+  })
+}
