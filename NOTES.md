@@ -13,7 +13,7 @@
 7. No track is handed over to two possessions at once.
 8. Once a script's `possession`, `amend` or unknown command is rejected, other than a stray yes or no, none of that script's later lines changes, confirms or discards the booking that was open.
 9. A booking that's written to the plan fits the network file as it stands after the yes.
-10. A possession has a warning exactly when it doesn't fit the network.
+10. Every line is answered from the network file as it then stands, or from the last good one, and a possession has a warning exactly when it doesn't fit that.
 11. Nobody replaces or cancels a version of a possession that they weren't shown, even when desks answer at once.
 12. A move changes the mileage of that one worksite alone, and no train gains or loses a worksite.
 
@@ -30,7 +30,7 @@
 - An open booking's name and line are fixed. To change one, discard it and type it again.
 - `limits` reports a bad place first, then a clash, and then a worksite. Neither it nor `hours` checks that the booking's name is still free, or that an amendment is up to date. `confirm` does.
 - `move` reports an unknown worksite first, then a bad place, then what `worksite` would say of the stretch, then trains that would have no entry order, and then a link. A move to the same stretch is checked too, and keeps its links.
-- `hours` and `cancel` work whether or not the possession fits the network, and `cancel` doesn't read the network file.
+- `hours` and `cancel` work whether or not the possession fits the network.
 - An amendment that changes nothing still counts as one. A possession that's cancelled and booked again is a different one, even if it's the same in every way.
 - Possessions that start together are listed in the order in which they were first confirmed.
 - A booking may reuse the worksites of any other possession in the plan, whatever its date.
@@ -43,9 +43,9 @@
 - A booking needs no worksites or trains, and a worksite needs no train. A worksite can't be removed while a train works there.
 - A booking can't be confirmed while a limit is beyond the end of its line, or a worksite is nearer to a limit than the line's current protection distance.
 - An open booking, including an amendment that has just been opened, shows its old protection distance until no worksite is nearer than the current one. A new or moved worksite always has to keep the current one.
-- If the distance changes while the desk waits for a yes, and the booking still fits, it's written with the new distance and isn't shown again. With no booking open, `confirm` doesn't read the network file.
-- The desk doesn't open if the network file lacks a line that the plan uses, since a renamed line could be booked twice. For the same reason, `confirm` is rejected while the file lacks one. To cancel a possession whose line has gone, put the line back first.
-- If another desk books a line that this one hasn't read yet, that possession has a warning here until this desk reads the network file again.
+- If the distance changes while the desk waits for a yes, and the booking still fits, it's written with the new distance and isn't shown again.
+- The desk doesn't open if the network file lacks a line that the plan uses, since a renamed line could be booked twice. For the same reason, an open desk keeps its last good network while the file lacks one. To cancel a possession whose line has gone, put the line back first.
+- If another desk books a line that isn't in this desk's last good network, that possession has a warning here until the file can be used again.
 - In a paste, a yes or no on the line after `confirm` or `cancel` is its answer, as it is in a pipe. With any other line there, the desk waits for an answer and then carries on, but Ctrl-C at the question drops the rest of the paste.
 - A stray yes or no is a line with only `y`, `yes`, `n` or `no` on it, in any case. So `yes please` is an unknown command.
 - A paste that the terminal doesn't mark, as with `TERM=dumb`, counts as typed lines, and isn't stopped.

@@ -58,9 +58,11 @@ That rejects Fence, which is 100 yards from a limit, and writes this to the plan
 
 A place is a marker, a mileage in miles, chains and yards (`12m34ch5y`), or a marker with an offset (`Quarry-5ch`). Note that `m` is miles. A later unit can't add up to a whole one of the unit before it, so `100ch` is good, but `10m80ch`, `10ch22y` and `10m1760y` are rejected, here and in the network file. Put double quotes around a name with spaces.
 
-The network file is read when the desk opens. `confirm` reads it again, before it asks and after the yes, and the desk works from that version afterwards. A booking that no longer fits is rejected, and stays open. If the desk couldn't open with the file, `confirm` is rejected, and the desk keeps the network that it had. A confirmed possession that doesn't fit the network as last read stays in the plan unchanged. Its warning isn't a rejection, and you can act on it with `amend` or `cancel`.
+Each line is answered from the network file as it stands when the line is entered, and `confirm` reads the file again after the yes. Places that were typed earlier keep their mileage, so if a marker is corrected, use `move` or `limits` to follow it. If the file changes so that the desk couldn't open with it, the desk keeps the last good one, and rejects only `confirm`.
 
-An amendment is edited, kept, confirmed and discarded like any booking, and is shown under `Amending NAME`. The old version holds its track until the amendment is confirmed. Several desks may amend one possession, and the first to confirm wins. The others are rejected, before the network file is read, and their amendments stay open. A `cancel` is rejected in the same way if the possession changes while it waits for its yes.
+A booking that no longer fits the network is rejected at `confirm`, and stays open. A confirmed possession that no longer fits stays in the plan unchanged. Its warning isn't a rejection, and you can act on it with `amend` or `cancel`.
+
+An amendment is edited, kept, confirmed and discarded like any booking, and is shown under `Amending NAME`. The old version holds its track until the amendment is confirmed. Several desks may amend one possession, and the first to confirm wins. The others are rejected, whatever the network file holds, and their amendments stay open. A `cancel` is rejected in the same way if the possession changes while it waits for its yes.
 
 A moved worksite is checked as a new one is, so you can clear a warning about the protection distance by moving worksites one at a time. If it passes another, the trains' order is worked out again, and the move is rejected if they'd have none. A worksite can't be moved away from one that it reuses, or from one in the plan that reuses it. To end that link, remove the worksite and type it again. If another desk moves an original while your booking is open, `show` says where it has gone, and you can confirm once you've moved yours there too, or removed it.
 
@@ -72,7 +74,7 @@ The exit code is 1 if a piped line was rejected, 2 if the options or the folder'
 
 ## What's proved
 
-These hold for a booking or a plan in memory, once a line has been read into names, mileages and hours. That each command then asks for the right change, as when `reuse` copies the worksite that you named, is only tested. "The network" here means the network file as this desk last read it.
+These hold for a booking or a plan in memory, once a line has been read into names, mileages and hours. That each command then asks for the right change, as when `reuse` copies the worksite that you named, is only tested. "The network" here means the last good network file that this desk has read.
 
 The proofs don't cover a `plan.json` that's replaced by hand while a booking is open. The desk can then drop an amendment that was never written, or link a worksite to the wrong original (see REVIEWS.md).
 
@@ -90,6 +92,7 @@ The proofs don't cover a `plan.json` that's replaced by hand while a booking is 
 
 **Changes**
 - A rejected line leaves the booking exactly as it was, except that a rejected `confirm` may give it a new protection distance.
+- Any other line may first give the booking a new protection distance. The rest of this list is about what the command itself then does.
 - Adding or removing a worksite or a train changes nothing else, with two exceptions. Trains that are sent to a new worksite gain it, and may enter in another order. Removing a worksite may let the booking take on a new protection distance.
 - Taking on a new protection distance changes nothing else.
 - New hours change nothing else in the booking. New limits change only the limits, the protection distance and the entry order.
@@ -121,7 +124,7 @@ The proofs don't cover a `plan.json` that's replaced by hand while a booking is 
 - Turning what you type into commands, mileages, moments in time, names and a yes or no, and turning the network file's text into lines. That includes which hours fall on the next day, and keeping the last lines if the text is the same.
 - Asking for that yes, that a paste does what the same lines do in a pipe, and that either stops before it touches a booking that its `possession`, `amend` or unknown command found open.
 - That names are unique, how they complete, that Tab sees what any desk has just confirmed, and the orders as they're printed. The printed distances are compared with generated layouts.
-- That an open booking takes on its line's new protection distance as soon as it can, and that the desk goes on with the network that `confirm` read, or with the one it had if the file can't be used.
+- That an open booking takes on its line's new protection distance as soon as it can, and that an open desk answers each line as a new one would, from the last good network file.
 - The words and the order of `move`'s rejections.
 - That possessions which start together keep their order, that the `will keep` lines are right, and that a lost link never comes back.
 - The desk as a whole, against a model that walks the track and tries every order of the trains, and two desks with their plan, against a list of the miles and hours that are taken and a model of versions and links.

@@ -47,12 +47,6 @@ pub fn Desk.resume(edit self, kept: Booking, desk_name: Str) -> Text {
   message
 }
 
-// Goes by this version of the network from now on.
-pub fn Desk.use_network(edit self, take current: Network) {
-  @network = current
-  @update_protection()
-}
-
 fn Desk.line_of(self, possession: Possession) -> read Line {
   claim succeeds == any line in @network.lines { line.name == possession.line }
 
@@ -62,7 +56,7 @@ fn Desk.line_of(self, possession: Possession) -> read Line {
 
 // Gives the open booking its line's current protection distance. If the line has gone or a worksite
 // is too near, the booking keeps the distance that it has, and `fitted_to_network` says why.
-fn Desk.update_protection(edit self) {
+pub fn Desk.update_protection(edit self) {
   claim if old @booking is some(was) { @booking is some(now) and now.same_work_as(was) }
 
   protection = @line_of(@open_booking().possession).protection catch _ { return }
@@ -97,8 +91,26 @@ pub fn Desk.run(edit self, line: Str) -> Reply {
   // A rejected line leaves the booking, and all the rest of the desk, exactly as it was.
   claim if fails { identical(self, old self) }
 
+  // So does one that asks a question, since it may yet be rejected.
+  claim if succeeds and result is not :say(_) { identical(self, old self) }
+
   // No line changes the plan by itself, not even `confirm` or `cancel`.
   claim identical(@plan, old @plan) and identical(@network, old @network)
+
+  // The network may have changed since the last line, and this one goes by its current distance.
+  before = copy @booking
+  @update_protection()
+  reply = @obey(line) catch rejection {
+    @booking = before
+    fail rejection
+  }
+
+  if reply is not :say(_) { @booking = before }
+  reply
+}
+
+fn Desk.obey(edit self, line: Str) -> Reply {
+  claim identical(self, Desk { ..old self, booking: @booking })
 
   typed = words.split(line)
   verb = commands.find(typed.first() else return :nothing)

@@ -363,7 +363,7 @@ test "a kept booking is known to be in the plan, though it has lost a link there
 
 test "a possession that no longer fits is shown with its warning, and can be cancelled" {
   var desk = desk_with_links()
-  desk.use_network(network.parse(network_text.replace("220y", "441y")))
+  desk.network = network.parse(network_text.replace("220y", "441y"))
   expect desk.cancel("Next")
     .ends_with("nearer than that to a limit\nLast will keep Near as its own")
 }
@@ -429,7 +429,7 @@ test "an amendment can be confirmed after its possession has lost a link" {
 
 test "an amendment takes on the line's new distance as it's opened" {
   var desk = desk_with_links()
-  desk.use_network(network.parse(network_text.replace("220y", "440y")))
+  desk.network = network.parse(network_text.replace("220y", "440y"))
   expect desk.run("amend Night") is :say(text) and text.contains("protection distance 440y")
 }
 

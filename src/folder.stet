@@ -17,14 +17,18 @@ pub fn Damaged.message(self) -> Text { "{@file}: {@reason}" }
 
 pub data DeskInUse {}
 
+// The text of a network file that can't be used with the plan as it stands, and why.
+data Refused { text: Text, damaged: Damaged }
+
 // The two lists of bytes are what the files held when they were last read or written.
 pub unique type Folder {
-  pub readonly path: Path,
+  path: Path,
   pub readonly desk_name: Text,
   desk_path: Path,
   _desk_lock: io.Lock,
   plan_bytes: List<u8>? = none,
   booking_bytes: List<u8>? = none,
+  refused_network: Refused? = none,
 }
 
 // Takes the named desk for as long as the result is kept, so that two planners can't write over
@@ -36,12 +40,29 @@ pub fn Folder.open(path: Path, desk_name: Str) -> Folder {
   Folder { path, desk_name, desk_path, _desk_lock: lock }
 }
 
-// A large network is slow to parse, so `known` is used again if the file's text is the same.
-pub fn read_network(path: Path, known: read Network? = none) -> Network {
-  claim if succeeds { last io.read_text returned text and result.source == text }
+pub fn read_network(path: Path) -> Network { parse_network(io.read_text("{path}/network.txt")) }
 
-  text = io.read_text("{path}/network.txt")
-  if known is some(same) and same.source == text { return same }
+// Brings `in_use` up to date with the network file. If the file can't be used, this fails and
+// leaves it as it was. A large network is slow to parse, so that's done only when the text is new.
+pub fn Folder.refresh_network(edit self, edit in_use: Network, plan: Plan) {
+  claim if succeeds { last io.read_text returned text and in_use.source == text }
+  claim if fails { identical(in_use, old in_use) }
+
+  text = io.read_text("{@path}/network.txt")
+  if text == in_use.source { return check_network_covers(in_use, plan) }
+  if @refused_network is some(refused) and refused.text == text { fail refused.damaged }
+
+  {
+    current = parse_network(text)
+    check_network_covers(current, plan)
+    in_use = current
+  } catch damaged {
+    @refused_network = Refused { text, damaged }
+    fail damaged
+  }
+}
+
+fn parse_network(text: Str) -> Network {
   network.parse(text) catch e { fail Damaged { file: "network.txt", reason: e.reason } }
 }
 
@@ -58,6 +79,14 @@ pub fn Folder.refresh(edit self, edit plan: Plan) {
 
   plan = decode_plan(saved)
   @plan_bytes = saved
+  @refused_network = none
+}
+
+// Reads the plan and the network file again. If the network file can't be used, `in_use` stays as
+// the last good one, and it's left to `confirm` to say why.
+pub fn Folder.catch_up(edit self, edit plan: Plan, edit in_use: Network) {
+  @refresh(edit plan)
+  @refresh_network(edit in_use, plan) catch _ {}
 }
 
 // The plan is read again under a lock, so this rejects a booking that another desk has got ahead

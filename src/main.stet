@@ -22,9 +22,10 @@ claim before Folder.write_to_plan(_, confirmed, _) inside Session.confirm {
 }
 
 // It fits the network file, as that was read after the yes.
-claim before Folder.write_to_plan(_, confirmed, _) inside Session.confirm {
-  (after Keyboard.agrees(_, _, _) returned true { folder.read_network returned _ })
-    and last folder.read_network returned current
+claim before Folder.write_to_plan(_, confirmed, current) inside Session.confirm {
+  (after Keyboard.agrees(_, _, _) returned true { io.read_text returned _ })
+    and last io.read_text returned text
+    and current.source == text
     and any line in current.lines { desk.fits_line(confirmed, line) }
 }
 
@@ -85,7 +86,7 @@ fn Session.run(edit self) {
   while not @is_over and @next_line() is some(line) {
     text = line.utf8_lossy()
     if @is_at_terminal { @folder.add_to_history(text) }
-    @folder.refresh(edit @desk.plan)
+    @folder.catch_up(edit @desk.plan, edit @desk.network)
     @answer(line) catch e {
       match e {
         Rejection(rejection) => {
@@ -122,9 +123,9 @@ fn Session.stop_script(edit self) {
 
 fn Session.next_line(edit self) -> List<u8>? {
   @keyboard.next_line(typed => {
-    // The plan may have changed since the last line. If it can't be read, that's reported when this
-    // line is entered.
-    @folder.refresh(edit @desk.plan) catch _ {}
+    // The files may have changed since the last line. If the plan can't be read, that's reported
+    // when this line is entered.
+    @folder.catch_up(edit @desk.plan, edit @desk.network) catch _ {}
     completion.complete(@desk, typed)
   })
 }
@@ -196,13 +197,11 @@ spec fn has_same_work(now: Booking?, before: Booking?) -> Bool {
 fn Session.recheck_booking(edit self) -> Booking {
   @folder.refresh(edit @desk.plan)
   @desk.plan.check_up_to_date(@desk.open_booking())
-  {
-    current = folder.read_network(@folder.path, @desk.network)
-    folder.check_network_covers(current, @desk.plan)
-    @desk.use_network(current)
-  } catch e {
+  @folder.refresh_network(edit @desk.network, @desk.plan) catch e {
     fail Rejection { reason: if e is Damaged(damaged) { damaged.message() } else { "{e}" } }
   }
+
+  @desk.update_protection()
 
   // After a crash, the kept booking is known to be in the plan only if it has the same distance.
   @folder.keep_booking(@desk.booking)

@@ -970,7 +970,7 @@ test "a booking that still fits is written with the file's current distance" wit
   })
 }
 
-test "the desk works from the network that `confirm` read, whatever the answer" with scenarios {
+test "the booking takes on the distance that `confirm` read, whatever the answer" with scenarios {
   with_week(() => {
     (desk, _) = desk_with_monday(false)
     write_file("week/network.txt", main_lines("110y").replace("Cotes", "Dishley"))
@@ -1061,20 +1061,25 @@ test "the plan warns of each possession that no longer fits the network" with sc
   })
 }
 
-test "the plan's warnings go by the network as this desk last read it" with scenarios {
+test "the plan's warnings go by the last network file that this desk could use" with scenarios {
   with_week(() => {
     (desk, _) = desk_with_monday(true)
     send(desk, "yes", "Monday is in the plan")
     write_file("week/network.txt", "{main_lines("440y")}line Loop 1y\nmarker A 0m\nmarker B 1m")
     lines: [Str] = [`possession "Late Shift" Loop A B 2027-01-12 23:00 05:30`, "confirm", "yes"]
     expect type_lines(lines, "week --desk other").exit_code == 0
+    good = read_file("week/network.txt") else panic("it has just been written")
+    write_file("week/network.txt", "line A")
     send(
       desk,
       "plan",
       "next day\nWarning: \"Late Shift\" no longer fits the network: the network no longer has Loop",
     )
 
+    write_file("week/network.txt", good)
+    send(desk, "plan", "next day\n{monday_warning.trim_end()}")
     send(desk, confirm_tuesday.join("\n"), "Tuesday is in the plan")
+    write_file("week/network.txt", "line A")
     send(desk, "plan", "Drains\n{monday_warning.trim_end()}")
   })
 }
@@ -2073,5 +2078,30 @@ test "an open desk answers each line as a new one would, from the last good netw
 
       if read_file("week/desks/main/booking.json") is none { break }
     }
+  })
+}
+
+test "a network file is taken up once the plan no longer uses the line that it lacks"
+    with scenarios {
+  with_week(() => {
+    (desk, _) = desk_with_monday(true)
+    send(desk, "yes", "Monday is in the plan")
+    write_file("week/network.txt", main_lines().replace("Down Main", "Down Fast"))
+    send(desk, "possession P down?", `"Down Main"`)
+    send(desk, "cancel Monday\nyes\npossession P down?", `"Down Fast"`)
+  })
+}
+
+test "a line that's rejected doesn't give the booking a new protection distance" with scenarios {
+  with_week(() => {
+    (desk, _) = desk_with_monday(false)
+    write_file("week/network.txt", main_lines("110y"))
+    line = each("worksite X 11m 11m", "train T Nowhere", "move Relay 10m 11m", "limits 11m 12m")
+    send(desk, "{line}\npossession P down?", `"Down Main"`)
+    expect desk.stdout().count("Rejected: ") == 1
+
+    // Relay is too near for this distance, so the booking shows the one that it had.
+    write_file("week/network.txt", main_lines("440y"))
+    send(desk, "show", "{monday_with_relay}\nNo trains")
   })
 }
