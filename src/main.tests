@@ -1,4 +1,5 @@
 // These tests run the real main on a simulated machine.
+import file_details
 import extra/tui
 import server/scenarios {
   CommandResult, HostProcess, becomes_true, check_concurrent, main_host, read_file, run_command,
@@ -2103,5 +2104,58 @@ test "a line that's rejected doesn't give the booking a new protection distance"
     // Relay is too near for this distance, so the booking shows the one that it had.
     write_file("week/network.txt", main_lines("440y"))
     send(desk, "show", "{monday_with_relay}\nNo trains")
+  })
+}
+
+// How next week's folder takes the place of the one that a desk has open.
+table Rollover | opened: Str | own: Str | other: Str {
+  renamed      | "week"      | "last"   | "week"
+  repointed    | "current"   | "week"   | "next"
+}
+
+fn Rollover.happen(self) {
+  main_host().run_function(() => match self {
+    :renamed => {
+      io.rename("week", "last")
+      io.rename("next", "week")
+    }
+    :repointed => {
+      io.remove("current")
+      file_details.make_symlink("next", "current")
+    }
+  })
+}
+
+// Returns each file in the folder or below it, by its name there.
+fn files_in(week: Str) -> Map<Text, List<u8>> {
+  all = main_host().edit_disk(disk => copy disk.files)
+  Map.of_pairs(all.filter_map((path, bytes) => ("{try path.strip_prefix("{week}/")}", bytes)))
+}
+
+// Leaves Friday open in `next`, and returns that folder's files.
+fn prepare_next_week() -> Map<Text, List<u8>> {
+  write_file("next/network.txt", network_text)
+  friday = `possession Friday "Down Main" 10m 14m 2027-01-22 23:00 05:30`
+  expect type_lines([friday, "worksite Fence 12m 13m"], "next").exit_code == 0
+  main_host().run_function(() => file_details.make_symlink("week", "current"))
+  files_in("next")
+}
+
+test "a desk stops if its folder is swapped, and both weeks keep their bookings" with scenarios {
+  with_week(() => {
+    next_week = prepare_next_week()
+    rollover = each(Rollover.all)
+    desk = start_command(rollover.opened)
+    send(desk, start_night, night_heading)
+    rollover.happen()
+    desk.type_text(each("worksite Relay 10m20ch 10m40ch\nquit\n", "confirm\nyes\nquit\n"))
+    code = desk.wait_for_exit(5s)
+
+    expect files_in(rollover.other) == next_week
+    expect code == 2 and desk.stdout() == "{night_heading}\n"
+    expect desk.stderr()
+      == "desk: the folder has been moved or replaced since this desk opened it\n"
+    expect type_lines(["plan"], rollover.own).stdout
+      == "Night is still open from last time\nThe plan is empty\n"
   })
 }
