@@ -1,5 +1,6 @@
 // These tests run the real main on a simulated machine.
 import file_details
+import sim
 import extra/tui
 import server/scenarios {
   CommandResult, HostProcess, becomes_true, check_concurrent, main_host, read_file, run_command,
@@ -2157,5 +2158,45 @@ test "a desk stops if its folder is swapped, and both weeks keep their bookings"
       == "desk: the folder has been moved or replaced since this desk opened it\n"
     expect type_lines(["plan"], rollover.own).stdout
       == "Night is still open from last time\nThe plan is empty\n"
+  })
+}
+
+const last_file_operation = 300
+
+test "whenever the folder is swapped, the other week is untouched and this one loses nothing"
+    with scenarios {
+  set_time_limit(120s)
+  with_week(() => {
+    // Both plans have Early, so it could be cancelled from either.
+    write_file("next/network.txt", network_text)
+    for week in ["week", "next"] { _ = type_lines([start_early, "confirm", "y"], week) }
+    next_week = prepare_next_week()
+    rollover = each(Rollover.all)
+    desk = start_command("TERM=dumb {rollover.opened}", has_terminal: true)
+    press(desk, "{start_night}\r", "protection distance")
+
+    operation = each(1..=last_file_operation)
+    (code, swap) = sim.pause_at_file_operation(
+      operation,
+      1m,
+      () => {
+        desk.type_text("worksite Relay 11m 11m1ch\rconfirm\ry\rcancel Early\ry\rquit\r")
+        desk.wait_for_exit(2m)
+      },
+      _ => rollover.happen(),
+    )
+
+    if operation == last_file_operation { expect swap is none }  // So none was left out.
+    if swap is none { return }
+    expect files_in(rollover.other) == next_week
+    expect code == 2 or (code == 0 and desk.stdout().contains("Early is cancelled"))
+
+    // Night is open or in the plan, and all that the planner was told of is there.
+    afterward = type_lines(["show", "plan"], rollover.own).stdout
+    is_open = afterward.starts_with("Night is still open")
+    expect is_open != afterward.contains("\nNight  ")
+    if desk.stdout().contains("Relay  ") { expect afterward.contains("Relay") }
+    if desk.stdout().contains("Night is in the plan") { expect not is_open }
+    if desk.stdout().contains("Early is cancelled") { expect not afterward.contains("Early") }
   })
 }
