@@ -16,6 +16,7 @@
 10. Every line is answered from the network file as it then stands, or from the last good one, and a possession has a warning exactly when it doesn't fit that.
 11. Nobody replaces or cancels a version of a possession that they weren't shown, even when desks answer at once.
 12. A move changes the mileage of that one worksite alone, and no train gains or loses a worksite.
+13. A desk changes nothing outside the folder that it opened.
 
 ## Other rules
 - Names are compared without regard to case, except a desk's. Only a whole name is accepted, and never a guess from part of one. A name can't contain a double quote or a control character.
@@ -25,7 +26,8 @@
 - A line runs from its lowest marker to its highest, and every place has to be on it. No mileage is above 100,000 miles.
 - Hours are by the wall clock, with no time zone. An end that's earlier than the start is on the next day, and one that equals the start is rejected.
 - Worksites may touch end to end. So may possessions, in mileage or in time.
-- A plan is whatever has been confirmed in its folder, and dates aren't held to one week. A date in the past is accepted. The folder's files can't be links to somewhere outside it.
+- A plan is whatever has been confirmed in its folder, and dates aren't held to one week. A date in the past is accepted. The folder's files can't be links to somewhere outside it, and a desk's own two files can't be links at all.
+- A desk also stops if its own folder under `desks/` is moved, replaced or deleted.
 - An open booking reserves nothing. The first desk to confirm gets the track, and the other's booking is rejected and stays open.
 - An open booking's name and line are fixed. To change one, discard it and type it again.
 - `limits` reports a bad place first, then a clash, and then a worksite. Neither it nor `hours` checks that the booking's name is still free, or that an amendment is up to date. `confirm` does.

@@ -12,6 +12,8 @@ The folder needs a `network.txt`, which lists each line with its protection dist
 
 Each folder stands alone. Clashes are found only within a folder, so weeks that share a night belong in one.
 
+If the folder is renamed or replaced while a desk is open, or a link to it is pointed elsewhere, the desk stops with exit code 2 when it next reads the files. Its booking stays in the folder that it opened, and it changes nothing in the other. A command that was under way may still have been carried out in the first folder, so open that one to see. The desk can't catch a folder that's swapped and then swapped back in the middle of one command.
+
 Tab completes line, marker, possession, worksite and train names from a few of their letters, so `dm` becomes `"Down Main"`. Ending a line with `?` lists the names that fit there. Commands can also be piped in:
 
     tmp/main week <<'END'
@@ -129,4 +131,5 @@ The proofs don't cover a `plan.json` that's replaced by hand while a booking is 
 - That possessions which start together keep their order, that the `will keep` lines are right, and that a lost link never comes back.
 - The desk as a whole, against a model that walks the track and tries every order of the trains, and two desks with their plan, against a list of the miles and hours that are taken and a model of versions and links.
 - Saving: that the files hold what was in memory, that a booking survives a kill, a power cut or a failing disk, that a rejected worksite or train leaves its file as it was, and that desks which confirm at once neither lose a booking nor double-book. An amendment or a cancellation is saved wholly or not at all, only one of several desks that answer at once changes a possession, and a folder from before amendments still opens.
+- That a desk leaves the other week alone and loses nothing, whenever its folder is swapped.
 - Size: 20 lines of 1,000 markers, 500 worksites and 500 trains in a possession, and 200 possessions.

@@ -17,14 +17,21 @@ pub fn Damaged.message(self) -> Text { "{@file}: {@reason}" }
 
 pub data DeskInUse {}
 
+// The path no longer leads to the folder that was opened, as when the weeks are rolled over.
+pub data Swapped {}
+
 // The text of a network file that can't be used with the plan as it stands, and why.
 data Refused { text: Text, damaged: Damaged }
 
+// The desk's own files are reached through `desk`, which stays the same folder if it's moved. The
+// shared ones may be links, so they're reached by path, and each use needs a `check_in_place`.
+//
 // The two lists of bytes are what the files held when they were last read or written.
 pub unique type Folder {
   path: Path,
   pub readonly desk_name: Text,
-  desk_path: Path,
+  week: io.Folder,
+  desk: io.Folder,
   _desk_lock: io.Lock,
   plan_bytes: List<u8>? = none,
   booking_bytes: List<u8>? = none,
@@ -34,10 +41,22 @@ pub unique type Folder {
 // Takes the named desk for as long as the result is kept, so that two planners can't write over
 // each other's open booking.
 pub fn Folder.open(path: Path, desk_name: Str) -> Folder {
-  desk_path: Path = "{path}/desks/{desk_name}"
-  io.make_folders(desk_path)
-  lock = io.lock("{desk_path}/", 0s) catch io.Error { reason: :busy, .. } { fail DeskInUse {} }
-  Folder { path, desk_name, desk_path, _desk_lock: lock }
+  desk = io.Folder.open_or_create(desk_path(path, desk_name))
+  lock = desk.lock(0s) catch io.Error { reason: :busy, .. } { fail DeskInUse {} }
+  Folder { path, desk_name, week: io.Folder.open_to_edit(path), desk, _desk_lock: lock }
+}
+
+fn desk_path(path: Path, desk_name: Str) -> Path { "{path}/desks/{desk_name}" }
+
+// The desk's folder counts too, since a week can be rolled over by moving all that's in its folder.
+fn Folder.check_in_place(self) {
+  if not leads_to(@path, @week) or not leads_to(desk_path(@path, @desk_name), @desk) {
+    fail Swapped {}
+  }
+}
+
+fn leads_to(path: Path, opened: io.Folder) -> Bool {
+  io.stat(path) is some(found) and opened.stat() is some(held) and found.is_same_file(held)
 }
 
 pub fn read_network(path: Path) -> Network { parse_network(io.read_text("{path}/network.txt")) }
@@ -49,6 +68,7 @@ pub fn Folder.refresh_network(edit self, edit in_use: Network, plan: Plan) {
   claim if fails { identical(in_use, old in_use) }
 
   text = io.read_text("{@path}/network.txt")
+  @check_in_place()
   if text == in_use.source { return check_network_covers(in_use, plan) }
   if @refused_network is some(refused) and refused.text == text { fail refused.damaged }
 
@@ -74,7 +94,8 @@ pub fn check_network_covers(network: Network, plan: Plan) {
 
 // Brings `plan` up to date with what any desk has done to it since the last call.
 pub fn Folder.refresh(edit self, edit plan: Plan) {
-  saved = read_if_present("{@path}/plan.json")
+  saved: List<u8>? = io.read("{@path}/plan.json") catch io.Error { reason: :missing, .. } { none }
+  @check_in_place()
   if saved == @plan_bytes { return }
 
   plan = decode_plan(saved)
@@ -86,34 +107,43 @@ pub fn Folder.refresh(edit self, edit plan: Plan) {
 // the last good one, and it's left to `confirm` to say why.
 pub fn Folder.catch_up(edit self, edit plan: Plan, edit in_use: Network) {
   @refresh(edit plan)
-  @refresh_network(edit in_use, plan) catch _ {}
+  @refresh_network(edit in_use, plan) catch e {
+    if e is Swapped(_) { fail Swapped {} }
+  }
 }
 
 // The plan is read again under a lock, so this rejects a booking that another desk has got ahead
 // of.
 pub fn Folder.write_to_plan(self, confirmed: Booking, network: Network) {
-  io.update("{@path}/plan.json", saved => {
-    var plan = decode_plan(saved)
+  @update_plan((edit plan) => {
     plan.check_up_to_date(confirmed)
     plan.check_lines_known(network)
     if confirmed.amends is none { plan.add(confirmed) } else { plan.amend(confirmed, @desk_name) }
-    encode(plan)
   })
 }
 
 // This too reads the plan again under the lock, so of two desks that answer at once, one is
 // rejected.
 pub fn Folder.cancel_in_plan(self, shown: Version) {
+  @update_plan((edit plan) => { plan.cancel(shown) })
+}
+
+// The folder is checked once the plan is locked, so that no other week's is changed, and again
+// afterwards, so that a booking isn't cleared unless it went into this one.
+fn Folder.update_plan<E>(self, change: readonly fn(edit Plan) fails E) {
   io.update("{@path}/plan.json", saved => {
+    @check_in_place()
     var plan = decode_plan(saved)
-    plan.cancel(shown)
+    change(edit plan)
     encode(plan)
   })
+
+  @check_in_place()
 }
 
 // Returns the booking that was left open at this desk.
 pub fn Folder.kept_booking(edit self) -> Booking? {
-  @booking_bytes = read_if_present("{@desk_path}/booking.json")
+  @booking_bytes = @read_desk_file("booking.json")
   json.decode_saved<Booking>(try @booking_bytes) catch e {
     fail Damaged { file: "this desk's booking.json", reason: "{e}" }
   }
@@ -123,25 +153,24 @@ pub fn Folder.keep_booking(edit self, open: Booking?) {
   bytes = open.map(booking => encode(booking))
   if bytes == @booking_bytes { return }
 
-  path: Path = "{@desk_path}/booking.json"
   if bytes is some(contents) {
-    io.save(path, contents)
+    @desk.save("booking.json", contents)
   } else {
     // The booking may be going because it's in the plan. If an earlier session was stopped as it
     // wrote that, the plan's new file can be read but wouldn't yet survive a power cut.
-    io.sync(@path)
-    io.remove(path)
+    @week.sync()
+    @desk.remove("booking.json")
   }
 
   @booking_bytes = bytes
 }
 
 pub fn Folder.history(self) -> List<Text> {
-  prompt.parse_history(read_if_present("{@desk_path}/history") else [], max_history_lines)
+  prompt.parse_history(@read_desk_file("history") else [], max_history_lines)
 }
 
 pub fn Folder.add_to_history(self, line: Str) {
-  io.append_lines("{@desk_path}/history", prompt.encode_history_entry(line))
+  @desk.append_lines("history", prompt.encode_history_entry(line))
 }
 
 fn encode<T: Json>(value: T) -> List<u8> { "{json.pretty(json.encode(value))}\n".into_bytes() }
@@ -151,6 +180,6 @@ fn decode_plan(saved: [u8]?) -> Plan {
   json.decode_saved<Plan>(contents) catch e { fail Damaged { file: "plan.json", reason: "{e}" } }
 }
 
-fn read_if_present(path: Path) -> List<u8>? {
-  io.read(path) catch io.Error { reason: :missing, .. } { none }
+fn Folder.read_desk_file(self, name: Str) -> List<u8>? {
+  @desk.read(name) catch io.Error { reason: :missing, .. } { none }
 }

@@ -6,7 +6,7 @@ import ./booking { Booking, Version }
 import ./commands
 import ./completion
 import ./desk { Desk }
-import ./folder { Damaged, DeskInUse, Folder }
+import ./folder { Damaged, DeskInUse, Folder, Swapped }
 import ./keyboard { Keyboard, NotAnAnswer }
 import ./report
 import ./words { Rejection, quote }
@@ -198,7 +198,11 @@ fn Session.recheck_booking(edit self) -> Booking {
   @folder.refresh(edit @desk.plan)
   @desk.plan.check_up_to_date(@desk.open_booking())
   @folder.refresh_network(edit @desk.network, @desk.plan) catch e {
-    fail Rejection { reason: if e is Damaged(damaged) { damaged.message() } else { "{e}" } }
+    match e {
+      Damaged(damaged) => fail Rejection { reason: damaged.message() }
+      io.Error(error) => fail Rejection { reason: "{error}" }
+      Swapped(swapped) => fail swapped
+    }
   }
 
   @desk.update_protection()
@@ -222,6 +226,7 @@ fn main() -> u8 {
     message = match e {
       Damaged(damaged) => damaged.message()
       DeskInUse(_) => "the desk {quote(options.desk)} is in use; open another with --desk NAME"
+      Swapped(_) => "the folder has been moved or replaced since this desk opened it"
       else => "{e}"
     }
 

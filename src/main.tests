@@ -2161,7 +2161,7 @@ test "a desk stops if its folder is swapped, and both weeks keep their bookings"
   })
 }
 
-const last_file_operation = 300
+const last_file_operation = 220
 
 test "whenever the folder is swapped, the other week is untouched and this one loses nothing"
     with scenarios {
@@ -2198,5 +2198,24 @@ test "whenever the folder is swapped, the other week is untouched and this one l
     if desk.stdout().contains("Relay  ") { expect afterward.contains("Relay") }
     if desk.stdout().contains("Night is in the plan") { expect not is_open }
     if desk.stdout().contains("Early is cancelled") { expect not afterward.contains("Early") }
+  })
+}
+
+test "a desk stops if the weeks are rolled over by moving what's in its folder" with scenarios {
+  with_week(() => {
+    next_week = prepare_next_week()
+    desk = start_command("week")
+    send(desk, start_night, night_heading)
+    main_host().run_function(() => {
+      io.make_folders("last")
+      for name in ["network.txt", "desks"] {
+        io.rename("week/{name}", "last/{name}")
+        io.rename("next/{name}", "week/{name}")
+      }
+    })
+
+    desk.type_text("confirm\nyes\n")
+    expect desk.wait_for_exit(5s) == 2 and files_in("week") == next_week
+    expect type_lines([], "last").stdout == "Night is still open from last time\n"
   })
 }
