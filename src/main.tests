@@ -2219,3 +2219,73 @@ test "a desk stops if the weeks are rolled over by moving what's in its folder" 
     expect type_lines([], "last").stdout == "Night is still open from last time\n"
   })
 }
+
+const tuesday_heading = """
+  Possession Tuesday on "Down Main", 2027-01-12 23:00 to 05:30 next day
+  Entry limit 10m00ch, far limit 15m00ch, protection distance 220y
+  """
+
+fn carry_on_after_a_change_of_case() {
+  markers = "marker Yard 9m00ch\nmarker Ashby 10m00ch\nmarker Cotes 12m34ch\nmarker Meadow 15m00ch"
+  write_file("week/network.txt", "line \"DOWN MAIN\" 220y\n{markers}\n")
+  expect_session(0, """
+    Tuesday is still open from last time
+    > plan
+    Possession  Line       Mileage             Hours                               Worksites
+    Friday      Down Main  10m00ch to 15m00ch  2027-01-15 23:00 to 05:30 next day  Fence
+    > worksite Drains Cotes 13m
+    Worksite  Mileage             To entry  To far  To previous   To next
+    Drains    12m34ch to 13m00ch     4268y   3520y  748y (Relay)  -
+    > confirm
+    {tuesday_heading}
+    Worksite  Mileage             To entry  To far  To previous   To next
+    Relay     11m00ch to 12m00ch     1760y   5280y  -             748y (Drains)
+    Drains    12m34ch to 13m00ch     4268y   3520y  748y (Relay)  -
+    No trains
+    Write Tuesday to the plan? [y/N]
+    > yes
+    Tuesday is in the plan
+    """)
+
+  heading = """
+    Possession Sunday on "DOWN MAIN", 2027-01-17 23:00 to 05:30 next day
+    Entry limit 10m00ch, far limit 15m00ch, protection distance 220y
+    """
+  fence = """
+    Worksite  Mileage             To entry  To far  To previous  To next
+    Fence     11m00ch to 12m00ch     1760y   5280y  -            -
+    """
+  expect_session(1, """
+    > possession Late "DOWN MAIN" 12m 15m 2027-01-13 01:00 04:00
+    Rejected: Tuesday already has 10m00ch to 15m00ch, 2027-01-12 23:00 to 05:30 next day
+    > possession Sunday "down main" 10m 15m 2027-01-17 23:00 05:30
+    {heading}
+    > reuse Friday Fence
+    {fence}
+    > confirm
+    {heading}
+    {fence}
+    Fence reuses Fence from Friday
+    No trains
+    Write Sunday to the plan? [y/N]
+    > yes
+    Sunday is in the plan
+    > plan
+    Possession  Line       Mileage             Hours                               Worksites
+    Tuesday     Down Main  10m00ch to 15m00ch  2027-01-12 23:00 to 05:30 next day  Relay, Drains
+    Friday      Down Main  10m00ch to 15m00ch  2027-01-15 23:00 to 05:30 next day  Fence
+    Sunday      DOWN MAIN  10m00ch to 15m00ch  2027-01-17 23:00 to 05:30 next day  Fence
+    """)
+}
+
+const start_tuesday = `possession Tuesday "Down Main" 10m 15m 2027-01-12 23:00 05:30`
+const start_friday = `possession Friday "Down Main" 10m 15m 2027-01-15 23:00 05:30`
+
+test "a line whose name changes case is the same line" with scenarios {
+  with_week(() => {
+    write_down_main("220y")
+    _ = type_lines([start_friday, "worksite Fence 11m 12m", "confirm", "yes"])
+    _ = type_lines([start_tuesday, "worksite Relay 11m 12m"])
+    carry_on_after_a_change_of_case()
+  })
+}
