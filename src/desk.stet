@@ -48,7 +48,7 @@ pub fn Desk.resume(edit self, kept: Booking, desk_name: Str) -> Text {
 }
 
 fn Desk.line_of(self, possession: Possession) -> read Line {
-  claim succeeds == any line in @network.lines { line.name == possession.line }
+  claim succeeds == any line in @network.lines { names.are_same(line.name, possession.line) }
 
   @network.lines.first_where(line => line.name == possession.line)
     else fail Rejection { reason: "the network no longer has {quote(possession.line)}" }

@@ -2,7 +2,7 @@
 // yard at a time, and tries every order of the trains.
 import ./desk { Desk }
 import ./mileage { Stretch }
-import ./network
+import ./network { Network }
 import ./plan { Plan }
 import ./report
 
@@ -443,7 +443,9 @@ fn Office.notices(self, next: Office) -> List<Text> {
 }
 
 fn Office.expect_shown(self, entry: Entry, text: Str) {
-  expect text.contains("Possession {entry.name} on L, 2027-01-1{entry.day} ")
+  expect text.replace(" on l, ", " on L, ")
+    .contains("Possession {entry.name} on L, 2027-01-1{entry.day} ")
+  expect not text.contains("Warning")
   for name in Name.all {
     expect text.contains("\n{name}   ") == entry.sites.any(site => site.name == name)
   }
@@ -507,10 +509,22 @@ fn Desk.carry_out(edit self, line: Str) -> Text {
   }
 }
 
-fn compare_office(actions: [(Seat, Action)]) {
-  empty = Desk { network: network.parse("line L 2y\nmarker A 0y\nmarker B 20y") }
+fn office_network(is_capital: Bool) -> Network {
+  network.parse("line {if is_capital { "L" } else { "l" }} 2y\nmarker A 0y\nmarker B 20y")
+}
+
+// The model knows nothing of spelling. If there are `capitals`, the network file takes each in
+// turn, with one for each action.
+fn compare_office(actions: [(Seat, Action)], capitals: [Bool] = []) {
+  empty = Desk { network: office_network(true) }
   var office = Office {}, desks = [empty, empty]
-  for (seat, action) in actions {
+  for step, (seat, action) in actions {
+    if not capitals.is_empty() {
+      for edit desk in desks {
+        desk.network = office_network(capitals[step % capitals.size])
+      }
+    }
+
     // Once an amendment's possession has gone, the ticket doesn't say what its name stands for.
     is_orphan =
       desks[seat].booking?.replaces() is some(id) and not desks[seat].plan.bookings.has(id)
@@ -570,6 +584,17 @@ test "two desks that amend and cancel agree with a model of versions and links" 
   set_time_limit(120s)
   compare_office(
     linked_plan.map(action => (Seat(0), action)) + sittings.flat_map(sitting => sitting.actions())
+  )
+}
+
+test "they agree with it however often the line's name changes case" (
+  sittings: List<Sitting>,
+  capitals: List<Bool>,
+) {
+  set_time_limit(120s)
+  compare_office(
+    linked_plan.map(action => (Seat(0), action)) + sittings.flat_map(sitting => sitting.actions()),
+    capitals,
   )
 }
 

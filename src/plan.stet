@@ -243,7 +243,7 @@ pub fn Plan.has(self, take kept: Booking) -> Bool {
 // track could be booked a second time under the new name.
 pub fn Plan.unknown_line(self, network: Network) -> Text? {
   claim (result is none) == every booked in @bookings.values {
-    any line in network.lines { line.name == booked.possession.line }
+    any line in network.lines { names.are_same(line.name, booked.possession.line) }
   }
 
   @bookings.values
@@ -549,7 +549,9 @@ pub proof fn track_has_one_holder(plan: Plan, i: Size, j: Size, yard: Int, ms: I
 
   spec one = plan.bookings.values[i].possession
   spec other = plan.bookings.values[j].possession
-  claim not (one.line == other.line and holds(one, yard, ms) and holds(other, yard, ms))
+  claim not (names.are_same(one.line, other.line)
+    and holds(one, yard, ms)
+    and holds(other, yard, ms))
 }
 
 // Harm: a planner is never told that track is taken unless both possessions would hold some yard
