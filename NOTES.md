@@ -10,7 +10,7 @@
 4. A rejected worksite, train, `move`, `limits`, `hours`, `amend` or `cancel` leaves the booking and the plan exactly as they were.
 5. The plan changes only after a yes, wholly or not at all, and then only in the possession that was named and the links to it.
 6. A train always finds its worksites, and a link in the plan always finds its original, on the same track. A link is lost only when its original is removed or cancelled, and then for good.
-7. No track is handed over to two possessions at once.
+7. No track is handed over to two possessions at once, however its line's name is capitalized.
 8. Once a script's `possession`, `amend` or unknown command is rejected, other than a stray yes or no, none of that script's later lines changes, confirms or discards the booking that was open.
 9. A booking that's written to the plan fits the network file as it stands after the yes.
 10. Every line is answered from the network file as it then stands, or from the last good one, and a possession has a warning exactly when it doesn't fit that.
@@ -20,6 +20,7 @@
 
 ## Other rules
 - Names are compared without regard to case, except a desk's. Only a whole name is accepted, and never a guess from part of one. A name can't contain a double quote or a control character.
+- A booking keeps the spelling of its line's name that it was started with, even through an amendment. A new one takes the network file's.
 - A possession's name is unique in the plan. A worksite's or a train's is unique in its possession.
 - A marker's name can't read as a mileage in any case, even a mistyped one, so a network file with a marker called `10m`, `10M` or `10m85ch` is refused.
 - A planner can't change a line's protection distance at the desk.

@@ -103,7 +103,7 @@ The proofs don't cover a `plan.json` that's replaced by hand while a booking is 
 - A train's worksites are always in its booking. In the plan, a reused worksite always leads to a worksite on the same track.
 
 **The plan**
-- No two possessions in the plan share track on a line of the same name at the same time, and adding one to the plan changes none of the others.
+- No two possessions in the plan share track at the same time on a line of the same name, however that is capitalized, and adding one to the plan changes none of the others.
 - The plan accepts a new booking exactly when its name and its track are free, and each worksite that it reuses is either in the plan, on the same track, or taken to have been removed. Telling a removed worksite from one that was never there is only tested.
 - A booking goes into the plan unchanged, except that it loses any link whose original has gone.
 - `amend` opens a copy of the possession that was named.

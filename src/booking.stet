@@ -3,11 +3,12 @@ import idmap { Id, IdMap }
 import json { Json }
 import ./hours { Hours }
 import ./mileage { Stretch, Yards }
+import ./names { LineName }
 
 // The two ends of a possession. Trains come in at `entry`, which may be the higher mileage.
 pub data Limits { entry: Yards, far: Yards } where entry != far
 
-pub data Possession { name: Text, line: Text, limits: Limits, hours: Hours, protection: Yards }
+pub data Possession { name: Text, line: LineName, limits: Limits, hours: Hours, protection: Yards }
 
 // `origin` is the worksite in the plan that this one was booked from, if there is one.
 pub data Worksite { name: Text, stretch: Stretch, origin: Origin? = none }

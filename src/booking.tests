@@ -2,7 +2,7 @@
 fn empty_booking(entry: Yards, far: Yards) -> Booking {
   Booking.new(Possession {
     name: "P",
-    line: "Up",
+    line: LineName("Up"),
     limits: Limits { entry, far },
     hours: hours.parse("2027-01-11", "23:00", "05:30"),
     protection: 100,

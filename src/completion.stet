@@ -38,7 +38,7 @@ fn names_after(desk: Desk, earlier: [Text]) -> List<Text> {
     (:possession, [_]) => desk.network.line_names()
     (:possession, [_, line] | [_, line, _]) => desk.network.line(line).marker_names()
     (:worksite | :move, [_] | [_, _]) | (:limits, [] | [_]) =>
-      desk.network.line(desk.open_booking().possession.line).marker_names()
+      desk.network.line(desk.open_booking().possession.line.text).marker_names()
     (:worksite, [_, _, _, ..]) => desk.open_booking().train_names()
     (:train, [_, ..]) | (:move, []) => desk.open_booking().worksite_names()
     (:reuse | :plan | :amend | :cancel, []) => desk.plan.possession_names()

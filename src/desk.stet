@@ -48,10 +48,10 @@ pub fn Desk.resume(edit self, kept: Booking, desk_name: Str) -> Text {
 }
 
 fn Desk.line_of(self, possession: Possession) -> read Line {
-  claim succeeds == any line in @network.lines { names.are_same(line.name, possession.line) }
+  claim succeeds == any line in @network.lines { line.name.matches(possession.line) }
 
-  @network.lines.first_where(line => line.name == possession.line)
-    else fail Rejection { reason: "the network no longer has {quote(possession.line)}" }
+  @network.lines.first_where(line => line.name.matches(possession.line))
+    else fail Rejection { reason: "the network no longer has {quote(possession.line.text)}" }
 }
 
 // Gives the open booking its line's current protection distance. If the line has gone or a worksite
@@ -71,7 +71,7 @@ fn Desk.fitted_to_network(self, take kept: Booking) -> Booking {
   for limit in [kept.possession.limits.entry, kept.possession.limits.far] {
     if not line.reaches(limit) {
       fail Rejection {
-        reason: "its limit at {mileage.format(limit)} is now beyond the end of {quote(line.name)}",
+        reason: "its limit at {mileage.format(limit)} is now beyond the end of {quote(line.name.text)}",
       }
     }
   }
@@ -196,7 +196,7 @@ fn Desk.with_warnings(self, text: Str, shown: [Booking]) -> Text {
 fn Desk.warning(self, booked: Booking) -> Text? {
   // There's no warning exactly when the network has the line, and the possession is safe on it.
   claim (result is none)
-    == (@network.lines.first_where(line => line.name == booked.possession.line) is some(line)
+    == (@network.lines.first_where(line => line.name.matches(booked.possession.line)) is some(line)
       and is_on(line, booked.possession.limits.stretch())
       and every site in booked.worksites.values {
         booked.possession.limits.clear_by(site.stretch, line.protection)
@@ -317,7 +317,7 @@ fn Desk.move_worksite(edit self, name: Str, from: Str, to: Str) -> Text {
         and now.worksites.get(id) is some(site)
         and now.is_after_move(was, id, site.stretch)
         and any line in @network.lines {
-          line.name == now.possession.line
+          line.name.matches(now.possession.line)
             and now.possession.limits.clear_by(site.stretch, line.protection)
         }
     }
@@ -344,9 +344,9 @@ fn Desk.reuse(edit self, possession_name: Str, worksite_name: Str, new_name: Str
 
   worksite_id = edits.find_worksite(earlier, worksite_name)
   original = earlier.worksites.at(worksite_id)
-  if earlier.possession.line != @open_booking().possession.line {
+  if not earlier.possession.line.matches(@open_booking().possession.line) {
     fail Rejection {
-      reason: "{quote(original.name)} is on another line, {quote(earlier.possession.line)}",
+      reason: "{quote(original.name)} is on another line, {quote(earlier.possession.line.text)}",
     }
   }
 
@@ -364,7 +364,7 @@ fn Desk.book_worksite(edit self, site: Worksite, trains: [Text]) {
   // A new worksite keeps the distance that the network gives now, whatever the booking began with.
   claim if succeeds {
     @booking is some(open) and any line in @network.lines {
-      line.name == open.possession.line
+      line.name.matches(open.possession.line)
         and open.possession.limits.clear_by(site.stretch, line.protection)
     }
   }
@@ -404,7 +404,7 @@ pub fn Desk.ready_booking(self) -> Booking {
 
 // The booking has this line's protection distance, and has no limit or worksite beyond its ends.
 pub spec fn fits_line(booking: Booking, line: Line) -> Bool {
-  line.name == booking.possession.line
+  line.name.matches(booking.possession.line)
     and line.protection == booking.possession.protection
     and is_on(line, booking.possession.limits.stretch())
     and every site in booking.worksites.values { is_on(line, site.stretch) }

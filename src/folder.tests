@@ -44,6 +44,7 @@ test "an amendment or a cancellation is rejected if another gets there just afte
 test "a booking is rejected if another desk gets to the plan just after the last check" {
   (line, reason) = each(
     ("Down Main", "Rival already has 10m00ch to 12m00ch, 2027-01-11 23:00 to 05:30 next day"),
+    ("DOWN MAIN", "Rival already has 10m00ch to 12m00ch, 2027-01-11 23:00 to 05:30 next day"),
     (
       "Down Fast",
       `the plan now uses "Down Fast", which wasn't in the network when it was last read; confirm again`,

@@ -130,10 +130,7 @@ test "a damaged plan stops the desk, and is left as it is" with scenarios {
 test "a line that the plan uses can't be renamed unnoticed" with scenarios {
   with_week(() => {
     _ = type_lines([start_night, "confirm", "y"])
-    write_file(
-      "week/network.txt",
-      network_text.replace("Down Main", each("Down Fast", "DOWN MAIN")),
-    )
+    write_file("week/network.txt", network_text.replace("Down Main", each("Down Fast", "DownMain")))
     expect type_lines([]) == CommandResult {
       exit_code: 2,
       stderr: "desk: network.txt: it lacks \"Down Main\", which the plan uses\n",
@@ -433,7 +430,7 @@ test "a booking that was mended for a new distance is known to be in the plan af
 test "a kept booking can't be confirmed once its line has gone" with scenarios {
   with_week(() => {
     _ = type_lines(book_night)
-    write_file("week/network.txt", network_text.replace("Down Main", "DOWN MAIN"))
+    write_file("week/network.txt", network_text.replace("Down Main", "Down Fast"))
     expect type_lines(["confirm"]).stdout
       .ends_with("Rejected: the network no longer has \"Down Main\"\n")
   })

@@ -8,6 +8,25 @@ const max_hints = 3
 // Names are the same if they differ only in case, or in how an accent is encoded.
 pub fn are_same(one: Str, other: Str) -> Bool { unicode.name_key(one) == unicode.name_key(other) }
 
+// A line's name as some version of the network file spelled it. Every two possessions' lines are
+// compared, so the key is worked out just once. Only the spelling is saved.
+pub type LineName { pub readonly text: Text, key: Text }
+  claim @key == unicode.name_key(@text)
+
+pub fn LineName.new(text: Str) -> LineName { LineName { text, key: unicode.name_key(text) } }
+
+// Use this and not `==`, which compares the spelling.
+pub fn LineName.matches(self, other: LineName) -> Bool {
+  claim result == are_same(@text, other.text)
+
+  @key == other.key
+}
+
+pub LineName is StandIn {
+  fn stand_in(self) -> Text { @text }
+  fn from_stand_in(take text: Text) -> LineName? { LineName(text) }
+}
+
 pub fn position(names: [Text], typed: Str) -> Size? {
   claim match result {
     some(at) => at < names.size and are_same(names[at], typed)

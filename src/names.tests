@@ -20,3 +20,9 @@ test "part of a name is never taken for the name" {
 
   expect find(lines, "zzz", "line") fails Rejection { reason: "there's no line called zzz" }
 }
+
+test "a line's name matches each way to write it, and keeps its own spelling" {
+  (one, other) = each(("Down Main", "DOWN MAIN"), ("Straße", "STRASSE"), ("Café", "CAFE\u{301}"))
+  expect LineName(one).matches(LineName(other)) and LineName(other).text == other
+  expect not LineName(one).matches(LineName("{other} 2"))
+}

@@ -1,11 +1,11 @@
 // The railway's lines and mileage markers, as the network file gives them.
 import unicode
 import ./mileage { Yards }
-import ./names
+import ./names { LineName }
 import ./words { Rejection }
 
 pub data Marker { name: Text, position: Yards }
-pub data Line { name: Text, protection: Yards, markers: List<Marker> = [] }
+pub data Line { name: LineName, protection: Yards, markers: List<Marker> = [] }
 
 // `source` is the text that the lines were read from.
 pub type Network { pub readonly source: Text, pub readonly lines: List<Line> = [] }
@@ -21,7 +21,7 @@ pub fn parse(text: Str) -> Network {
   if network.lines.is_empty() { fail Rejection { reason: "it has no railway lines" } }
   for line in network.lines {
     if line.markers.all(marker => marker.position == line.markers[0].position) {
-      fail Rejection { reason: "{words.quote(line.name)} needs a marker at each of its ends" }
+      fail Rejection { reason: "{words.quote(line.name.text)} needs a marker at each of its ends" }
     }
   }
 
@@ -38,7 +38,7 @@ fn Network.add_row(edit self, row: [Text]) {
         fail Rejection { reason: "the protection distance can't be zero" }
       }
 
-      @lines.push(Line { name, protection })
+      @lines.push(Line { name: LineName(name), protection })
     }
     ["marker", name, position] => {
       edit line = @lines.last() else fail Rejection { reason: "a marker has to follow its line" }
@@ -63,7 +63,7 @@ fn read_yards(text: Str) -> Yards {
   }
 }
 
-pub fn Network.line_names(self) -> List<Text> { @lines.map(line => line.name) }
+pub fn Network.line_names(self) -> List<Text> { @lines.map(line => line.name.text) }
 
 pub fn Network.line(self, name: Str) -> read Line {
   @lines[names.find(@line_names(), name, "line")]
@@ -83,7 +83,7 @@ pub fn Line.locate(self, place: Str) -> Yards {
 
   position = @position_of(place)
   if not @reaches(position) {
-    fail Rejection { reason: "{words.quote(place)} is beyond the end of {words.quote(@name)}" }
+    fail Rejection { reason: "{words.quote(place)} is beyond the end of {words.quote(@name.text)}" }
   }
 
   position

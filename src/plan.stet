@@ -3,7 +3,7 @@ import idmap { Id, IdMap }
 import json { Json }
 import ./booking { Booking, Origin, Possession, Version, Worksite }
 import ./mileage { Stretch }
-import ./names
+import ./names { LineName }
 import ./network { Network }
 import ./words { Rejection, quote }
 
@@ -31,18 +31,17 @@ pub type Plan {
 // Reading a plan tests its claims and those of its bookings, so an unsafe one can't be loaded.
 pub Plan is Json { is_saved = true }
 
-// A possession has its line's name as the network spells it, whatever the planner typed.
 fn clash(one: Possession, other: Possession) -> Bool {
   one.limits.stretch().overlaps(other.limits.stretch())
     and one.hours.overlaps(other.hours)
-    and one.line == other.line
+    and one.line.matches(other.line)
 }
 
 fn finds_origin(bookings: IdMap<Booking>, possession: Possession, site: Worksite) -> Bool {
   origin = site.origin else return true
   earlier = bookings.get(origin.booking) else return false
   original = earlier.worksites.get(origin.worksite) else return false
-  earlier.possession.line == possession.line and original.stretch == site.stretch
+  earlier.possession.line.matches(possession.line) and original.stretch == site.stretch
 }
 
 // `now` is `was`, except that it has lost just those links that don't lead to one of `bookings`.
@@ -136,7 +135,7 @@ proof fn same_originals(now: IdMap<Booking>, was: IdMap<Booking>) {
   }
 
   prove every origin: Origin {
-    every line: Text {
+    every line: LineName {
       every stretch: Stretch {
         leads_to(now, origin, line, stretch) == leads_to(was, origin, line, stretch)
       }
@@ -243,12 +242,12 @@ pub fn Plan.has(self, take kept: Booking) -> Bool {
 // track could be booked a second time under the new name.
 pub fn Plan.unknown_line(self, network: Network) -> Text? {
   claim (result is none) == every booked in @bookings.values {
-    any line in network.lines { names.are_same(line.name, booked.possession.line) }
+    any line in network.lines { line.name.matches(booked.possession.line) }
   }
 
   @bookings.values
-    .first_where(booked => not network.lines.any(line => line.name == booked.possession.line))
-    .map(booked => booked.possession.line)
+    .first_where(booked => not network.lines.any(line => line.name.matches(booked.possession.line)))
+    .map(booked => booked.possession.line.text)
 }
 
 // Fails if another desk has booked a line from a different version of the network file.
@@ -296,9 +295,14 @@ spec fn Plan.is_at_reusers(self, booking: Booking) -> Bool {
   }
 }
 
-spec fn leads_to(bookings: IdMap<Booking>, origin: Origin, line: Text, stretch: Stretch) -> Bool {
+spec fn leads_to(
+  bookings: IdMap<Booking>,
+  origin: Origin,
+  line: LineName,
+  stretch: Stretch,
+) -> Bool {
   bookings.get(origin.booking) is some(earlier)
-    and earlier.possession.line == line
+    and earlier.possession.line.matches(line)
     and earlier.worksites.get(origin.worksite) is some(original)
     and original.stretch == stretch
 }
@@ -417,7 +421,8 @@ pub fn Plan.origin_of(
 
   // If they differ for any other reason, the plan's file has been replaced.
   may_be_original = original.stretch == site.stretch or @amended_at.has(origin.booking)
-  if earlier.possession.line != possession.line or not may_be_original { return none }
+  if not earlier.possession.line.matches(possession.line) or not may_be_original { return none }
+
   (earlier.possession, original)
 }
 
@@ -443,7 +448,9 @@ pub fn Plan.add(edit self, take confirmed: Booking) {
   @check_fits(confirmed)
   var booking = confirmed
   drop_lost_links(edit booking, @bookings)
+  prove are_apart(@bookings)
   _ = @bookings.add(booking)
+  proof apart_by_position(@bookings)
 }
 
 pub fn Plan.amend(edit self, amendment: Booking, desk_name: Str) {
@@ -461,7 +468,7 @@ pub fn Plan.amend(edit self, amendment: Booking, desk_name: Str) {
   // Harm: another possession never loses its link to a worksite that the amendment keeps.
   claim if succeeds
       and amendment.amends is some(shown)
-      and amendment.possession.line == shown.possession.line {
+      and amendment.possession.line.matches(shown.possession.line) {
     every id: Id<Booking> {
       every site_id: Id<Worksite> {
         if id != shown.id
@@ -549,7 +556,7 @@ pub proof fn track_has_one_holder(plan: Plan, i: Size, j: Size, yard: Int, ms: I
 
   spec one = plan.bookings.values[i].possession
   spec other = plan.bookings.values[j].possession
-  claim not (names.are_same(one.line, other.line)
+  claim not (names.are_same(one.line.text, other.line.text)
     and holds(one, yard, ms)
     and holds(other, yard, ms))
 }
@@ -561,7 +568,7 @@ pub proof fn only_real_clashes_count(one: Possession, other: Possession) {
 
   spec yard = max(one.limits.stretch().low, other.limits.stretch().low)
   spec ms = max(one.hours.start_ms(), other.hours.start_ms())
-  claim one.line == other.line and holds(one, yard, ms) and holds(other, yard, ms)
+  claim one.line.matches(other.line) and holds(one, yard, ms) and holds(other, yard, ms)
 }
 
 spec fn holds(possession: Possession, yard: Int, ms: Int) -> Bool {
@@ -575,7 +582,7 @@ pub proof fn origins_lead_to_the_same_track(plan: Plan) {
     every site in booked.worksites.values {
       if site.origin is some(origin) {
         plan.bookings.get(origin.booking) is some(earlier)
-          and earlier.possession.line == booked.possession.line
+          and earlier.possession.line.matches(booked.possession.line)
           and earlier.worksites.get(origin.worksite) is some(original)
           and original.stretch == site.stretch
       }

@@ -13,7 +13,7 @@ fn booked(
 ) -> Booking {
   Booking.new(Possession {
     name,
-    line,
+    line: LineName(line),
     limits: Limits { entry, far },
     hours: hours.parse("2027-01-11", start, end),
     protection: 100,
@@ -64,6 +64,7 @@ test "a saved plan that has been edited to break a rule isn't read" {
     (`"high":2100`, `"high":3001`),                          // Overlapping.
     (`"entry":1760,"far":3520`, `"entry":3520,"far":1760`),  // The trains are in the wrong order.
     (`"Down"`, `"Up"`),                                      // The same track twice.
+    (`"Down"`, `"UP"`),
   )
   saved = json.encode(plan)
   expect saved.contains(was)

@@ -59,7 +59,7 @@ pub fn written(booking: Booking) -> Text {
 
 pub fn heading(possession: Possession) -> Text {
   """
-    Possession {quote(possession.name)} on {quote(possession.line)}, {possession.hours.text()}
+    Possession {quote(possession.name)} on {quote(possession.line.text)}, {possession.hours.text()}
     Entry limit {mileage.format(possession.limits.entry)}, far limit {mileage.format(possession.limits.far)}, protection distance {possession.protection}y
     """
 }
@@ -122,7 +122,7 @@ pub fn plan_text(plan: Plan) -> Text {
   for booked in plan.by_start() {
     rows.push([
       booked.possession.name,
-      booked.possession.line,
+      booked.possession.line.text,
       booked.possession.limits.stretch().text(),
       booked.possession.hours.text(),
       from_entry(booked).map(site => site.name).join(", "),

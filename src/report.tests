@@ -1,11 +1,12 @@
 import ./booking { Limits }
 import ./hours
 import ./mileage { Stretch }
+import ./names
 
 fn sample(entry: mileage.Yards, far: mileage.Yards) -> Booking {
   var sample = Booking.new(Possession {
     name: "Night 1",
-    line: "Up",
+    line: names.LineName("Up"),
     limits: Limits { entry, far },
     hours: hours.parse("2027-01-11", "23:00", "05:30"),
     protection: 110,
