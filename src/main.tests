@@ -2286,3 +2286,80 @@ test "a line whose name changes case is the same line" with scenarios {
     carry_on_after_a_change_of_case()
   })
 }
+
+const start_monday_relay: [Str] = [start_monday, "worksite Relay 11m 12m", "confirm", "yes"]
+
+// Replaces the plan with one that has just this possession on Down Main, with one worksite.
+fn replace_plan(name: Str, date: Str, start: Str, site: Str, mile: Int, is_amended: Bool) {
+  hours = "\{\"date\":\"{date}\",\"start\":\"{start}:00\",\"end\":\"05:30:00\"}"
+  stretch = "\{\"low\":{mile * 1760},\"high\":{(mile + 1) * 1760}}"
+  write_file(
+    "week/plan.json",
+    """
+      \{"bookings":[[[[0,0],\{
+        "possession":\{"name":"{name}","line":"Down Main","limits":\{"entry":17600,"far":26400},
+          "hours":{hours},"protection":220},
+        "worksites":[[[[0,0],\{"name":"{site}","stretch":{stretch}}]],[]],"trains":[]}]],[]],
+      "past_order":[],"amended_at":[{if is_amended { `[[0,0],["main"]]` } else { "" }}]}
+      """,
+  )
+}
+
+const relay_at_11m = """
+  Worksite  Mileage             To entry  To far  To previous  To next
+  Relay     11m00ch to 12m00ch     1760y   5280y  -            -
+  """
+
+const relay_at_13m = """
+  Worksite  Mileage             To entry  To far  To previous  To next
+  Relay     13m00ch to 14m00ch     5280y   1760y  -            -
+  """
+
+const only_friday = """
+  Possession  Line       Mileage             Hours                               Worksites
+  Friday      Down Main  10m00ch to 15m00ch  2027-01-15 23:00 to 05:30 next day  Fence
+  """
+
+const relay_has_no_original = "Rejected: Relay is reused from a worksite that isn't in the plan"
+
+test "a worksite isn't linked to another that a replaced plan has in its original's place"
+    with scenarios {
+  with_week(() => {
+    write_down_main("220y")
+    expect type_lines(start_monday_relay + [start_tuesday, "reuse Monday Relay"]).exit_code == 0
+    replace_plan("Friday", "2027-01-15", "23:00", "Fence", 13, is_amended: true)
+    expect_session(1, """
+      Tuesday is still open from last time
+      > show
+      {tuesday_heading}
+      {relay_at_11m}
+      No trains
+      > confirm
+      {relay_has_no_original}
+      > move Relay 13m 14m
+      {tuesday_heading}
+      {relay_at_13m}
+      No trains
+      > confirm
+      {relay_has_no_original}
+      > plan
+      {only_friday}
+      """)
+
+    replace_plan("Friday", "2027-01-15", "23:00", "Fence", 11, is_amended: false)
+    expect_session(1, """
+      Tuesday is still open from last time
+      > move Relay 11m 12m
+      {tuesday_heading}
+      {relay_at_11m}
+      No trains
+      > confirm
+      {relay_has_no_original}
+      > remove worksite Relay
+      Removed worksite Relay
+      > worksite Relay 11m 12m
+      {relay_at_11m}
+      """)
+    carry_on_after_a_change_of_case()
+  })
+}
