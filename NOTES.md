@@ -9,7 +9,7 @@
 3. No train has to pass through a worksite that an earlier train occupies. A booking with no such order is rejected, and one that has an order isn't rejected for lack of one.
 4. A rejected worksite, train, `move`, `limits`, `hours`, `amend` or `cancel` leaves the booking and the plan exactly as they were.
 5. The plan changes only after a yes, wholly or not at all, and then only in the possession that was named and the links to it.
-6. A train always finds its worksites, and a link in the plan always finds its original, on the same track. A link is lost only when its original is removed or cancelled, and then for good.
+6. A train always finds its worksites, and a link in the plan always finds its original, on the same track. A link leads only to the worksite that the planner named. It is lost only when its original is removed or cancelled, and then for good.
 7. No track is handed over to two possessions at once, however its line's name is capitalized.
 8. Once a script's `possession`, `amend` or unknown command is rejected, other than a stray yes or no, none of that script's later lines changes, confirms or discards the booking that was open.
 9. A booking that's written to the plan fits the network file as it stands after the yes.
@@ -39,7 +39,7 @@
 - A booking may reuse the worksites of any other possession in the plan, whatever its date.
 - A yes still counts if another desk has reused one of the possession's worksites while the question waited. If the change removes that worksite, the link is lost with no `will keep` line.
 - If one desk moves a worksite while another reuses it, the first to confirm wins. The other's `confirm` is rejected, even after a yes, until its worksite is moved to match or is removed.
-- If the plan's file is replaced by hand, an open booking can't be confirmed while it reuses a worksite that the new file never had, or amends a possession that differs there.
+- If the plan's file is replaced by hand, an open amendment can't be confirmed while its possession differs there. A link that the new file lacks is good again if the old one is put back.
 - If a desk is stopped between writing the plan and clearing its booking, its next session says that the booking is in the plan, or is amended. A new booking that another desk has since amended or cancelled is opened again instead.
 - A train may have several worksites, and then occupies them all for the night. Trains may share one: the later stops in it, behind the earlier, and nothing checks that they fit.
 - Trains whose order doesn't matter enter in the order in which they were added, from either end.

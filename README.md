@@ -70,6 +70,11 @@ A moved worksite is checked as a new one is, so you can clear a warning about th
 
 If a worksite is removed from the plan, or its possession is cancelled, each worksite that reused it stays where it is, but loses the link for good. The desk lists those that are in the plan before it asks.
 
+If `plan.json` is replaced while a booking is open, a worksite whose original isn't in the new plan has no `reuses` line, and `confirm` is rejected until you remove it. The desk knows an original by its place in the plan's file, its name and mileage, and its possession's name, hours and count of amendments. That has limits:
+- It can't tell the original from an identical one. If the possession there has been amended more often, only the two names have to match, and if less often, the hours needn't.
+- It can't tell a removed original from one that was never there, if the new plan has cancelled the possession in that place, or has one of the same name that has been amended more often. The worksite then loses its link, and can be confirmed.
+- A booking that an older release kept is linked to whatever is in that place when this release first opens it.
+
 While a booking is open, a rejected `possession` or `amend` stops a script, and so does an unknown command other than a stray yes or no. A pipe prints `Stopped: the rest of the input wasn't run` and ends. A paste drops its remaining lines, and the prompt returns. A pipe also stops if the line after `confirm` or `cancel` is rejected as an answer. After any other rejection the desk carries on.
 
 The exit code is 1 if a piped line was rejected, 2 if the options or the folder's files can't be used, and otherwise 0.
@@ -78,7 +83,7 @@ The exit code is 1 if a piped line was rejected, 2 if the options or the folder'
 
 These hold for a booking or a plan in memory, once a line has been read into names, mileages and hours. That each command then asks for the right change, as when `reuse` copies the worksite that you named, is only tested. "The network" here means the last good network file that this desk has read.
 
-The proofs don't cover a `plan.json` that's replaced by hand while a booking is open. The desk can then drop an amendment that was never written, or link a worksite to the wrong original (see REVIEWS.md).
+The proofs don't cover a `plan.json` that's replaced by hand while an amendment is kept. The desk can then drop one that was never written (see REVIEWS.md).
 
 **Worksites**
 - Every worksite in a booking is inside its possession and at least the booking's protection distance from each limit, and no two overlap.
@@ -104,7 +109,8 @@ The proofs don't cover a `plan.json` that's replaced by hand while a booking is 
 
 **The plan**
 - No two possessions in the plan share track at the same time on a line of the same name, however that is capitalized, and adding one to the plan changes none of the others.
-- The plan accepts a new booking exactly when its name and its track are free, and each worksite that it reuses is either in the plan, on the same track, or taken to have been removed. Telling a removed worksite from one that was never there is only tested.
+- The plan accepts a new booking exactly when its name and its track are free, and each worksite that it reuses is either in the plan, on the same track, or taken to have been removed. Telling a removed worksite from one that was never there, or an original from a stranger in a replaced plan, is only tested.
+- Whatever plan accepts a booking, no link leads to a worksite or a possession whose name differs from the one that the desk noted for it. Noting those names, at `reuse` and `amend`, is only tested.
 - A booking goes into the plan unchanged, except that it loses any link whose original has gone.
 - `amend` opens a copy of the possession that was named.
 - The plan accepts a cancellation exactly when the possession is still as it was at `cancel`. That means the same limits, hours, worksites and trains, and the same count of amendments, though it may have lost a link.

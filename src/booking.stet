@@ -14,6 +14,16 @@ pub data Possession { name: Text, line: LineName, limits: Limits, hours: Hours, 
 pub data Worksite { name: Text, stretch: Stretch, origin: Origin? = none }
 pub data Origin { booking: Id<Booking>, worksite: Id<Worksite> }
 
+// A worksite in the plan, as it was when an open booking was linked to it. Every plan gives out the
+// same ids, so an Origin alone could find a stranger once the plan's file has been replaced.
+pub data Original {
+  name: Text,
+  stretch: Stretch,
+  possession_name: Text,
+  hours: Hours,
+  times_amended: Size,
+}
+
 // Once it's in, a train occupies all of its worksites.
 pub data Train { name: Text, worksites: List<Id<Worksite>> } where worksites.size > 0
 
@@ -28,12 +38,13 @@ pub data Version {
 }
 
 // The trains are in the order in which they enter. An open amendment has the version that it would
-// replace in `amends`.
+// replace in `amends`. An open booking has what each of its worksites reuses in `originals`.
 pub type Booking {
   pub readonly possession: Possession,
   pub readonly worksites: IdMap<Worksite> = IdMap.new(),
   pub readonly trains: List<Train> = [],
   pub readonly amends: Version? = none,
+  pub readonly originals: Map<Id<Worksite>, Original> = Map(),
 }
   // Every worksite is inside the possession, and the protection distance from each limit.
   claim every site in @worksites.values { @possession.protects(site.stretch) }
@@ -131,6 +142,7 @@ pub spec fn Booking.same_work_as(self, other: Booking) -> Bool {
   identical(@worksites, other.worksites)
     and @trains == other.trains
     and @amends == other.amends
+    and identical(@originals, other.originals)
     and @possession == Possession { ..other.possession, protection: @possession.protection }
 }
 
@@ -139,7 +151,7 @@ pub fn Booking.as_amendment_of(self, version: Version) -> Booking {
   Booking { ..self, amends: version }
 }
 
-pub fn Booking.as_confirmed(self) -> Booking { Booking { ..self, amends: none } }
+pub fn Booking.as_confirmed(self) -> Booking { Booking { ..self, amends: none, originals: Map() } }
 
 // Returns the id of the possession in the plan that this booking would replace.
 pub fn Booking.replaces(self) -> Id<Booking>? { @amends?.id }
@@ -359,6 +371,10 @@ pub fn Booking.layout_after_move(self, id: Id<Worksite>, stretch: Stretch) -> Bo
   var worksites = copy @worksites
   worksites.at(id).stretch = stretch
   Booking { ..self, worksites, trains: [] }
+}
+
+pub fn Booking.note_original(edit self, id: Id<Worksite>, take original: Original) {
+  @originals[id] = original
 }
 
 // Makes a reused worksite the booking's own.

@@ -38,6 +38,7 @@ pub fn Desk.resume(edit self, kept: Booking, desk_name: Str) -> Text {
   if is_written { return report.written(kept) }
 
   @booking = kept
+  @plan.note_originals(edit @open_booking())  // An older release kept only the ids.
   @update_protection()
   message = "{name} is still open from last time"
   _ = @fitted_to_network(kept) catch problem {
@@ -232,6 +233,7 @@ fn Desk.start_amendment(edit self, name: Str) -> Text {
   @check_none_open()
   id = @plan.find(name)
   @booking = @plan.bookings.at(id).as_amendment_of(@plan.version(id))
+  @plan.note_originals(edit @open_booking())
   @update_protection()
   report.booking_text(@open_booking(), @plan)
 }
@@ -357,6 +359,7 @@ fn Desk.reuse(edit self, possession_name: Str, worksite_name: Str, new_name: Str
   }
 
   @book_worksite(site, [])
+  @plan.note_originals(edit @open_booking())
   report.one_worksite(@open_booking(), site)
 }
 

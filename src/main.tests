@@ -2363,3 +2363,32 @@ test "a worksite isn't linked to another that a replaced plan has in its origina
     carry_on_after_a_change_of_case()
   })
 }
+
+test "a yes doesn't link a worksite to a stranger in a plan that was replaced meanwhile"
+    with scenarios {
+  with_week(() => {
+    write_down_main("220y")
+    (desk, _) =
+      desk_before_writing(start_monday_relay + [start_tuesday, "reuse Monday Relay"], true)
+    saved = read_file("week/plan.json") else panic("Monday is in the plan")
+    replace_plan("Friday", "2027-01-15", "23:00", "Fence", 11, is_amended: false)
+    send(desk, "yes", relay_has_no_original)
+
+    // The link is still good in the plan that it was made in.
+    write_file("week/plan.json", saved)
+    send(desk, "confirm\nyes\nplan Tuesday", "Relay reuses Relay from Monday\nNo trains")
+  })
+}
+
+test "a link that an older release kept is held to what it leads to when the desk next opens"
+    with scenarios {
+  with_week(() => {
+    _ = type_lines([])
+    write_file("week/plan.json", early_plan)
+    write_file("week/desks/main/booking.json", early_booking)
+    _ = type_lines([])
+    write_file("week/plan.json", early_plan.replace(`"name":"A"`, `"name":"Z"`))
+    expect type_lines(["confirm"]).stdout
+      .ends_with("Rejected: W is reused from a worksite that isn't in the plan\n")
+  })
+}

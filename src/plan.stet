@@ -1,7 +1,7 @@
 // The week's plan: the bookings that have been confirmed.
 import idmap { Id, IdMap }
 import json { Json }
-import ./booking { Booking, Origin, Possession, Version, Worksite }
+import ./booking { Booking, Origin, Original, Possession, Version, Worksite }
 import ./mileage { Stretch }
 import ./names { LineName }
 import ./network { Network }
@@ -201,9 +201,11 @@ pub fn Plan.version(self, id: Id<Booking>) -> Version {
     (site_id, site.name, site.stretch)
   })
 
-  times_amended = @amended_at.get(id)?.size else 0
+  times_amended = @times_amended(id)
   Version { id, times_amended, possession: booked.possession, worksites, trains: booked.trains }
 }
+
+fn Plan.times_amended(self, id: Id<Booking>) -> Size { @amended_at.get(id)?.size else 0 }
 
 pub spec fn Plan.is_current(self, shown: Version) -> Bool {
   @bookings.has(shown.id) and @version(shown.id) == shown
@@ -229,8 +231,8 @@ pub fn Plan.was_amended_at(self, version: Version, desk_name: Str) -> Bool {
 }
 
 // True if this very booking is in the plan, and not just one with its name.
-pub fn Plan.has(self, take kept: Booking) -> Bool {
-  var booking = kept
+pub fn Plan.has(self, kept: Booking) -> Bool {
+  var booking = kept.as_confirmed()
   drop_lost_links(edit booking, @bookings)
   @bookings.values.any(
     booked => booked.possession == booking.possession
@@ -272,10 +274,11 @@ pub spec fn Plan.is_free(self, possession: Possession, replaced: Id<Booking>?) -
 }
 
 // The booking's name and track are free, it moves no worksite that the plan reuses, and each that
-// it reuses is on the same track in the plan, or has left it.
+// it reuses is the one that was named, and is on the same track in the plan, or has left it.
 pub spec fn Plan.has_room_for(self, booking: Booking) -> Bool {
   @is_free(booking.possession, booking.replaces())
     and @is_at_reusers(booking)
+    and (every id in booking.worksites.ids() { not @finds_stranger(booking, id) })
     and every site in booking.worksites.values {
       if site.origin is some(origin) {
         leads_to(@bookings, origin, booking.possession.line, site.stretch) or @has_lost(origin)
@@ -313,6 +316,46 @@ fn Plan.has_lost(self, origin: Origin) -> Bool {
   not earlier.worksites.has(origin.worksite) and @amended_at.has(origin.booking)
 }
 
+// Has the open booking remember what its links lead to now, unless it has already.
+pub fn Plan.note_originals(self, edit open: Booking) {
+  claim identical(open.as_confirmed(), (old open).as_confirmed()) and open.amends == old open.amends
+
+  for id in open.worksites.ids() {
+    if open.originals.has(id) { continue }
+    origin = open.worksites.at(id).origin else continue
+    (earlier, original) = @origin_of(open, id) else continue
+    open.note_original(id, Original {
+      name: original.name,
+      stretch: original.stretch,
+      possession_name: earlier.name,
+      hours: earlier.hours,
+      times_amended: @times_amended(origin.booking),
+    })
+  }
+}
+
+// True if this worksite's link finds a possession that can't be the one that it was made to, or a
+// worksite that can't be. That happens only if the plan's file has been replaced.
+fn Plan.finds_stranger(self, open: Booking, id: Id<Worksite>) -> Bool {
+  named = open.originals.get(id) else return false
+  origin = open.worksites.get(id)?.origin else return false
+  earlier = @bookings.get(origin.booking) else return false
+  found = earlier.worksites.get(origin.worksite)
+
+  // No amendment changes a name or a line.
+  if not names.are_same(earlier.possession.name, named.possession_name)
+      or not earlier.possession.line.matches(open.possession.line)
+      or (found is some(site) and not names.are_same(site.name, named.name)) {
+    return true
+  }
+
+  // A later version may differ in anything else, and one from a backup may have had other hours.
+  times_amended = @times_amended(origin.booking)
+  if times_amended > named.times_amended { return false }
+  found?.stretch != named.stretch
+    or (times_amended == named.times_amended and earlier.possession.hours != named.hours)
+}
+
 fn Plan.ids_except(self, replaced: Id<Booking>?) -> List<Id<Booking>> {
   @ids().filter(id => id != replaced)
 }
@@ -346,10 +389,10 @@ pub fn Plan.check_fits(self, open: Booking) {
   claim succeeds == @has_room_for(open)
 
   @check_free(open.possession, open.replaces())
-  for site in open.worksites.values {
-    origin = site.origin else continue
-    @check_at_original(open.possession, site, site.stretch)
-    if not finds_origin(@bookings, open.possession, site) and not @has_lost(origin) {
+  for id in open.worksites.ids() {
+    site = open.worksites.at(id)
+    @check_at_original(open, id, site.stretch)
+    if not @knows_origin(open, id) {
       fail Rejection {
         reason: "{quote(site.name)} is reused from a worksite that isn't in the plan",
       }
@@ -359,6 +402,17 @@ pub fn Plan.check_fits(self, open: Booking) {
   @check_at_reusers(open, open.worksites.ids())
 }
 
+// True if the worksite has no link, or its original is on the same track in the plan or has left
+// it.
+fn Plan.knows_origin(self, open: Booking, id: Id<Worksite>) -> Bool {
+  require open.worksites.has(id)
+
+  site = open.worksites.at(id)
+  origin = site.origin else return true
+  not @finds_stranger(open, id)
+    and (finds_origin(@bookings, open.possession, site) or @has_lost(origin))
+}
+
 // A link joins two worksites on the same track, and a move can't end one. So this fails if the
 // worksite that has just been moved is apart from its original, or from one that reuses it.
 pub fn Plan.check_move(self, open: Booking, moved: Booking, id: Id<Worksite>) {
@@ -366,16 +420,17 @@ pub fn Plan.check_move(self, open: Booking, moved: Booking, id: Id<Worksite>) {
 
   stretch = moved.worksites.at(id).stretch
   if stretch == open.worksites.at(id).stretch { return }
-  @check_at_original(open.possession, open.worksites.at(id), stretch)
+  @check_at_original(open, id, stretch)
 
   // An amendment that's out of date will never be written, and its ids may mean other worksites.
   @check_up_to_date(open) catch _ { return }
   @check_at_reusers(moved, [id])
 }
 
-fn Plan.check_at_original(self, possession: Possession, site: Worksite, stretch: Stretch) {
-  (earlier, original) = @origin_of(possession, site) else return
+fn Plan.check_at_original(self, open: Booking, id: Id<Worksite>, stretch: Stretch) {
+  (earlier, original) = @origin_of(open, id) else return
   if original.stretch != stretch {
+    site = open.worksites.at(id)
     fail Rejection {
       reason: "{quote(site.name)} reuses {quote(original.name)} from {quote(earlier.name)}, "
         + "so it has to be at {original.stretch.text()}",
@@ -412,28 +467,33 @@ fn Plan.check_at_reusers(self, open: Booking, ids: [Id<Worksite>]) {
 // open booking, an amendment may have moved the other since.
 pub fn Plan.origin_of(
   self,
-  possession: Possession,
-  site: Worksite,
+  booking: Booking,
+  id: Id<Worksite>,
 ) -> (read Possession, read Worksite)? {
+  if @finds_stranger(booking, id) { return none }
+
+  site = try booking.worksites.get(id)
   origin = try site.origin
   earlier = try @bookings.get(origin.booking)
   original = try earlier.worksites.get(origin.worksite)
 
   // If they differ for any other reason, the plan's file has been replaced.
   may_be_original = original.stretch == site.stretch or @amended_at.has(origin.booking)
-  if not earlier.possession.line.matches(possession.line) or not may_be_original { return none }
+  if not earlier.possession.line.matches(booking.possession.line) or not may_be_original {
+    return none
+  }
 
   (earlier.possession, original)
 }
 
-pub fn Plan.add(edit self, take confirmed: Booking) {
+pub fn Plan.add(edit self, confirmed: Booking) {
   require confirmed.amends is none
 
-  claim succeeds == (old self).has_room_for(old confirmed)
+  claim succeeds == (old self).has_room_for(confirmed)
   claim if succeeds {
     @bookings.values.last() is some(added)
       and identical(@bookings.values, old @bookings.values + [added])
-      and keeps_all_but_lost_links(added, old confirmed, old @bookings)
+      and keeps_all_but_lost_links(added, confirmed, old @bookings)
   }
 
   // An open booking at any desk may hold the id of one that's here.
@@ -446,7 +506,7 @@ pub fn Plan.add(edit self, take confirmed: Booking) {
   claim if fails { identical(self, old self) }
 
   @check_fits(confirmed)
-  var booking = confirmed
+  var booking = confirmed.as_confirmed()
   drop_lost_links(edit booking, @bookings)
   prove are_apart(@bookings)
   _ = @bookings.add(booking)
@@ -587,5 +647,19 @@ pub proof fn origins_lead_to_the_same_track(plan: Plan) {
           and original.stretch == site.stretch
       }
     }
+  }
+}
+
+// Harm: whatever plan a booking is accepted into, none of its links leads to a worksite or a
+// possession with a name other than the one that the planner gave.
+pub proof fn origins_have_their_names(plan: Plan, open: Booking, id: Id<Worksite>) {
+  require plan.has_room_for(open)
+
+  claim if open.originals.get(id) is some(named)
+      and open.worksites.get(id)?.origin is some(origin)
+      and plan.bookings.get(origin.booking) is some(earlier)
+      and earlier.worksites.get(origin.worksite) is some(original) {
+    names.are_same(earlier.possession.name, named.possession_name)
+      and names.are_same(original.name, named.name)
   }
 }

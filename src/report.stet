@@ -10,8 +10,11 @@ import ./words { quote }
 pub fn booking_text(booking: Booking, plan: Plan) -> Text {
   var parts: List<Text> = [heading(booking.possession), worksite_table(booking)]
   if booking.amends is not none { parts.insert(0, "Amending {quote(booking.possession.name)}") }
-  for site in from_entry(booking) {
-    if plan.origin_of(booking.possession, site) is some((earlier, original)) {
+  sites = booking.worksites
+  for id in sites.ids()
+      .sorted_by(id => booking.possession.limits.distance_from_entry(sites.at(id).stretch)) {
+    site = sites.at(id)
+    if plan.origin_of(booking, id) is some((earlier, original)) {
       link = "{quote(site.name)} reuses {quote(original.name)} from {quote(earlier.name)}"
       has_moved = original.stretch != site.stretch
       parts.push(
