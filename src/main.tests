@@ -2392,3 +2392,56 @@ test "a link that an older release kept is held to what it leads to when the des
       .ends_with("Rejected: W is reused from a worksite that isn't in the plan\n")
   })
 }
+
+const monday_amendment = """
+  Amending Monday
+  Possession Monday on "Down Main", 2027-01-11 23:00 to 05:30 next day
+  Entry limit 10m00ch, far limit 15m00ch, protection distance 220y
+  {relay_at_13m}
+  Trains enter at 10m00ch in this order:
+    1. Crane at Relay
+  """
+
+test "an amendment stays open when a replaced plan has some other amendment from this desk"
+    with scenarios {
+  with_week(() => {
+    write_down_main("220y")
+    amendment: [Str] = ["amend Monday", "move Relay 13m 14m", "train Crane Relay"]
+    expect type_lines(start_monday_relay + amendment).exit_code == 0
+    replace_plan("Monday", "2027-01-11", "22:00", "Relay", 11, is_amended: true)
+    expect_session(1, """
+      Monday is still open from last time
+      > plan Monday
+      Possession Monday on "Down Main", 2027-01-11 22:00 to 05:30 next day
+      Entry limit 10m00ch, far limit 15m00ch, protection distance 220y
+      {relay_at_11m}
+      No trains
+      > confirm
+      Rejected: Monday has been amended or cancelled since it was shown
+      > show
+      {monday_amendment}
+      """)
+
+    replace_plan("Friday", "2027-01-15", "23:00", "Fence", 13, is_amended: true)
+    expect_session(1, """
+      Monday is still open from last time
+      > plan
+      {only_friday}
+      > confirm
+      Rejected: Monday has been amended or cancelled since it was shown
+      > show
+      {monday_amendment}
+      """)
+  })
+}
+
+test "a kept booking stays open when the plan has one like it, but for its link" with scenarios {
+  with_week(() => {
+    write_down_main("220y")
+    expect type_lines(start_monday_relay + [start_tuesday, "reuse Monday Relay"]).exit_code == 0
+    moved: [Str] = ["amend Monday", "move Relay 13m 14m", "confirm", "yes"]
+    rival: [Str] = [start_tuesday, "worksite Relay 11m 12m", "confirm", "yes"]
+    expect type_lines(moved + rival, "week --desk other").exit_code == 0
+    expect type_lines([]).stdout == "Tuesday is still open from last time\n"
+  })
+}
