@@ -27,6 +27,12 @@ pub type Reply = nothing | say(Text) | confirm | cancel(Version, preview: Text) 
 
 // Takes up the booking that an earlier session left, and returns what to tell the planner.
 pub fn Desk.resume(edit self, kept: Booking, desk_name: Str) -> Text {
+  // Harm: kept work leaves the desk only if the plan has all of it.
+  claim @plan.has_all_of(kept)
+    or (@booking is some(open)
+      and open.as_confirmed().same_work_as(kept.as_confirmed())
+      and open.amends == kept.amends)
+
   name = quote(kept.possession.name)
 
   // That session was stopped after it wrote the plan, and before it cleared the desk.

@@ -230,6 +230,13 @@ pub fn Plan.was_amended_at(self, version: Version, desk_name: Str) -> Bool {
   desks.get(version.times_amended) is some(winner) and winner == desk_name
 }
 
+// The plan has this work just as it was kept, except for links whose originals have left.
+pub spec fn Plan.has_all_of(self, kept: Booking) -> Bool {
+  @accounts_for_links(kept) and any booked in @bookings.values {
+    keeps_all_but_lost_links(booked, kept.as_confirmed(), @bookings)
+  }
+}
+
 // True if this very booking is in the plan, and not just one with its name.
 pub fn Plan.has(self, kept: Booking) -> Bool {
   var booking = kept.as_confirmed()
@@ -273,12 +280,18 @@ pub spec fn Plan.is_free(self, possession: Possession, replaced: Id<Booking>?) -
   }
 }
 
-// The booking's name and track are free, it moves no worksite that the plan reuses, and each that
-// it reuses is the one that was named, and is on the same track in the plan, or has left it.
+// The booking's name and track are free, it moves no worksite that the plan reuses, and its own
+// links are good.
 pub spec fn Plan.has_room_for(self, booking: Booking) -> Bool {
   @is_free(booking.possession, booking.replaces())
     and @is_at_reusers(booking)
-    and (every id in booking.worksites.ids() { not @finds_stranger(booking, id) })
+    and @accounts_for_links(booking)
+}
+
+// Each worksite that the booking reuses is the one that was named, and is on the same track in the
+// plan, or has left it.
+spec fn Plan.accounts_for_links(self, booking: Booking) -> Bool {
+  (every id in booking.worksites.ids() { not @finds_stranger(booking, id) })
     and every site in booking.worksites.values {
       if site.origin is some(origin) {
         leads_to(@bookings, origin, booking.possession.line, site.stretch) or @has_lost(origin)
