@@ -17,6 +17,7 @@
 11. Nobody replaces or cancels a version of a possession that they weren't shown, even when desks answer at once.
 12. A move changes the mileage of that one worksite alone, and no train gains or loses a worksite.
 13. A desk changes nothing outside the folder that it opened.
+14. A kept booking goes only when it has really been written to its own folder's plan, or is discarded.
 
 ## Other rules
 - Names are compared without regard to case, except a desk's. Only a whole name is accepted, and never a guess from part of one. A name can't contain a double quote or a control character.
@@ -40,7 +41,7 @@
 - A yes still counts if another desk has reused one of the possession's worksites while the question waited. If the change removes that worksite, the link is lost with no `will keep` line.
 - If one desk moves a worksite while another reuses it, the first to confirm wins. The other's `confirm` is rejected, even after a yes, until its worksite is moved to match or is removed.
 - If the plan's file is replaced by hand, an open amendment can't be confirmed while its possession differs there. A link that the new file lacks is good again if the old one is put back.
-- If a desk is stopped between writing the plan and clearing its booking, its next session says that the booking is in the plan, or is amended. A new booking that another desk has since amended or cancelled is opened again instead.
+- If a desk is stopped between writing the plan and clearing its booking, its next session says that the booking is in the plan, or is amended. If another desk has since changed or cancelled that possession, the desk can't tell, and opens it again instead. A new booking is also cleared if another desk has confirmed one that's the same in every way, but an amendment isn't.
 - A train may have several worksites, and then occupies them all for the night. Trains may share one: the later stops in it, behind the earlier, and nothing checks that they fit.
 - Trains whose order doesn't matter enter in the order in which they were added, from either end.
 - A booking needs no worksites or trains, and a worksite needs no train. A worksite can't be removed while a train works there.

@@ -83,8 +83,6 @@ The exit code is 1 if a piped line was rejected, 2 if the options or the folder'
 
 These hold for a booking or a plan in memory, once a line has been read into names, mileages and hours. That each command then asks for the right change, as when `reuse` copies the worksite that you named, is only tested. "The network" here means the last good network file that this desk has read.
 
-The proofs don't cover a `plan.json` that's replaced by hand while an amendment is kept. The desk can then drop one that was never written (see REVIEWS.md).
-
 **Worksites**
 - Every worksite in a booking is inside its possession and at least the booking's protection distance from each limit, and no two overlap.
 - A new worksite also keeps its line's distance in the network. One that meets these rules and has an unused name is accepted, unless the trains that are sent to it are unknown or have no entry order.
@@ -119,7 +117,7 @@ The proofs don't cover a `plan.json` that's replaced by hand while an amendment 
 - A refused change leaves the plan as it was. An accepted one replaces or removes that possession. The others stay as they were, except that they lose their links to worksites that have gone. They keep their links to the worksites that an amendment keeps.
 - What's sent to the plan is the open booking. It has its line's protection distance, and no limit or worksite beyond the line's ends, by the network file as it was read after the yes.
 - A booking or a cancellation is sent only after the desk has taken an answer as a yes, and `cancel` leaves the open booking alone.
-- `confirm` clears the booking only once the plan has been written. A desk that's opening also clears a kept booking if it seems to be in the plan already, and that is only tested.
+- `confirm` clears the booking only once the plan has been written. A desk that's opening clears a kept booking or amendment only if the plan has the same possession, worksites and trains, and the same links apart from any that are taken to be lost. That it does clear one that was written is only tested.
 - The desk finds a warning for a possession exactly when its line is missing from the network, a limit is beyond the line's ends, or a worksite is nearer to a limit than the line's protection distance. That `plan` prints each one, in order and with the right reason, is only tested.
 
 ## What's checked as it runs

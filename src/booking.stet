@@ -146,6 +146,18 @@ pub spec fn Booking.same_work_as(self, other: Booking) -> Bool {
     and @possession == Possession { ..other.possession, protection: @possession.protection }
 }
 
+pub fn Booking.is_same_as(self, other: Booking) -> Bool {
+  claim if result {
+    every id: Id<Worksite> { @worksites.get(id) == other.worksites.get(id) }
+  }
+
+  @possession == other.possession
+    and @trains == other.trains
+    and @amends == other.amends
+    and @worksites.ids() == other.worksites.ids()
+    and @worksites.values == other.worksites.values
+}
+
 // The copy's worksites keep their ids, so links to them survive the amendment.
 pub fn Booking.as_amendment_of(self, version: Version) -> Booking {
   Booking { ..self, amends: version }

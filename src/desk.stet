@@ -36,12 +36,7 @@ pub fn Desk.resume(edit self, kept: Booking, desk_name: Str) -> Text {
   name = quote(kept.possession.name)
 
   // That session was stopped after it wrote the plan, and before it cleared the desk.
-  is_written = match kept.amends {
-    some(version) => @plan.was_amended_at(version, desk_name)
-    none => @plan.has(kept)
-  }
-
-  if is_written { return report.written(kept) }
+  if @plan.was_written(kept, desk_name) { return report.written(kept) }
 
   @booking = kept
   @plan.note_originals(edit @open_booking())  // An older release kept only the ids.

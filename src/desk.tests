@@ -537,3 +537,21 @@ test "a link to another desk's new worksite doesn't hold one in an overtaken ame
   desk.plan = other.plan
   expect desk.run("move Mine 11m20ch 11m31ch") is :say(_)
 }
+
+test "a kept amendment is cleared only while the plan has it as this desk wrote it" {
+  var desk = desk_with_links()
+  for line in ["amend Next", "hours 2027-01-12 22:00 05:30"] { _ = desk.run(line) }
+  kept = copy desk.open_booking()
+  desk.book([])
+
+  (later, desk_name, is_cleared) = each(
+    ("show", "main", true),
+    ("show", "other", false),
+    ("hours 2027-01-12 21:00 05:30", "main", false),
+  )
+  desk.book(["amend Next", later])
+  if each(true, false) { _ = desk.cancel("Night") }
+  expect desk.resume(kept, desk_name)
+    == if is_cleared { "Next is amended" } else { "Next is still open from last time" }
+  expect (desk.booking is none) == is_cleared
+}

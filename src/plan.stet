@@ -224,12 +224,6 @@ pub fn Plan.check_up_to_date(self, open: Booking) {
   if open.amends is some(shown) { @check_unchanged(shown) }
 }
 
-// True if it was this desk that replaced that version. Another may have made the very same changes.
-pub fn Plan.was_amended_at(self, version: Version, desk_name: Str) -> Bool {
-  desks = @amended_at.get(version.id) else return false
-  desks.get(version.times_amended) is some(winner) and winner == desk_name
-}
-
 // The plan has this work just as it was kept, except for links whose originals have left.
 pub spec fn Plan.has_all_of(self, kept: Booking) -> Bool {
   @accounts_for_links(kept) and any booked in @bookings.values {
@@ -237,14 +231,19 @@ pub spec fn Plan.has_all_of(self, kept: Booking) -> Bool {
   }
 }
 
-// True if this very booking is in the plan, and not just one with its name.
-pub fn Plan.has(self, kept: Booking) -> Bool {
-  var booking = kept.as_confirmed()
-  drop_lost_links(edit booking, @bookings)
-  @bookings.values.any(
-    booked => booked.possession == booking.possession
-      and json.encode(booked) == json.encode(booking)
-  )
+// True if the kept work has been written. The file may have been replaced since, so only the work
+// itself shows that, and an amendment also has to be this desk's: another may have made the same.
+pub fn Plan.was_written(self, kept: Booking, desk_name: Str) -> Bool {
+  claim if result { @has_all_of(kept) }
+
+  if not kept.worksites.ids().all(id => @knows_origin(kept, id)) { return false }
+  var work = kept.as_confirmed()
+  drop_lost_links(edit work, @bookings)
+  shown = kept.amends else return @bookings.values.any(booked => booked.is_same_as(work))
+  @bookings.get(shown.id) is some(booked)
+    and booked.is_same_as(work)
+    and @amended_at.get(shown.id)?.get(shown.times_amended) is some(winner)
+    and winner == desk_name
 }
 
 // Returns a line that's in the plan but not in the network. If a line were renamed unnoticed, its
