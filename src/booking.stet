@@ -38,13 +38,14 @@ pub data Version {
 }
 
 // The trains are in the order in which they enter. An open amendment has the version that it would
-// replace in `amends`. An open booking has what each of its worksites reuses in `originals`.
+// replace in `amends`. An open booking has what each of its worksites reuses in `originals`. In the
+// plan both are none, so neither is saved there.
 pub type Booking {
   pub readonly possession: Possession,
   pub readonly worksites: IdMap<Worksite> = IdMap.new(),
   pub readonly trains: List<Train> = [],
   pub readonly amends: Version? = none,
-  pub readonly originals: Map<Id<Worksite>, Original> = Map(),
+  pub readonly originals: Map<Id<Worksite>, Original>? = none,
 }
   // Every worksite is inside the possession, and the protection distance from each limit.
   claim every site in @worksites.values { @possession.protects(site.stretch) }
@@ -163,7 +164,7 @@ pub fn Booking.as_amendment_of(self, version: Version) -> Booking {
   Booking { ..self, amends: version }
 }
 
-pub fn Booking.as_confirmed(self) -> Booking { Booking { ..self, amends: none, originals: Map() } }
+pub fn Booking.as_confirmed(self) -> Booking { Booking { ..self, amends: none, originals: none } }
 
 // Returns the id of the possession in the plan that this booking would replace.
 pub fn Booking.replaces(self) -> Id<Booking>? { @amends?.id }
@@ -386,7 +387,9 @@ pub fn Booking.layout_after_move(self, id: Id<Worksite>, stretch: Stretch) -> Bo
 }
 
 pub fn Booking.note_original(edit self, id: Id<Worksite>, take original: Original) {
-  @originals[id] = original
+  var noted = @originals.take() else Map<Id<Worksite>, Original>()
+  noted[id] = original
+  @originals = noted
 }
 
 // Makes a reused worksite the booking's own.

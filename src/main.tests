@@ -2377,6 +2377,7 @@ test "a yes doesn't link a worksite to a stranger in a plan that was replaced me
     // The link is still good in the plan that it was made in.
     write_file("week/plan.json", saved)
     send(desk, "confirm\nyes\nplan Tuesday", "Relay reuses Relay from Monday\nNo trains")
+    expect read_file("week/plan.json") is some(written) and not written.contains("originals")
   })
 }
 

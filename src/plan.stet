@@ -333,7 +333,7 @@ pub fn Plan.note_originals(self, edit open: Booking) {
   claim identical(open.as_confirmed(), (old open).as_confirmed()) and open.amends == old open.amends
 
   for id in open.worksites.ids() {
-    if open.originals.has(id) { continue }
+    if open.originals?.get(id) is not none { continue }
     origin = open.worksites.at(id).origin else continue
     (earlier, original) = @origin_of(open, id) else continue
     open.note_original(id, Original {
@@ -349,7 +349,7 @@ pub fn Plan.note_originals(self, edit open: Booking) {
 // True if this worksite's link finds a possession that can't be the one that it was made to, or a
 // worksite that can't be. That happens only if the plan's file has been replaced.
 fn Plan.finds_stranger(self, open: Booking, id: Id<Worksite>) -> Bool {
-  named = open.originals.get(id) else return false
+  named = open.originals?.get(id) else return false
   origin = open.worksites.get(id)?.origin else return false
   earlier = @bookings.get(origin.booking) else return false
   found = earlier.worksites.get(origin.worksite)
@@ -667,7 +667,7 @@ pub proof fn origins_lead_to_the_same_track(plan: Plan) {
 pub proof fn origins_have_their_names(plan: Plan, open: Booking, id: Id<Worksite>) {
   require plan.has_room_for(open)
 
-  claim if open.originals.get(id) is some(named)
+  claim if open.originals?.get(id) is some(named)
       and open.worksites.get(id)?.origin is some(origin)
       and plan.bookings.get(origin.booking) is some(earlier)
       and earlier.worksites.get(origin.worksite) is some(original) {
