@@ -59,7 +59,11 @@ fn leads_to(path: Path, opened: io.Folder) -> Bool {
   io.stat(path) is some(found) and opened.stat() is some(held) and found.is_same_file(held)
 }
 
-pub fn read_network(path: Path) -> Network { parse_network(io.read_text("{path}/network.txt")) }
+pub fn read_network(path: Path) -> Network {
+  claim if succeeds { last io.read_text returned text and result.source == text }
+
+  parse_network(io.read_text("{path}/network.txt"))
+}
 
 // Brings `in_use` up to date with the network file. If the file can't be used, this fails and
 // leaves it as it was. A large network is slow to parse, so that's done only when the text is new.
