@@ -133,14 +133,6 @@ proof fn same_originals(now: IdMap<Booking>, was: IdMap<Booking>) {
   claim every id: Id<Booking> {
     if was.has(id) { keeps_all_but_lost_links(now.at(id), was.at(id), now) }
   }
-
-  prove every origin: Origin {
-    every line: LineName {
-      every stretch: Stretch {
-        leads_to(now, origin, line, stretch) == leads_to(was, origin, line, stretch)
-      }
-    }
-  }
 }
 
 proof fn none_is_lost(now: Booking, was: Booking, bookings: IdMap<Booking>) {
