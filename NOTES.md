@@ -1,7 +1,7 @@
 # Notes
 
 ## Open questions about the spec
-- **Should `move` be able to end a `reuses` link?** Taken as no. A worksite may go anywhere that has room, but rule 6 outranks that, so a move that would part a worksite from its original, or from one in the plan that reuses it, is rejected. Such a worksite still has to be removed and typed again. The alternative is to allow the move and end the link, with a `will keep` line.
+None.
 
 ## Rules that must always hold
 1. Every worksite lies inside its possession, and at least the protection distance from each limit.
@@ -9,7 +9,7 @@
 3. No train has to pass through a worksite that an earlier train occupies. A booking with no such order is rejected, and one that has an order isn't rejected for lack of one.
 4. A rejected worksite, train, `move`, `limits`, `hours`, `amend` or `cancel` leaves the booking and the plan exactly as they were.
 5. The plan changes only after a yes, wholly or not at all, and then only in the possession that was named and the links to it.
-6. A train always finds its worksites, and a link in the plan always finds its original, on the same track. A link leads only to the worksite that the planner named. It is lost only when its original is removed or cancelled, and then for good.
+6. A train always finds its worksites, and a link in the plan always finds its original, on the same track. A link leads only to the worksite that the planner named. It is lost only when its original is removed or cancelled, and then for good, so `move` never ends one.
 7. No track is handed over to two possessions at once, however its line's name is capitalized.
 8. Once a script's `possession`, `amend` or unknown command is rejected, other than a stray yes or no, none of that script's later lines changes, confirms or discards the booking that was open.
 9. A booking that's written to the plan fits the network file as it stands after the yes.
@@ -46,7 +46,7 @@
 - Trains whose order doesn't matter enter in the order in which they were added, from either end.
 - A booking needs no worksites or trains, and a worksite needs no train. A worksite can't be removed while a train works there.
 - A booking can't be confirmed while a limit is beyond the end of its line, or a worksite is nearer to a limit than the line's current protection distance.
-- An open booking, including an amendment that has just been opened, shows its old protection distance until no worksite is nearer than the current one. A new or moved worksite always has to keep the current one.
+- An open booking, including an amendment that has just been opened, shows its old protection distance until no worksite is nearer than the current one. It then takes on the current one with the next command that's carried out, other than `cancel` or `quit`. A new or moved worksite always has to keep the current one.
 - If the distance changes while the desk waits for a yes, and the booking still fits, it's written with the new distance and isn't shown again.
 - The desk doesn't open if the network file lacks a line that the plan uses, since a renamed line could be booked twice. For the same reason, an open desk keeps its last good network while the file lacks one. To cancel a possession whose line has gone, put the line back first.
 - If another desk books a line that isn't in this desk's last good network, that possession has a warning here until the file can be used again.

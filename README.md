@@ -70,10 +70,10 @@ A moved worksite is checked as a new one is, so you can clear a warning about th
 
 If a worksite is removed from the plan, or its possession is cancelled, each worksite that reused it stays where it is, but loses the link for good. The desk lists those that are in the plan before it asks.
 
-If `plan.json` is replaced while a booking is open, a worksite whose original isn't in the new plan has no `reuses` line, and `confirm` is rejected until you remove it. The desk knows an original by its place in the plan's file, its name and mileage, and its possession's name, hours and count of amendments. That has limits:
+If `plan.json` is replaced, kept work stays open unless the new plan has that very work. A worksite whose original isn't in the new plan has no `reuses` line, and `confirm` is rejected until you remove it. The desk knows an original by its id in the plan's file, its name and mileage, and its possession's name, hours and count of amendments. That has limits:
 - It can't tell the original from an identical one. If the possession there has been amended more often, only the two names have to match, and if less often, the hours needn't.
-- It can't tell a removed original from one that was never there, if the new plan has cancelled the possession in that place, or has one of the same name that has been amended more often. The worksite then loses its link, and can be confirmed.
-- A booking that an older release kept is linked to whatever is in that place when this release first opens it.
+- It can't tell a removed original from one that was never there, if the new plan has cancelled the possession with that id, or has one of the same name there that has been amended more often. The worksite then loses its link, and can be confirmed.
+- A booking that an older release kept is linked to whatever has that id when this release first opens it.
 
 While a booking is open, a rejected `possession` or `amend` stops a script, and so does an unknown command other than a stray yes or no. A pipe prints `Stopped: the rest of the input wasn't run` and ends. A paste drops its remaining lines, and the prompt returns. A pipe also stops if the line after `confirm` or `cancel` is rejected as an answer. After any other rejection the desk carries on.
 
@@ -107,7 +107,7 @@ These hold for a booking or a plan in memory, once a line has been read into nam
 
 **The plan**
 - No two possessions in the plan share track at the same time on a line of the same name, however that is capitalized, and adding one to the plan changes none of the others.
-- The plan accepts a new booking exactly when its name and its track are free, and each worksite that it reuses is either in the plan, on the same track, or taken to have been removed. Telling a removed worksite from one that was never there, or an original from a stranger in a replaced plan, is only tested.
+- The plan accepts a new booking exactly when its name and its track are free, and each worksite that it reuses is either taken to be in the plan, on the same track, or taken to have been removed. Telling a removed worksite from one that was never there, or an original from a stranger in a replaced plan, is only tested.
 - Whatever plan accepts a booking, no link leads to a worksite or a possession whose name differs from the one that the desk noted for it. Noting those names, at `reuse` and `amend`, is only tested.
 - A booking goes into the plan unchanged, except that it loses any link whose original has gone.
 - `amend` opens a copy of the possession that was named.
@@ -127,7 +127,7 @@ These hold for a booking or a plan in memory, once a line has been read into nam
 
 ## What's only tested
 
-- Turning what you type into commands, mileages, moments in time, names and a yes or no, and turning the network file's text into lines. That includes which hours fall on the next day, and keeping the last lines if the text is the same.
+- Turning what you type into commands, mileages, moments in time, names and a yes or no, and turning the network file's text into lines. That includes which hours fall on the next day, and reusing the last result if the text is the same.
 - Asking for that yes, that a paste does what the same lines do in a pipe, and that either stops before it touches a booking that its `possession`, `amend` or unknown command found open.
 - That names are unique, how they complete, that Tab sees what any desk has just confirmed, and the orders as they're printed. The printed distances are compared with generated layouts.
 - That an open booking takes on its line's new protection distance as soon as it can, and that an open desk answers each line as a new one would, from the last good network file.

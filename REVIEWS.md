@@ -1,5 +1,7 @@
 # Reviews
 
+Bugs 1 to 4 below have been fixed, and so have the gaps about a corrected marker and a warning that `plan` leaves out. README.md gives the limits that remain.
+
 ## 2027-01-07, after `move`
 
 I found three bugs, and none is in `move` itself. The first two need `plan.json` to be replaced by hand, which NOTES.md allows for.
