@@ -130,7 +130,7 @@ test "a damaged plan stops the desk, and is left as it is" with scenarios {
 test "a line that the plan uses can't be renamed unnoticed" with scenarios {
   with_week(() => {
     _ = type_lines([start_night, "confirm", "y"])
-    write_file("week/network.txt", network_text.replace("Down Main", each("Down Fast", "DownMain")))
+    write_network(network_text.replace("Down Main", each("Down Fast", "DownMain")))
     expect type_lines([]) == CommandResult {
       exit_code: 2,
       stderr: "desk: network.txt: it lacks \"Down Main\", which the plan uses\n",
@@ -146,7 +146,7 @@ test "a line that's renamed while a desk is open can't be booked under both name
     slow.type_text("{start_night}\n{before}")
     expect becomes_true(5s, () => slow.stdout().ends_with(prompt))
 
-    write_file("week/network.txt", network_text.replace("Down Main", "Down Fast"))
+    write_network(network_text.replace("Down Main", "Down Fast"))
     rival = start_night.replace("Night", "Rival").replace("Down Main", "Down Fast")
     expect type_lines([rival, "confirm", "y"], "week --desk other").exit_code == 0
     saved = read_file("week/plan.json")
@@ -291,8 +291,8 @@ fn Request.needs(self) -> Set<Text> {
 }
 
 fn compare_week(visits: [Visit]) {
-  markers = "marker A 0m\nmarker B 4m"
-  write_file("week/network.txt", "line Up 1ch\n{markers}\nline Down 1ch\n{markers}")
+  markers: [Str] = ["A 0m", "B 4m"]
+  write_network(railway_line("Up", "1ch", markers) + railway_line("Down", "1ch", markers))
   var open = Map<Planner, Request>(), taken = Set<Text>(), confirmed = List<(Slot, Text)>()
   for visit in visits {
     match visit {
@@ -398,11 +398,11 @@ test "a plan whose sync failed is made durable before the desk is cleared" with 
 test "a kept booking takes on its line's new protection distance" with scenarios {
   with_week(() => {
     _ = type_lines(book_night)
-    write_file("week/network.txt", network_text.replace("220y", "440y"))
+    write_network(network_text.replace("220y", "440y"))
     expect type_lines(["worksite X 11m Cotes-439y"]).stdout
       .ends_with("protection distance is 440y\n")
 
-    write_file("week/network.txt", network_text.replace("220y", "441y"))
+    write_network(network_text.replace("220y", "441y"))
     why = "the protection distance is now 441y, and Relay is nearer than that to a limit"
     expect type_lines(["confirm"]).stdout
       == "Night is still open from last time, but can't be confirmed as it is: {why}\nRejected: {why}\n"
@@ -416,7 +416,7 @@ test "a booking that was mended for a new distance is known to be in the plan af
     with scenarios {
   with_week(() => {
     _ = type_lines([start_night, "worksite Relay 10m20ch 10m40ch"])
-    write_file("week/network.txt", network_text.replace("220y", "441y"))
+    write_network(network_text.replace("220y", "441y"))
     _ = type_lines(["remove worksite Relay"])
     kept = read_file("week/desks/main/booking.json") else panic("the booking is open")
     _ = type_lines(["confirm", "y"])
@@ -430,7 +430,7 @@ test "a booking that was mended for a new distance is known to be in the plan af
 test "a kept booking can't be confirmed once its line has gone" with scenarios {
   with_week(() => {
     _ = type_lines(book_night)
-    write_file("week/network.txt", network_text.replace("Down Main", "Down Fast"))
+    write_network(network_text.replace("Down Main", "Down Fast"))
     expect type_lines(["confirm"]).stdout
       .ends_with("Rejected: the network no longer has \"Down Main\"\n")
   })
@@ -447,14 +447,14 @@ test "a kept booking can't be confirmed while a limit is beyond the end of its l
       ("marker Quarry 2m", "marker Quarry 1m79ch21y", "2m00ch"),
       ("marker Ashby 0m", "marker Ashby 1y", "0m00ch"),
     )
-    write_file("week/network.txt", network_text.replace(marker, moved))
+    write_network(network_text.replace(marker, moved))
     why = "its limit at {limit} is now beyond the end of Branch"
     expect type_lines(["confirm"]).stdout
       == "Stone is still open from last time, but can't be confirmed as it is: {why}\nRejected: {why}\n"
     expect read_file("week/plan.json") is none
 
     // It's the mileage that has to be on the line, whatever the marker there is called.
-    write_file("week/network.txt", network_text.replace("Quarry", "Pit"))
+    write_network(network_text.replace("Quarry", "Pit"))
     expect type_lines(["confirm", "y"]).stdout.ends_with("Stone is in the plan\n")
   })
 }
@@ -505,10 +505,7 @@ test "at a terminal, Tab completes names and a yes writes the plan" with scenari
 
 test "Tab lists several matches, and doesn't lose what was typed" with scenarios {
   with_week(() => {
-    write_file(
-      "week/network.txt",
-      "{network_text}\nmarker \"Mill Lane\" 1m\nmarker \"Mill Pond Lane\" 1m9ch",
-    )
+    write_network("{network_text}\nmarker \"Mill Lane\" 1m\nmarker \"Mill Pond Lane\" 1m9ch")
     desk = sit_down()
     press(desk, "possession P Branch lane\t", `"Mill Pond Lane"`)
     expect screen(desk).contains("possession P Branch lane")
@@ -677,18 +674,24 @@ test "a paste does what the same lines do in a pipe, as far as any Ctrl-C" (
   })
 }
 
-// Returns a network file with two lines from Ashby at 10m00ch to Cotes.
-fn main_lines(down_protection: Str = "220y", down_end: Str = "13m00ch") -> Text {
-  """
-    line "Down Main" {down_protection}
-    marker Ashby 10m00ch
-    marker Cotes {down_end}
-    line "Up Main" 220y
-    marker Ashby 10m00ch
-    marker Cotes 13m00ch
+const yard_to_meadow: [Str] = ["Yard 9m00ch", "Ashby 10m00ch", "Cotes 12m34ch", "Meadow 15m00ch"]
 
-    """
+// Returns one railway line, as a network file gives it.
+fn railway_line(
+  name: Str = "Down Main",
+  protection: Str = "220y",
+  markers: [Str] = yard_to_meadow,
+) -> Text {
+  "line {quote(name)} {protection}\n" + markers.map(marker => "marker {marker}\n").join("")
 }
+
+// Returns a network file in which Down Main and Up Main run from Ashby to Cotes.
+fn main_lines(down_protection: Str = "220y", down_end: Str = "13m00ch") -> Text {
+  railway_line("Down Main", down_protection, ["Ashby 10m00ch", "Cotes {down_end}"])
+    + railway_line("Up Main", markers: ["Ashby 10m00ch", "Cotes 13m00ch"])
+}
+
+fn write_network(text: Str) { write_file("week/network.txt", text) }
 
 const book_monday: [Str] = [
   `possession Monday "Down Main" 10m 12m 2027-01-11 23:00 05:30`,
@@ -718,7 +721,7 @@ const stopped = "Stopped: the rest of the input wasn't run"
 
 test "a pipe stops when the line after `confirm` isn't an answer" with scenarios {
   with_week(() => {
-    write_file("week/network.txt", main_lines())
+    write_network(main_lines())
     expect type_lines(book_monday + ["confirm"] + confirm_tuesday) == CommandResult {
       exit_code: 1,
       stdout: """
@@ -739,7 +742,7 @@ test "a pipe stops when the line after `confirm` isn't an answer" with scenarios
 
 test "a pipe stops when its `possession` is rejected while a booking is open" with scenarios {
   with_week(() => {
-    write_file("week/network.txt", main_lines())
+    write_network(main_lines())
     _ = type_lines(book_monday)
     expect type_lines(each(confirm_tuesday + ["discard"], copy confirm_tuesday[..1]))
       == CommandResult {
@@ -759,7 +762,7 @@ test "a pipe stops when its `possession` is rejected while a booking is open" wi
 
 test "a paste is dropped when its `possession` is rejected while a booking is open" with scenarios {
   with_week(() => {
-    write_file("week/network.txt", main_lines())
+    write_network(main_lines())
     _ = type_lines(book_monday)
     desk = sit_down()
     press(desk, paste(confirm_tuesday.join("\n")), "confirm or discard it\n{stopped}\ndesk>")
@@ -805,7 +808,7 @@ const sunday_with_fence = """
 test "a pipe carries on after a rejected train, or `possession` with no booking open"
     with scenarios {
   with_week(() => {
-    write_file("week/network.txt", main_lines())
+    write_network(main_lines())
     _ = type_lines(book_monday)
     clash = `possession Clash "Down Main" 11m 13m 2027-01-12 01:00 04:00`
     lines: [Str] = ["plan", "train Crane Relay Nowhere", "confirm", "yes", clash]
@@ -929,7 +932,7 @@ const monday_question = "Write Monday to the plan? [y/N]"
 // Opens a desk and books Monday there. The result's second part is the line that comes next, which
 // is `confirm`, or the yes if the question has been asked.
 fn desk_with_monday(is_asked: Bool) -> (HostProcess, Text) {
-  write_file("week/network.txt", main_lines())
+  write_network(main_lines())
   desk = start_command("week")
   send(desk, book_monday.join("\n"), monday_with_relay)
   if is_asked { send(desk, "confirm", monday_question) }
@@ -950,11 +953,11 @@ test "an open desk doesn't confirm a booking that no longer fits the network fil
       ),
       (main_lines().replace("Down Main", "Down Fast"), `the network no longer has "Down Main"`),
     )
-    write_file("week/network.txt", changed)
+    write_network(changed)
     send(desk, next, "Rejected: {why}")
     expect read_file("week/plan.json") is none
 
-    write_file("week/network.txt", main_lines())
+    write_network(main_lines())
     send(desk, "confirm\nyes", "Monday is in the plan")
   })
 }
@@ -962,7 +965,7 @@ test "an open desk doesn't confirm a booking that no longer fits the network fil
 test "a booking that still fits is written with the file's current distance" with scenarios {
   with_week(() => {
     (desk, next) = desk_with_monday(each(false, true))
-    write_file("week/network.txt", main_lines("110y"))
+    write_network(main_lines("110y"))
     send(desk, if next == "yes" { "yes" } else { "confirm\nyes" }, "Monday is in the plan")
     expect type_lines(["plan Monday"], "week --desk other").stdout
       .contains("protection distance 110y")
@@ -972,13 +975,13 @@ test "a booking that still fits is written with the file's current distance" wit
 test "the booking takes on the distance that `confirm` read, whatever the answer" with scenarios {
   with_week(() => {
     (desk, _) = desk_with_monday(false)
-    write_file("week/network.txt", main_lines("110y").replace("Cotes", "Dishley"))
+    write_network(main_lines("110y").replace("Cotes", "Dishley"))
     send(desk, "confirm\nno", "Monday isn't confirmed, and is still open")
     expect read_file("week/desks/main/booking.json") is some(kept)
       and kept.contains(`"protection": 110`)
     send(desk, "worksite Fence 11m Dishley-1m5ch", "110y  440y (Relay)  -")
 
-    write_file("week/network.txt", main_lines("440y"))
+    write_network(main_lines("440y"))
     send(desk, "confirm", "nearer than that to a limit")
     send(desk, "worksite X 10m60ch 10m61ch\nremove worksite Relay", "Removed worksite Relay")
     send(desk, "worksite Y 10m19ch 10m20ch", "and the protection distance is 440y")
@@ -1019,7 +1022,7 @@ test "whatever fails after a yes at a new distance, the booking is either open o
     with scenarios {
   with_week(() => {
     (desk, _) = desk_with_monday(true)
-    write_file("week/network.txt", main_lines("110y"))
+    write_network(main_lines("110y"))
     simulate(() => {
       desk.type_text("yes\nquit\n")
       _ = desk.wait_for_exit(60s)
@@ -1040,7 +1043,7 @@ const sunday_warning = "Warning: Sunday no longer fits the network: "
 
 test "the plan warns of each possession that no longer fits the network" with scenarios {
   with_week(() => {
-    write_file("week/network.txt", main_lines())
+    write_network(main_lines())
     _ = type_lines(book_monday + ["confirm", "yes"] + confirm_sunday)
     saved = read_file("week/plan.json")
 
@@ -1049,7 +1052,7 @@ test "the plan warns of each possession that no longer fits the network" with sc
       (main_lines("440y", "12m79ch"), sunday_warning[..], monday_warning[..]),
       (main_lines("110y"), "", ""),
     )
-    write_file("week/network.txt", changed)
+    write_network(changed)
     expect type_lines(["plan", "plan Monday", "plan Sunday"]) == CommandResult {
       stdout: "{sunday_and_monday}\n{sunday}{monday}"
         + "{monday_with_relay}\nNo trains\n{monday}"
@@ -1064,28 +1067,28 @@ test "the plan's warnings go by the last network file that this desk could use" 
   with_week(() => {
     (desk, _) = desk_with_monday(true)
     send(desk, "yes", "Monday is in the plan")
-    write_file("week/network.txt", "{main_lines("440y")}line Loop 1y\nmarker A 0m\nmarker B 1m")
+    write_network(main_lines("440y") + railway_line("Loop", "1y", ["A 0m", "B 1m"]))
     lines: [Str] = [`possession "Late Shift" Loop A B 2027-01-12 23:00 05:30`, "confirm", "yes"]
     expect type_lines(lines, "week --desk other").exit_code == 0
     good = read_file("week/network.txt") else panic("it has just been written")
-    write_file("week/network.txt", "line A")
+    write_network("line A")
     send(
       desk,
       "plan",
       "next day\nWarning: \"Late Shift\" no longer fits the network: the network no longer has Loop",
     )
 
-    write_file("week/network.txt", good)
+    write_network(good)
     send(desk, "plan", "next day\n{monday_warning.trim_end()}")
     send(desk, confirm_tuesday.join("\n"), "Tuesday is in the plan")
-    write_file("week/network.txt", "line A")
+    write_network("line A")
     send(desk, "plan", "Drains\n{monday_warning.trim_end()}")
   })
 }
 
 test "a mileage or an offset with too many chains or yards is rejected" with scenarios {
   with_week(() => {
-    write_file("week/network.txt", main_lines())
+    write_network(main_lines())
     expect type_lines([
       book_monday[0],
       "worksite A 10m80ch 11m10ch",
@@ -1121,7 +1124,7 @@ test "a mileage or an offset with too many chains or yards is rejected" with sce
 
 test "the desk doesn't open with such a slip in the network file" with scenarios {
   with_week(() => {
-    write_file("week/network.txt", main_lines(down_end: "13m00ch\nmarker Barrow 11m92ch"))
+    write_network(main_lines(down_end: "13m00ch\nmarker Barrow 11m92ch"))
     expect type_lines(["plan"]) == CommandResult {
       exit_code: 2,
       stderr: "desk: network.txt: line 4: 11m92ch isn't a mileage: a mile has 80 chains\n",
@@ -1191,11 +1194,11 @@ test "the second desk to amend or cancel is rejected, before any other reason" w
     )
     expect type_lines([first], "week --desk other").exit_code == 0
     saved = read_file("week/plan.json")
-    write_file("week/network.txt", "line A")
+    write_network("line A")
     send(slow, "{afterward}\nquit", "{prompt}\n{night_is_stale}")
     expect slow.wait_for_exit(5s) == 1 and read_file("week/plan.json") == saved
 
-    write_file("week/network.txt", network_text)
+    write_network(network_text)
     expect type_lines([]).stdout
       == if before == "cancel Night" { "" } else { "Night is still open from last time\n" }
   })
@@ -1250,11 +1253,6 @@ const thursday_with_drains = """
   Worksite  Mileage             To entry  To far  To previous  To next
   Drains    11m20ch to 11m30ch     2200y   2860y  -            -
   """
-
-fn write_down_main(protection: Str) {
-  markers = "marker Yard 9m00ch\nmarker Ashby 10m00ch\nmarker Cotes 12m34ch\nmarker Meadow 15m00ch"
-  write_file("week/network.txt", "line \"Down Main\" {protection}\n{markers}\n")
-}
 
 // Each line of the transcript that starts with > is piped in, and the others are what's printed.
 fn expect_session(exit_code: u8, transcript: Str, arguments: Str = "week") {
@@ -1565,13 +1563,13 @@ fn misspell_possession() {
 
 test "a week of amendments and cancellations, session by session" with scenarios {
   with_week(() => {
-    write_down_main("220y")
+    write_network(railway_line())
     book_with_new_limits_and_hours()
     leave_an_amendment_open()
     amend_twice_at_another_desk()
     find_the_amendment_overtaken()
 
-    write_down_main("440y")
+    write_network(railway_line(protection: "440y"))
     mend_a_warning()
     cancel_a_reused_possession()
     cancel_without_an_answer()
@@ -1960,13 +1958,13 @@ fn move_past_a_neighbor() {
 
 test "a week of moves, session by session" with scenarios {
   with_week(() => {
-    write_down_main("220y")
+    write_network(railway_line())
     move_in_a_new_booking()
     try_moves_that_cant_be_made()
     look_up_a_move_and_confirm_it()
     discard_a_move_in_an_amendment()
 
-    write_down_main("330y")
+    write_network(railway_line(protection: "330y"))
     clear_a_warning_by_moves()
     move_past_a_neighbor()
   })
@@ -1974,21 +1972,16 @@ test "a week of moves, session by session" with scenarios {
 
 const start_monday = `possession Monday "Down Main" 10m 15m 2027-01-11 23:00 05:30`
 
-fn write_viaduct(protection: Str, viaduct: Str) {
-  markers = "marker Ashby 10m\nmarker \"Barrow Viaduct\" {viaduct}\nmarker Meadow 15m"
-  write_file("week/network.txt", "line \"Down Main\" {protection}\n{markers}\n")
-}
-
 test "a marker that's corrected while a desk is open is booked at its new mileage" with scenarios {
   with_week(() => {
-    write_viaduct("220y", "11m20ch")
+    write_network(railway_line(markers: ["Ashby 10m", `"Barrow Viaduct" 11m20ch`, "Meadow 15m"]))
     desk = start_command("week")
     send(desk, start_monday, "protection distance 220y")
-    write_viaduct("220y", "11m60ch")
+    write_network(railway_line(markers: ["Ashby 10m", `"Barrow Viaduct" 11m60ch`, "Meadow 15m"]))
     send(desk, "worksite Drains \"Barrow Viaduct\" 11m70ch\nconfirm\nyes", "Monday is in the plan")
 
     // A place that has been typed keeps its mileage.
-    write_viaduct("220y", "11m65ch")
+    write_network(railway_line(markers: ["Ashby 10m", `"Barrow Viaduct" 11m65ch`, "Meadow 15m"]))
     send(
       desk,
       "plan Monday",
@@ -2001,7 +1994,7 @@ test "an open desk warns as soon as the protection distance is raised" with scen
   with_week(() => {
     (desk, _) = desk_with_monday(true)
     send(desk, "yes", "Monday is in the plan")
-    write_file("week/network.txt", main_lines("440y"))
+    write_network(main_lines("440y"))
     send(desk, "plan", "Relay\n{monday_warning.trim_end()}")
     send(desk, "cancel Monday", "{monday_warning}Cancel Monday? [y/N]")
   })
@@ -2010,7 +2003,7 @@ test "an open desk warns as soon as the protection distance is raised" with scen
 test "Tab offers a marker that has just been added to the network file" with scenarios {
   with_week(() => {
     desk = sit_down()
-    write_file("week/network.txt", "{network_text}\nmarker Wharf 1m")
+    write_network("{network_text}\nmarker Wharf 1m")
     press(desk, "possession P Branch wh\t", "possession P Branch Wharf")
   })
 }
@@ -2064,7 +2057,7 @@ test "an open desk answers each line as a new one would, from the last good netw
     for (survey, typed) in steps {
       kept = read_file("week/desks/main/booking.json") else panic("a booking is open")
       write_file("fresh/desks/main/booking.json", kept)
-      write_file("week/network.txt", survey.text())
+      write_network(survey.text())
       if survey.damage is none { write_file("fresh/network.txt", survey.text()) }
 
       // The new desk's first line says that the booking is still open.
@@ -2085,7 +2078,7 @@ test "a network file is taken up once the plan no longer uses the line that it l
   with_week(() => {
     (desk, _) = desk_with_monday(true)
     send(desk, "yes", "Monday is in the plan")
-    write_file("week/network.txt", main_lines().replace("Down Main", "Down Fast"))
+    write_network(main_lines().replace("Down Main", "Down Fast"))
     send(desk, "possession P down?", `"Down Main"`)
     send(desk, "cancel Monday\nyes\npossession P down?", `"Down Fast"`)
   })
@@ -2094,13 +2087,13 @@ test "a network file is taken up once the plan no longer uses the line that it l
 test "a line that's rejected doesn't give the booking a new protection distance" with scenarios {
   with_week(() => {
     (desk, _) = desk_with_monday(false)
-    write_file("week/network.txt", main_lines("110y"))
+    write_network(main_lines("110y"))
     line = each("worksite X 11m 11m", "train T Nowhere", "move Relay 10m 11m", "limits 11m 12m")
     send(desk, "{line}\npossession P down?", `"Down Main"`)
     expect desk.stdout().count("Rejected: ") == 1
 
     // Relay is too near for this distance, so the booking shows the one that it had.
-    write_file("week/network.txt", main_lines("440y"))
+    write_network(main_lines("440y"))
     send(desk, "show", "{monday_with_relay}\nNo trains")
   })
 }
@@ -2223,8 +2216,7 @@ const tuesday_heading = """
   """
 
 fn carry_on_after_a_change_of_case() {
-  markers = "marker Yard 9m00ch\nmarker Ashby 10m00ch\nmarker Cotes 12m34ch\nmarker Meadow 15m00ch"
-  write_file("week/network.txt", "line \"DOWN MAIN\" 220y\n{markers}\n")
+  write_network(railway_line("DOWN MAIN"))
   expect_session(0, """
     Tuesday is still open from last time
     > plan
@@ -2280,7 +2272,7 @@ const start_friday = `possession Friday "Down Main" 10m 15m 2027-01-15 23:00 05:
 
 test "a line whose name changes case is the same line" with scenarios {
   with_week(() => {
-    write_down_main("220y")
+    write_network(railway_line())
     _ = type_lines([start_friday, "worksite Fence 11m 12m", "confirm", "yes"])
     _ = type_lines([start_tuesday, "worksite Relay 11m 12m"])
     carry_on_after_a_change_of_case()
@@ -2325,7 +2317,7 @@ const relay_has_no_original = "Rejected: Relay is reused from a worksite that is
 test "a worksite isn't linked to another that a replaced plan has in its original's place"
     with scenarios {
   with_week(() => {
-    write_down_main("220y")
+    write_network(railway_line())
     expect type_lines(start_monday_relay + [start_tuesday, "reuse Monday Relay"]).exit_code == 0
     replace_plan("Friday", "2027-01-15", "23:00", "Fence", 13, is_amended: true)
     expect_session(1, """
@@ -2367,7 +2359,7 @@ test "a worksite isn't linked to another that a replaced plan has in its origina
 test "a yes doesn't link a worksite to a stranger in a plan that was replaced meanwhile"
     with scenarios {
   with_week(() => {
-    write_down_main("220y")
+    write_network(railway_line())
     (desk, _) =
       desk_before_writing(start_monday_relay + [start_tuesday, "reuse Monday Relay"], true)
     saved = read_file("week/plan.json") else panic("Monday is in the plan")
@@ -2406,7 +2398,7 @@ const monday_amendment = """
 test "an amendment stays open when a replaced plan has some other amendment from this desk"
     with scenarios {
   with_week(() => {
-    write_down_main("220y")
+    write_network(railway_line())
     amendment: [Str] = ["amend Monday", "move Relay 13m 14m", "train Crane Relay"]
     expect type_lines(start_monday_relay + amendment).exit_code == 0
     replace_plan("Monday", "2027-01-11", "22:00", "Relay", 11, is_amended: true)
@@ -2438,7 +2430,7 @@ test "an amendment stays open when a replaced plan has some other amendment from
 
 test "a kept booking stays open when the plan has one like it, but for its link" with scenarios {
   with_week(() => {
-    write_down_main("220y")
+    write_network(railway_line())
     expect type_lines(start_monday_relay + [start_tuesday, "reuse Monday Relay"]).exit_code == 0
     moved: [Str] = ["amend Monday", "move Relay 13m 14m", "confirm", "yes"]
     rival: [Str] = [start_tuesday, "worksite Relay 11m 12m", "confirm", "yes"]
