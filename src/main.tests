@@ -693,10 +693,19 @@ fn main_lines(down_protection: Str = "220y", down_end: Str = "13m00ch") -> Text 
 
 fn write_network(text: Str) { write_file("week/network.txt", text) }
 
-const book_monday: [Str] = [
-  `possession Monday "Down Main" 10m 12m 2027-01-11 23:00 05:30`,
-  "worksite Relay 10m10ch 10m60ch",
-]
+// Monday has Down Main from 10m00ch, for the night of the 11th. Only its far limit varies.
+fn start_monday(far: Str = "12m00ch") -> Text {
+  "possession Monday \"Down Main\" 10m {far} 2027-01-11 23:00 05:30"
+}
+
+fn monday_heading(far: Str = "12m00ch", protection: Str = "220y") -> Text {
+  """
+    Possession Monday on "Down Main", 2027-01-11 23:00 to 05:30 next day
+    Entry limit 10m00ch, far limit {far}, protection distance {protection}
+    """
+}
+
+const book_monday = "{start_monday()}\nworksite Relay 10m10ch 10m60ch"
 
 const confirm_tuesday: [Str] = [
   `possession Tuesday "Up Main" 10m 12m 2027-01-12 23:00 05:30`,
@@ -706,13 +715,8 @@ const confirm_tuesday: [Str] = [
   "yes",
 ]
 
-const monday_heading = """
-  Possession Monday on "Down Main", 2027-01-11 23:00 to 05:30 next day
-  Entry limit 10m00ch, far limit 12m00ch, protection distance 220y
-  """
-
 const monday_with_relay = """
-  {monday_heading}
+  {monday_heading()}
   Worksite  Mileage             To entry  To far  To previous  To next
   Relay     10m10ch to 10m60ch      220y   2200y  -            -
   """
@@ -722,7 +726,7 @@ const stopped = "Stopped: the rest of the input wasn't run"
 test "a pipe stops when the line after `confirm` isn't an answer" with scenarios {
   with_week(() => {
     write_network(main_lines())
-    expect type_lines(book_monday + ["confirm"] + confirm_tuesday) == CommandResult {
+    expect type_lines([book_monday, "confirm"] + confirm_tuesday) == CommandResult {
       exit_code: 1,
       stdout: """
         {monday_with_relay}
@@ -743,7 +747,7 @@ test "a pipe stops when the line after `confirm` isn't an answer" with scenarios
 test "a pipe stops when its `possession` is rejected while a booking is open" with scenarios {
   with_week(() => {
     write_network(main_lines())
-    _ = type_lines(book_monday)
+    _ = type_lines([book_monday])
     expect type_lines(each(confirm_tuesday + ["discard"], copy confirm_tuesday[..1]))
       == CommandResult {
         exit_code: 1,
@@ -763,7 +767,7 @@ test "a pipe stops when its `possession` is rejected while a booking is open" wi
 test "a paste is dropped when its `possession` is rejected while a booking is open" with scenarios {
   with_week(() => {
     write_network(main_lines())
-    _ = type_lines(book_monday)
+    _ = type_lines([book_monday])
     desk = sit_down()
     press(desk, paste(confirm_tuesday.join("\n")), "confirm or discard it\n{stopped}\ndesk>")
     press(desk, "show\r", "{monday_with_relay}\nNo trains")
@@ -809,7 +813,7 @@ test "a pipe carries on after a rejected train, or `possession` with no booking 
     with scenarios {
   with_week(() => {
     write_network(main_lines())
-    _ = type_lines(book_monday)
+    _ = type_lines([book_monday])
     clash = `possession Clash "Down Main" 11m 13m 2027-01-12 01:00 04:00`
     lines: [Str] = ["plan", "train Crane Relay Nowhere", "confirm", "yes", clash]
     expect type_lines(lines + confirm_sunday + ["plan"]) == CommandResult {
@@ -934,7 +938,7 @@ const monday_question = "Write Monday to the plan? [y/N]"
 fn desk_with_monday(is_asked: Bool) -> (HostProcess, Text) {
   write_network(main_lines())
   desk = start_command("week")
-  send(desk, book_monday.join("\n"), monday_with_relay)
+  send(desk, book_monday, monday_with_relay)
   if is_asked { send(desk, "confirm", monday_question) }
   (desk, if is_asked { "yes" } else { "confirm" })
 }
@@ -1044,7 +1048,7 @@ const sunday_warning = "Warning: Sunday no longer fits the network: "
 test "the plan warns of each possession that no longer fits the network" with scenarios {
   with_week(() => {
     write_network(main_lines())
-    _ = type_lines(book_monday + ["confirm", "yes"] + confirm_sunday)
+    _ = type_lines([book_monday, "confirm", "yes"] + confirm_sunday)
     saved = read_file("week/plan.json")
 
     (changed, sunday, monday) = each(
@@ -1090,7 +1094,7 @@ test "a mileage or an offset with too many chains or yards is rejected" with sce
   with_week(() => {
     write_network(main_lines())
     expect type_lines([
-      book_monday[0],
+      start_monday(),
       "worksite A 10m80ch 11m10ch",
       "worksite A 10m20ch22y 10m30ch",
       "worksite A 10m1760y 11m10ch",
@@ -1104,7 +1108,7 @@ test "a mileage or an offset with too many chains or yards is rejected" with sce
       == CommandResult {
         exit_code: 1,
         stdout: """
-          {monday_heading}
+          {monday_heading()}
           Rejected: 10m80ch isn't a mileage: a mile has 80 chains
           Rejected: 10m20ch22y isn't a mileage: a chain has 22 yards
           Rejected: 10m1760y isn't a mileage: a mile has 1760 yards
@@ -1760,13 +1764,6 @@ test "a move and a reuse that are confirmed at once act as if one went after the
   })
 }
 
-fn monday_to_cotes(protection: Str = "220y") -> Text {
-  """
-    Possession Monday on "Down Main", 2027-01-11 23:00 to 05:30 next day
-    Entry limit 10m00ch, far limit 12m34ch, protection distance {protection}
-    """
-}
-
 const tamper_then_crane = """
   Trains enter at 10m00ch in this order:
     1. Tamper at Drains
@@ -1774,7 +1771,7 @@ const tamper_then_crane = """
   """
 
 const after_first_survey = """
-  {monday_to_cotes()}
+  {monday_heading("12m34ch")}
   Worksite  Mileage             To entry  To far  To previous    To next
   Relay     10m10ch to 10m40ch      220y   3388y  -              1430y (Drains)
   Drains    11m25ch to 11m45ch     2310y   1518y  1430y (Relay)  -
@@ -1782,7 +1779,7 @@ const after_first_survey = """
   """
 
 const after_second_survey = """
-  {monday_to_cotes()}
+  {monday_heading("12m34ch")}
   Worksite  Mileage             To entry  To far  To previous  To next
   Relay     10m10ch to 10m40ch      220y   3388y  -            0y (Drains)
   Drains    10m40ch to 12m24ch      880y    220y  0y (Relay)   -
@@ -1792,7 +1789,7 @@ const after_second_survey = """
 fn move_in_a_new_booking() {
   expect_session(0, """
     > possession Monday "Down Main" Ashby Cotes 2027-01-11 23:00 05:30
-    {monday_to_cotes()}
+    {monday_heading("12m34ch")}
     > worksite Relay Ashby+220y 10m60ch
     Worksite  Mileage             To entry  To far  To previous  To next
     Relay     10m10ch to 10m60ch      220y   2948y  -            -
@@ -1805,7 +1802,7 @@ fn move_in_a_new_booking() {
     > train Tamper Drains
     {tamper_then_crane}
     > move drains 11m25ch 11m45ch
-    {monday_to_cotes()}
+    {monday_heading("12m34ch")}
     Worksite  Mileage             To entry  To far  To previous   To next
     Relay     10m10ch to 10m60ch      220y   2948y  -             990y (Drains)
     Drains    11m25ch to 11m45ch     2310y   1518y  990y (Relay)  -
@@ -1872,7 +1869,7 @@ fn discard_a_move_in_an_amendment() {
     {after_second_survey}
     > move Relay 10m20ch 10m30ch
     Amending Monday
-    {monday_to_cotes()}
+    {monday_heading("12m34ch")}
     Worksite  Mileage             To entry  To far  To previous   To next
     Relay     10m20ch to 10m30ch      440y   3608y  -             220y (Drains)
     Drains    10m40ch to 12m24ch      880y    220y  220y (Relay)  -
@@ -1889,7 +1886,7 @@ fn discard_a_move_in_an_amendment() {
 fn clear_a_warning_by_moves() {
   cleared = """
     Amending Monday
-    {monday_to_cotes("330y")}
+    {monday_heading("12m34ch", "330y")}
     Worksite  Mileage             To entry  To far  To previous  To next
     Relay     10m15ch to 10m40ch      330y   3388y  -            0y (Drains)
     Drains    10m40ch to 12m19ch      880y    330y  0y (Relay)   -
@@ -1903,7 +1900,7 @@ fn clear_a_warning_by_moves() {
     Rejected: 10m14ch21y to 10m40ch is 329y from the limit at 10m00ch, and the protection distance is 330y
     > move Relay Ashby+330y 10m40ch
     Amending Monday
-    {monday_to_cotes()}
+    {monday_heading("12m34ch")}
     Worksite  Mileage             To entry  To far  To previous  To next
     Relay     10m15ch to 10m40ch      330y   3388y  -            0y (Drains)
     Drains    10m40ch to 12m24ch      880y    220y  0y (Relay)   -
@@ -1970,13 +1967,11 @@ test "a week of moves, session by session" with scenarios {
   })
 }
 
-const start_monday = `possession Monday "Down Main" 10m 15m 2027-01-11 23:00 05:30`
-
 test "a marker that's corrected while a desk is open is booked at its new mileage" with scenarios {
   with_week(() => {
     write_network(railway_line(markers: ["Ashby 10m", `"Barrow Viaduct" 11m20ch`, "Meadow 15m"]))
     desk = start_command("week")
-    send(desk, start_monday, "protection distance 220y")
+    send(desk, start_monday("15m00ch"), "protection distance 220y")
     write_network(railway_line(markers: ["Ashby 10m", `"Barrow Viaduct" 11m60ch`, "Meadow 15m"]))
     send(desk, "worksite Drains \"Barrow Viaduct\" 11m70ch\nconfirm\nyes", "Monday is in the plan")
 
@@ -2279,7 +2274,7 @@ test "a line whose name changes case is the same line" with scenarios {
   })
 }
 
-const start_monday_relay: [Str] = [start_monday, "worksite Relay 11m 12m", "confirm", "yes"]
+const confirm_monday = "{start_monday("15m00ch")}\nworksite Relay 11m 12m\nconfirm\nyes"
 
 // Replaces the plan with one that has just this possession on Down Main, with one worksite.
 fn replace_plan(name: Str, date: Str, start: Str, site: Str, mile: Int, is_amended: Bool) {
@@ -2318,7 +2313,7 @@ test "a worksite isn't linked to another that a replaced plan has in its origina
     with scenarios {
   with_week(() => {
     write_network(railway_line())
-    expect type_lines(start_monday_relay + [start_tuesday, "reuse Monday Relay"]).exit_code == 0
+    expect type_lines([confirm_monday, start_tuesday, "reuse Monday Relay"]).exit_code == 0
     replace_plan("Friday", "2027-01-15", "23:00", "Fence", 13, is_amended: true)
     expect_session(1, """
       Tuesday is still open from last time
@@ -2360,8 +2355,7 @@ test "a yes doesn't link a worksite to a stranger in a plan that was replaced me
     with scenarios {
   with_week(() => {
     write_network(railway_line())
-    (desk, _) =
-      desk_before_writing(start_monday_relay + [start_tuesday, "reuse Monday Relay"], true)
+    (desk, _) = desk_before_writing([confirm_monday, start_tuesday, "reuse Monday Relay"], true)
     saved = read_file("week/plan.json") else panic("Monday is in the plan")
     replace_plan("Friday", "2027-01-15", "23:00", "Fence", 11, is_amended: false)
     send(desk, "yes", relay_has_no_original)
@@ -2388,8 +2382,7 @@ test "a link that an older release kept is held to what it leads to when the des
 
 const monday_amendment = """
   Amending Monday
-  Possession Monday on "Down Main", 2027-01-11 23:00 to 05:30 next day
-  Entry limit 10m00ch, far limit 15m00ch, protection distance 220y
+  {monday_heading("15m00ch")}
   {relay_at_13m}
   Trains enter at 10m00ch in this order:
     1. Crane at Relay
@@ -2399,8 +2392,8 @@ test "an amendment stays open when a replaced plan has some other amendment from
     with scenarios {
   with_week(() => {
     write_network(railway_line())
-    amendment: [Str] = ["amend Monday", "move Relay 13m 14m", "train Crane Relay"]
-    expect type_lines(start_monday_relay + amendment).exit_code == 0
+    lines: [Str] = [confirm_monday, "amend Monday", "move Relay 13m 14m", "train Crane Relay"]
+    expect type_lines(lines).exit_code == 0
     replace_plan("Monday", "2027-01-11", "22:00", "Relay", 11, is_amended: true)
     expect_session(1, """
       Monday is still open from last time
@@ -2431,7 +2424,7 @@ test "an amendment stays open when a replaced plan has some other amendment from
 test "a kept booking stays open when the plan has one like it, but for its link" with scenarios {
   with_week(() => {
     write_network(railway_line())
-    expect type_lines(start_monday_relay + [start_tuesday, "reuse Monday Relay"]).exit_code == 0
+    expect type_lines([confirm_monday, start_tuesday, "reuse Monday Relay"]).exit_code == 0
     moved: [Str] = ["amend Monday", "move Relay 13m 14m", "confirm", "yes"]
     rival: [Str] = [start_tuesday, "worksite Relay 11m 12m", "confirm", "yes"]
     expect type_lines(moved + rival, "week --desk other").exit_code == 0
