@@ -931,21 +931,29 @@ fn send(desk: HostProcess, lines: Str, ending: Str) {
   expect desk.stdout().ends_with("{ending}\n")
 }
 
-const monday_question = "Write Monday to the plan? [y/N]"
+// Takes a desk that has an open booking as far as `confirm`'s question, or leaves it just short of
+// that. Returns the line that comes next.
+fn approach_question(desk: HostProcess, is_asked: Bool, question: Str) -> Text {
+  if not is_asked { return "confirm" }
 
-// Opens a desk and books Monday there. The result's second part is the line that comes next, which
-// is `confirm`, or the yes if the question has been asked.
-fn desk_with_monday(is_asked: Bool) -> (HostProcess, Text) {
+  send(desk, "confirm", "{question} [y/N]")
+  "yes"
+}
+
+const monday_question = "Write Monday to the plan?"
+
+// Opens a desk, and leaves Monday open there.
+fn desk_with_monday() -> HostProcess {
   write_network(main_lines())
   desk = start_command("week")
   send(desk, book_monday, monday_with_relay)
-  if is_asked { send(desk, "confirm", monday_question) }
-  (desk, if is_asked { "yes" } else { "confirm" })
+  desk
 }
 
 test "an open desk doesn't confirm a booking that no longer fits the network file" with scenarios {
   with_week(() => {
-    (desk, next) = desk_with_monday(each(false, true))
+    desk = desk_with_monday()
+    next = approach_question(desk, each(false, true), monday_question)
     (changed, why) = each(
       (
         main_lines("440y"),
@@ -968,7 +976,8 @@ test "an open desk doesn't confirm a booking that no longer fits the network fil
 
 test "a booking that still fits is written with the file's current distance" with scenarios {
   with_week(() => {
-    (desk, next) = desk_with_monday(each(false, true))
+    desk = desk_with_monday()
+    next = approach_question(desk, each(false, true), monday_question)
     write_network(main_lines("110y"))
     send(desk, if next == "yes" { "yes" } else { "confirm\nyes" }, "Monday is in the plan")
     expect type_lines(["plan Monday"], "week --desk other").stdout
@@ -978,7 +987,7 @@ test "a booking that still fits is written with the file's current distance" wit
 
 test "the booking takes on the distance that `confirm` read, whatever the answer" with scenarios {
   with_week(() => {
-    (desk, _) = desk_with_monday(false)
+    desk = desk_with_monday()
     write_network(main_lines("110y").replace("Cotes", "Dishley"))
     send(desk, "confirm\nno", "Monday isn't confirmed, and is still open")
     expect read_file("week/desks/main/booking.json") is some(kept)
@@ -994,7 +1003,8 @@ test "the booking takes on the distance that `confirm` read, whatever the answer
 
 test "`confirm` is rejected if the desk couldn't open with the network file" with scenarios {
   with_week(() => {
-    (desk, next) = desk_with_monday(each(false, true))
+    desk = desk_with_monday()
+    next = approach_question(desk, each(false, true), monday_question)
     expect type_lines(confirm_tuesday, "week --desk other").exit_code == 0
     saved = read_file("week/plan.json")
 
@@ -1025,7 +1035,8 @@ test "`confirm` is rejected if the desk couldn't open with the network file" wit
 test "whatever fails after a yes at a new distance, the booking is either open or in the plan"
     with scenarios {
   with_week(() => {
-    (desk, _) = desk_with_monday(true)
+    desk = desk_with_monday()
+    send(desk, "confirm", "{monday_question} [y/N]")
     write_network(main_lines("110y"))
     simulate(() => {
       desk.type_text("yes\nquit\n")
@@ -1069,8 +1080,8 @@ test "the plan warns of each possession that no longer fits the network" with sc
 
 test "the plan's warnings go by the last network file that this desk could use" with scenarios {
   with_week(() => {
-    (desk, _) = desk_with_monday(true)
-    send(desk, "yes", "Monday is in the plan")
+    desk = desk_with_monday()
+    send(desk, "confirm\nyes", "{monday_question} [y/N]\nMonday is in the plan")
     write_network(main_lines("440y") + railway_line("Loop", "1y", ["A 0m", "B 1m"]))
     lines: [Str] = [`possession "Late Shift" Loop A B 2027-01-12 23:00 05:30`, "confirm", "yes"]
     expect type_lines(lines, "week --desk other").exit_code == 0
@@ -1600,25 +1611,18 @@ test "a folder from before amendments opens, and its possessions can be changed"
   })
 }
 
-// Brings the desk to the question, with a change that no other desk makes.
-fn desk_at_question(name: Str, is_cancelling: Bool, end: Str) -> HostProcess {
-  desk = start_command("week --desk {name}")
-  lines = if is_cancelling {
-    "cancel Night"
-  } else {
-    "amend Night\nhours 2027-01-11 23:00 {end}\nconfirm"
-  }
-
-  send(desk, lines, "[y/N]")
-  desk
-}
-
 test "of three desks that answer at once, just one changes the possession" with scenarios {
   set_time_limit(120s)
   with_week(() => {
     _ = type_lines([start_night, "confirm", "y"])
     changes = [("ann", false, "01:00"), ("bo", each(true, false), "02:00"), ("cy", true, "")]
-    desks = changes.map(((name, is_cancelling, end)) => desk_at_question(name, is_cancelling, end))
+    desks = changes.map(((name, is_cancelling, end)) => {
+      desk = start_command("week --desk {name}")
+      amendment = "amend Night\nhours 2027-01-11 23:00 {end}\nconfirm"
+      send(desk, if is_cancelling { "cancel Night" } else { amendment }, "[y/N]")
+      desk
+    })
+
     for desk in if each(true, false) { desks } else { desks.reversed() } {
       desk.type_text("y\nquit\n")
     }
@@ -1706,19 +1710,11 @@ const relay_is_reused = "Rejected: Relay is reused by Next, so it has to be at 1
 const relay_has_moved =
   "Rejected: Relay reuses Relay from Night, so it has to be at 10m25ch to 10m45ch"
 
-// Types the lines at a desk, which then goes as far as the question, or stops short of `confirm`.
-// The result's second part is the line that comes next.
-fn desk_before_writing(lines: [Str], is_asked: Bool) -> (HostProcess, Text) {
-  expect type_lines(lines).exit_code == 0
-  desk = start_command("week")
-  if is_asked { send(desk, "confirm", "[y/N]") }
-  (desk, if is_asked { "yes" } else { "confirm" })
-}
-
 test "a move isn't written once another desk has confirmed a reuse of the worksite" with scenarios {
   with_week(() => {
-    (desk, next) =
-      desk_before_writing(book_night + ["confirm", "y"] + move_relay, each(false, true))
+    expect type_lines(book_night + ["confirm", "y"] + move_relay).exit_code == 0
+    desk = start_command("week")
+    next = approach_question(desk, each(false, true), "Replace Night in the plan?")
     expect type_lines(reuse_relay + ["confirm", "y"], "week --desk other").exit_code == 0
     saved = read_file("week/plan.json")
     send(desk, next, relay_is_reused)
@@ -1732,8 +1728,9 @@ test "a move isn't written once another desk has confirmed a reuse of the worksi
 test "a reuse isn't written until it follows an original that another desk has moved"
     with scenarios {
   with_week(() => {
-    (desk, next) =
-      desk_before_writing(book_night + ["confirm", "y"] + reuse_relay, each(false, true))
+    expect type_lines(book_night + ["confirm", "y"] + reuse_relay).exit_code == 0
+    desk = start_command("week")
+    next = approach_question(desk, each(false, true), "Write Next to the plan?")
     expect type_lines(move_relay + ["confirm", "y"], "week --desk other").exit_code == 0
     saved = read_file("week/plan.json")
     send(desk, next, relay_has_moved)
@@ -1987,8 +1984,8 @@ test "a marker that's corrected while a desk is open is booked at its new mileag
 
 test "an open desk warns as soon as the protection distance is raised" with scenarios {
   with_week(() => {
-    (desk, _) = desk_with_monday(true)
-    send(desk, "yes", "Monday is in the plan")
+    desk = desk_with_monday()
+    send(desk, "confirm\nyes", "{monday_question} [y/N]\nMonday is in the plan")
     write_network(main_lines("440y"))
     send(desk, "plan", "Relay\n{monday_warning.trim_end()}")
     send(desk, "cancel Monday", "{monday_warning}Cancel Monday? [y/N]")
@@ -2071,8 +2068,8 @@ test "an open desk answers each line as a new one would, from the last good netw
 test "a network file is taken up once the plan no longer uses the line that it lacks"
     with scenarios {
   with_week(() => {
-    (desk, _) = desk_with_monday(true)
-    send(desk, "yes", "Monday is in the plan")
+    desk = desk_with_monday()
+    send(desk, "confirm\nyes", "{monday_question} [y/N]\nMonday is in the plan")
     write_network(main_lines().replace("Down Main", "Down Fast"))
     send(desk, "possession P down?", `"Down Main"`)
     send(desk, "cancel Monday\nyes\npossession P down?", `"Down Fast"`)
@@ -2081,7 +2078,7 @@ test "a network file is taken up once the plan no longer uses the line that it l
 
 test "a line that's rejected doesn't give the booking a new protection distance" with scenarios {
   with_week(() => {
-    (desk, _) = desk_with_monday(false)
+    desk = desk_with_monday()
     write_network(main_lines("110y"))
     line = each("worksite X 11m 11m", "train T Nowhere", "move Relay 10m 11m", "limits 11m 12m")
     send(desk, "{line}\npossession P down?", `"Down Main"`)
@@ -2355,7 +2352,9 @@ test "a yes doesn't link a worksite to a stranger in a plan that was replaced me
     with scenarios {
   with_week(() => {
     write_network(railway_line())
-    (desk, _) = desk_before_writing([confirm_monday, start_tuesday, "reuse Monday Relay"], true)
+    expect type_lines([confirm_monday, start_tuesday, "reuse Monday Relay"]).exit_code == 0
+    desk = start_command("week")
+    send(desk, "confirm", "[y/N]")
     saved = read_file("week/plan.json") else panic("Monday is in the plan")
     replace_plan("Friday", "2027-01-15", "23:00", "Fence", 11, is_amended: false)
     send(desk, "yes", relay_has_no_original)
