@@ -1,26 +1,26 @@
 // These tests run the real main on a simulated machine.
 import file_details
 import sim
-import extra/tui
 import server/scenarios {
   CommandResult, HostProcess, becomes_true, check_concurrent, main_host, read_file, run_command,
   start_command, write_file,
 }
-import ./samples { network_text, start_night }
+import ./samples {
+  Slot, book_monday, book_night, confirm_sunday, confirm_tuesday, drop_relay, main_lines,
+  monday_heading, monday_with_relay, move_relay, network_text, night_heading, railway_line,
+  reuse_relay, start_early, start_friday, start_monday, start_night, start_tuesday, stopped,
+  sunday_and_monday, sunday_with_fence,
+}
+import ./sessions/driving {
+  approach_question, expect_session, outcome, paste, press, screen, send, sit_down, type_lines,
+  write_network,
+}
 
-fn with_week(scene: fn()) {
+// Runs the scene on a machine whose folder `week` has the sample network.
+pub fn with_week(scene: fn()) {
   files = [("week/network.txt", network_text), ("bad/network.txt", "line A")]
   scenarios.run(main, autostart: false, files: files.map(x => (x.0, x.1.bytes)), scene)
 }
-
-fn type_lines(lines: [Str], arguments: Str = "week") -> CommandResult {
-  run_command(arguments, input: lines.join("\n"))
-}
-
-const night_heading = """
-  Possession Night on "Down Main", 2027-01-11 23:00 to 05:30 next day
-  Entry limit 10m00ch, far limit 12m00ch, protection distance 220y
-  """
 
 test "the desk answers each line until it's told to quit" with scenarios {
   with_week(() => {
@@ -70,9 +70,6 @@ test "what was rejected is listed with its reason, and is safe to print" with sc
       """
   })
 }
-
-const book_night: [Str] = [start_night, "worksite Relay 10m20ch 10m40ch", "train Crane Relay"]
-const start_early = "possession Early Branch Quarry Ashby 2027-01-11 01:00 04:00"
 
 test "a confirmed booking is in the plan of the next session" with scenarios {
   with_week(() => {
@@ -258,7 +255,6 @@ test "two desks that confirm at once act as if one went after the other" with sc
 }
 
 type Planner = ann | bo
-type Slot = Int where 0 <= it <= 2
 type Span = Int where 1 <= it <= 2
 
 // Asks for `miles` whole miles from `mile`, for `shifts` shifts of eight hours from `shift`.
@@ -465,25 +461,6 @@ test "names can be looked up without a terminal" with scenarios {
   })
 }
 
-fn screen(desk: HostProcess) -> Text {
-  var pane = tui.Pane.new(80, 24, 0)
-  _ = pane.push(desk.terminal_output().bytes)
-  pane.frame(0).text()
-}
-
-// Types the keys, and waits for the screen to show the text.
-fn press(desk: HostProcess, keys: Str, expected: Str) {
-  desk.type_text(keys)
-  _ = becomes_true(5s, () => screen(desk).contains(expected))
-  expect screen(desk).contains(expected)
-}
-
-fn sit_down() -> HostProcess {
-  desk = start_command("week", has_terminal: true)
-  press(desk, "", "desk>")
-  desk
-}
-
 test "at a terminal, Tab completes names and a yes writes the plan" with scenarios {
   with_week(() => {
     desk = sit_down()
@@ -586,8 +563,6 @@ test "a plan that can't be read at Tab stops the desk once the line is entered" 
   })
 }
 
-fn paste(lines: Str) -> Text { "\u{1b}[200~{lines}\u{1b}[201~\r" }
-
 test "a pasted answer to `confirm` is its answer, and not a command" with scenarios {
   with_week(() => {
     (answer, reply) = each(("yes", "Night is in the plan"), ("no", "Night isn't confirmed"))
@@ -638,15 +613,6 @@ fn Step.text(self) -> Text {
 
 fn script(steps: [Step]) -> Text { steps.map(step => step.text()).join("\n") }
 
-// Returns the folder's plan and kept booking, and the rejections that were printed.
-fn outcome(week: Str, printed: Str) -> (Text?, Text?, List<Text>) {
-  (
-    read_file("{week}/plan.json"),
-    read_file("{week}/desks/main/booking.json"),
-    printed.lines().filter_map(line => line.cut_text("Rejected: ").1.map(reason => "{reason}")),
-  )
-}
-
 test "a paste does what the same lines do in a pipe, as far as any Ctrl-C" (
   steps: Steps,
   unwanted: Steps,
@@ -673,55 +639,6 @@ test "a paste does what the same lines do in a pipe, as far as any Ctrl-C" (
     expect outcome("week", desk.stdout()) == outcome("piped", piped.stdout)
   })
 }
-
-const yard_to_meadow: [Str] = ["Yard 9m00ch", "Ashby 10m00ch", "Cotes 12m34ch", "Meadow 15m00ch"]
-
-// Returns one railway line, as a network file gives it.
-fn railway_line(
-  name: Str = "Down Main",
-  protection: Str = "220y",
-  markers: [Str] = yard_to_meadow,
-) -> Text {
-  "line {quote(name)} {protection}\n" + markers.map(marker => "marker {marker}\n").join("")
-}
-
-// Returns a network file in which Down Main and Up Main run from Ashby to Cotes.
-fn main_lines(down_protection: Str = "220y", down_end: Str = "13m00ch") -> Text {
-  railway_line("Down Main", down_protection, ["Ashby 10m00ch", "Cotes {down_end}"])
-    + railway_line("Up Main", markers: ["Ashby 10m00ch", "Cotes 13m00ch"])
-}
-
-fn write_network(text: Str) { write_file("week/network.txt", text) }
-
-// Monday has Down Main from 10m00ch, for the night of the 11th. Only its far limit varies.
-fn start_monday(far: Str = "12m00ch") -> Text {
-  "possession Monday \"Down Main\" 10m {far} 2027-01-11 23:00 05:30"
-}
-
-fn monday_heading(far: Str = "12m00ch", protection: Str = "220y") -> Text {
-  """
-    Possession Monday on "Down Main", 2027-01-11 23:00 to 05:30 next day
-    Entry limit 10m00ch, far limit {far}, protection distance {protection}
-    """
-}
-
-const book_monday = "{start_monday()}\nworksite Relay 10m10ch 10m60ch"
-
-const confirm_tuesday: [Str] = [
-  `possession Tuesday "Up Main" 10m 12m 2027-01-12 23:00 05:30`,
-  "worksite Drains 11m20ch 11m30ch",
-  "train Tamper Drains",
-  "confirm",
-  "yes",
-]
-
-const monday_with_relay = """
-  {monday_heading()}
-  Worksite  Mileage             To entry  To far  To previous  To next
-  Relay     10m10ch to 10m60ch      220y   2200y  -            -
-  """
-
-const stopped = "Stopped: the rest of the input wasn't run"
 
 test "a pipe stops when the line after `confirm` isn't an answer" with scenarios {
   with_week(() => {
@@ -788,26 +705,6 @@ test "lines that are typed one at a time carry on after any rejection" with scen
     expect not desk.stdout().contains("Stopped")
   })
 }
-
-const sunday_and_monday = """
-  Possession  Line       Mileage             Hours                               Worksites
-  Sunday      Down Main  11m00ch to 13m00ch  2027-01-10 23:00 to 05:30 next day  Fence
-  Monday      Down Main  10m00ch to 12m00ch  2027-01-11 23:00 to 05:30 next day  Relay
-  """
-
-const confirm_sunday: [Str] = [
-  `possession Sunday "Down Main" 13m 11m 2027-01-10 23:00 05:30`,
-  "worksite Fence 11m20ch 12m60ch",
-  "confirm",
-  "yes",
-]
-
-const sunday_with_fence = """
-  Possession Sunday on "Down Main", 2027-01-10 23:00 to 05:30 next day
-  Entry limit 13m00ch, far limit 11m00ch, protection distance 220y
-  Worksite  Mileage             To entry  To far  To previous  To next
-  Fence     11m20ch to 12m60ch      440y    440y  -            -
-  """
 
 test "a pipe carries on after a rejected train, or `possession` with no booking open"
     with scenarios {
@@ -922,22 +819,6 @@ test "a pipe carries on after a stray yes or no, or a comment that can't be read
     ran = run_command("week", input: concat([start_night, "\n", stray, "\ndiscard"]))
     expect ran.exit_code == 1 and ran.stdout.ends_with("Discarded Night\n")
   })
-}
-
-// Pipes in the lines, and waits for the desk to have printed this last.
-fn send(desk: HostProcess, lines: Str, ending: Str) {
-  desk.type_text("{lines}\n")
-  _ = becomes_true(5s, () => desk.stdout().ends_with("{ending}\n"))
-  expect desk.stdout().ends_with("{ending}\n")
-}
-
-// Takes a desk that has an open booking as far as `confirm`'s question, or leaves it just short of
-// that. Returns the line that comes next.
-fn approach_question(desk: HostProcess, is_asked: Bool, question: Str) -> Text {
-  if not is_asked { return "confirm" }
-
-  send(desk, "confirm", "{question} [y/N]")
-  "yes"
 }
 
 const monday_question = "Write Monday to the plan?"
@@ -1268,14 +1149,6 @@ const thursday_with_drains = """
   Worksite  Mileage             To entry  To far  To previous  To next
   Drains    11m20ch to 11m30ch     2200y   2860y  -            -
   """
-
-// Each line of the transcript that starts with > is piped in, and the others are what's printed.
-fn expect_session(exit_code: u8, transcript: Str, arguments: Str = "week") {
-  typed = transcript.lines().filter_map(line => line.strip_prefix("> "))
-  printed = transcript.lines().filter(line => not line.starts_with("> "))
-  expect type_lines(typed, arguments)
-    == CommandResult { exit_code, stdout: "{printed.join("\n")}\n" }
-}
 
 fn book_with_new_limits_and_hours() {
   expect_session(1, """
@@ -1635,13 +1508,6 @@ test "of three desks that answer at once, just one changes the possession" with 
   })
 }
 
-const reuse_relay: [Str] = [
-  `possession Next "Down Main" Ashby Cotes 2027-01-12 23:00 05:30`,
-  "reuse Night Relay",
-]
-
-const drop_relay: [Str] = ["amend Night", "remove train Crane", "remove worksite Relay"]
-
 test "a booking is confirmed at the same time as its original is removed or cancelled"
     with scenarios {
   set_time_limit(120s)
@@ -1704,7 +1570,6 @@ test "whatever fails during a cancellation, the possession and its links go toge
   })
 }
 
-const move_relay: [Str] = ["amend Night", "move Relay 10m25ch 10m45ch"]
 const relay_is_reused = "Rejected: Relay is reused by Next, so it has to be at 10m20ch to 10m40ch"
 
 const relay_has_moved =
@@ -2258,9 +2123,6 @@ fn carry_on_after_a_change_of_case() {
     Sunday      DOWN MAIN  10m00ch to 15m00ch  2027-01-17 23:00 to 05:30 next day  Fence
     """)
 }
-
-const start_tuesday = `possession Tuesday "Down Main" 10m 15m 2027-01-12 23:00 05:30`
-const start_friday = `possession Friday "Down Main" 10m 15m 2027-01-15 23:00 05:30`
 
 test "a line whose name changes case is the same line" with scenarios {
   with_week(() => {
