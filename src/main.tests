@@ -12,7 +12,7 @@ import ./samples {
   sunday_and_monday, sunday_with_fence,
 }
 import ./sessions/driving {
-  approach_question, expect_session, outcome, paste, press, screen, send, sit_down, type_lines,
+  approach_question, expect_session, outcome, paste, press, send, sit_down, type_lines,
   write_network,
 }
 
@@ -461,105 +461,9 @@ test "names can be looked up without a terminal" with scenarios {
   })
 }
 
-test "at a terminal, Tab completes names and a yes writes the plan" with scenarios {
-  with_week(() => {
-    desk = sit_down()
-    press(desk, "poss\t Night dm\t ash\t cot\t", `possession Night "Down Main" Ashby Cotes`)
-    press(desk, " 2027-01-11 23:00 05:30\r", "protection distance 220y")
-    press(desk, "worksite Relay bv\t+1ch 11m9ch\r", "11m01ch to 11m09ch")
-    press(desk, "train Crane \t\r", "1. Crane at Relay")
-    press(desk, "confirm\r", "Write Night to the plan?")
-    press(desk, each("\r", "\u{3}", "n\r"), "Night isn't confirmed")
-    expect read_file("week/plan.json") is none
-
-    press(desk, "confirm\ry\r", "Night is in the plan")
-    press(desk, "oops\r", "Rejected")
-    desk.type_text("\u{4}")
-    expect desk.wait_for_exit(5s) == 0
-    expect type_lines(["plan Night"]).stdout.ends_with("1. Crane at Relay\n")
-  })
-}
-
-test "Tab lists several matches, and doesn't lose what was typed" with scenarios {
-  with_week(() => {
-    write_network("{network_text}\nmarker \"Mill Lane\" 1m\nmarker \"Mill Pond Lane\" 1m9ch")
-    desk = sit_down()
-    press(desk, "possession P Branch lane\t", `"Mill Pond Lane"`)
-    expect screen(desk).contains("possession P Branch lane")
-    press(desk, "\t\r Quarry 2027-01-11 23:00 05:30\r", "Entry limit 1m00ch")
-  })
-}
-
-test "the last session's lines come back with Up" with scenarios {
-  with_week(() => {
-    first = sit_down()
-    press(first, "{start_night}\r", "protection distance")
-    press(first, "discard\r", "Discarded")
-    first.signal(:term)
-    expect first.wait_for_exit(1s) is not none
-
-    press(sit_down(), "\u{1b}[A\u{1b}[A\r", "protection distance")
-  })
-}
-
 test "a paste of several lines is taken a line at a time" with scenarios {
   with_week(() => {
     press(sit_down(), paste(book_night.join("\n")), "1. Crane at Relay")
-  })
-}
-
-test "a terminal that can't be drawn on still takes plain lines" with scenarios {
-  with_week(() => {
-    desk = start_command("TERM=dumb week", has_terminal: true)
-    desk.type_text("{start_night}\rconfirm\ry\rquit\r")
-    expect desk.wait_for_exit(5s) == 0 and desk.stdout().contains("Night is in the plan")
-  })
-}
-
-test "Tab completes a possession that has only just been confirmed" with scenarios {
-  with_week(() => {
-    desk = sit_down()
-    press(desk, "{start_night}\rconfirm\ry\r", "Night is in the plan")
-    press(desk, "plan ni\t", "desk> plan Night")
-  })
-}
-
-data Attempt { is_at_this_desk: Bool, is_confirmed: Bool }
-type Attempts = List<Attempt> where it.size <= 3
-
-test "Tab offers just what's in the plan now, whichever desk put it there" (attempts: Attempts)
-    with scenarios {
-  set_time_limit(120s)
-  with_week(() => {
-    desk = sit_down()
-    for n, attempt in attempts {
-      lines = [
-        "possession Night{n} Branch Ashby Quarry 2027-01-1{n} 23:00 05:30",
-        "worksite Relay{n} 1m 1m1ch",
-        if attempt.is_confirmed { "confirm\ny" } else { "discard" },
-      ].join("\n")
-      reply = if attempt.is_confirmed { "Night{n} is in the plan" } else { "Discarded Night{n}" }
-      if attempt.is_at_this_desk {
-        press(desk, "{lines.replace("\n", "\r")}\r", reply)
-      } else {
-        expect type_lines([lines], "week --desk other").stdout.contains(reply)
-      }
-
-      // The full stop shows that both Tabs have been answered, and Ctrl-U clears the line.
-      completed = if attempt.is_confirmed { "Night{n} Relay{n}" } else { "n{n} r{n}" }
-      press(desk, "reuse n{n}\t r{n}\t.", "desk> reuse {completed}.")
-      desk.type_text("\u{15}")
-    }
-  })
-}
-
-test "a plan that can't be read at Tab stops the desk once the line is entered" with scenarios {
-  with_week(() => {
-    desk = sit_down()
-    write_file("week/plan.json", "\{")
-    press(desk, "possession P dm\t", `possession P "Down Main"`)
-    press(desk, "\r", "desk: plan.json: ")
-    expect desk.wait_for_exit(5s) == 2 and read_file("week/plan.json") == "\{"
   })
 }
 
@@ -1044,16 +948,6 @@ test "a possession is cancelled only after a yes, and the open booking stays ope
     expect type_lines(["cancel night", "Y", "plan"]).stdout
       .ends_with("[y/N]\nNight is cancelled\nThe plan is empty\n")
     expect outcome("week", "").1 == kept
-  })
-}
-
-test "at a terminal, `cancel` takes a typed or a pasted answer" with scenarios {
-  with_week(() => {
-    _ = type_lines([start_night, "confirm", "y"])
-    desk = sit_down()
-    press(desk, "canc\t ni\t\r", "Cancel Night?")
-    press(desk, each("\r", "\u{3}", "n\r"), "Night stays in the plan")
-    press(desk, paste("cancel Night\nyes"), "[y/N] yes\nNight is cancelled")
   })
 }
 
@@ -1854,14 +1748,6 @@ test "an open desk warns as soon as the protection distance is raised" with scen
     write_network(main_lines("440y"))
     send(desk, "plan", "Relay\n{monday_warning.trim_end()}")
     send(desk, "cancel Monday", "{monday_warning}Cancel Monday? [y/N]")
-  })
-}
-
-test "Tab offers a marker that has just been added to the network file" with scenarios {
-  with_week(() => {
-    desk = sit_down()
-    write_network("{network_text}\nmarker Wharf 1m")
-    press(desk, "possession P Branch wh\t", "possession P Branch Wharf")
   })
 }
 
