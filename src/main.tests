@@ -1,16 +1,46 @@
-// These tests run the real main on a simulated machine.
-import server/scenarios { CommandResult, read_file, run_command, start_command, write_file }
+// These tests run the real main on a simulated machine. This file covers opening a desk and making
+// a plain booking, and sessions/ has a file for each other topic.
+import server/scenarios { CommandResult, read_file, run_command }
 import ./samples {
-  book_night, main_lines, monday_heading, network_text, night_heading, railway_line, start_early,
-  start_monday, start_night, start_tuesday, stopped,
+  book_night, main_lines, monday_heading, network_text, night_heading, start_early, start_monday,
+  start_night, stopped,
 }
-import ./sessions/driving { expect_session, send, type_lines, write_network }
-import ./sessions/network_changes { carry_on_after_a_change_of_case, tuesday_heading }
+import ./sessions/driving { type_lines, write_network }
 
 // Runs the scene on a machine whose folder `week` has the sample network.
 pub fn with_week(scene: fn()) {
   files = [("week/network.txt", network_text), ("bad/network.txt", "line A")]
   scenarios.run(main, autostart: false, files: files.map(x => (x.0, x.1.bytes)), scene)
+}
+
+test "the desk doesn't open without a good network file" with scenarios {
+  with_week(() => {
+    expect run_command("none") == CommandResult {
+      exit_code: 2,
+      stderr: "desk: \"none/network.txt\": no such file or folder\n",
+    }
+
+    expect run_command("bad") == CommandResult {
+      exit_code: 2,
+      stderr: "desk: network.txt: line 1: expected `line NAME PROTECTION` or `marker NAME MILEAGE`\n",
+    }
+  })
+}
+
+test "the desk doesn't open with such a slip in the network file" with scenarios {
+  with_week(() => {
+    write_network(main_lines(down_end: "13m00ch\nmarker Barrow 11m92ch"))
+    expect type_lines(["plan"]) == CommandResult {
+      exit_code: 2,
+      stderr: "desk: network.txt: line 4: 11m92ch isn't a mileage: a mile has 80 chains\n",
+    }
+  })
+}
+
+test "a desk's name can't lead out of the folder of desks" with scenarios {
+  with_week(() => {
+    expect run_command("week --desk {each("..", "a/b", "''")}").exit_code == 2
+  })
 }
 
 test "the desk answers each line until it's told to quit" with scenarios {
@@ -25,20 +55,6 @@ test "the desk carries on after a rejection, and then exits with 1" with scenari
     expect type_lines(["xyz", start_night]) == CommandResult {
       exit_code: 1,
       stdout: "Rejected: there's no command called xyz\n{night_heading}\n",
-    }
-  })
-}
-
-test "the desk doesn't open without a good network file" with scenarios {
-  with_week(() => {
-    expect run_command("none") == CommandResult {
-      exit_code: 2,
-      stderr: "desk: \"none/network.txt\": no such file or folder\n",
-    }
-
-    expect run_command("bad") == CommandResult {
-      exit_code: 2,
-      stderr: "desk: network.txt: line 1: expected `line NAME PROTECTION` or `marker NAME MILEAGE`\n",
     }
   })
 }
@@ -59,55 +75,6 @@ test "what was rejected is listed with its reason, and is safe to print" with sc
          the line isn't UTF-8
 
       """
-  })
-}
-
-test "a confirmed booking is in the plan of the next session" with scenarios {
-  with_week(() => {
-    booked = type_lines(book_night + ["confirm", each("y", " YES "), start_early, "confirm", "y"])
-    expect booked.exit_code == 0
-    expect booked.stdout.contains(
-      "1. Crane at Relay\nWrite Night to the plan? [y/N]\nNight is in the plan\n"
-    )
-    expect type_lines(["plan", "plan night"]).stdout == """
-      Possession  Line       Mileage             Hours                               Worksites
-      Early       Branch     0m00ch to 2m00ch    2027-01-11 01:00 to 04:00
-      Night       Down Main  10m00ch to 12m00ch  2027-01-11 23:00 to 05:30 next day  Relay
-      {night_heading}
-      Worksite  Mileage             To entry  To far  To previous  To next
-      Relay     10m20ch to 10m40ch      440y   2640y  -            -
-      Trains enter at 10m00ch in this order:
-        1. Crane at Relay
-
-      """
-  })
-}
-
-test "without a yes, nothing is written and the booking stays open" with scenarios {
-  with_week(() => {
-    (answer, reply) = each(
-      ("no", "Night isn't confirmed, and is still open\nDiscarded Night"),
-      ("", "Night isn't confirmed, and is still open\nDiscarded Night"),
-      ("yes please", "Rejected: the line after `confirm` has to be yes or no\n{stopped}"),
-    )
-    expect type_lines([start_night, "confirm", answer, "discard", start_night, "confirm"]).stdout
-      .contains("[y/N]\n{reply}\n")
-    expect read_file("week/plan.json") is none
-    expect type_lines([]).stdout == "Night is still open from last time\n"
-  })
-}
-
-test "a possession on track that's taken is rejected as soon as it's named" with scenarios {
-  with_week(() => {
-    _ = type_lines([start_night, "confirm", "y"])
-    expect type_lines([`possession Dawn "down main" Dishley 11m 2027-01-12 05:00 08:00`]).stdout
-      == "Rejected: Night already has 10m00ch to 12m00ch, 2027-01-11 23:00 to 05:30 next day\n"
-  })
-}
-
-test "a desk's name can't lead out of the folder of desks" with scenarios {
-  with_week(() => {
-    expect run_command("week --desk {each("..", "a/b", "''")}").exit_code == 2
   })
 }
 
@@ -153,159 +120,45 @@ test "a mileage or an offset with too many chains or yards is rejected" with sce
   })
 }
 
-test "the desk doesn't open with such a slip in the network file" with scenarios {
+test "a confirmed booking is in the plan of the next session" with scenarios {
   with_week(() => {
-    write_network(main_lines(down_end: "13m00ch\nmarker Barrow 11m92ch"))
-    expect type_lines(["plan"]) == CommandResult {
-      exit_code: 2,
-      stderr: "desk: network.txt: line 4: 11m92ch isn't a mileage: a mile has 80 chains\n",
-    }
+    booked = type_lines(book_night + ["confirm", each("y", " YES "), start_early, "confirm", "y"])
+    expect booked.exit_code == 0
+    expect booked.stdout.contains(
+      "1. Crane at Relay\nWrite Night to the plan? [y/N]\nNight is in the plan\n"
+    )
+    expect type_lines(["plan", "plan night"]).stdout == """
+      Possession  Line       Mileage             Hours                               Worksites
+      Early       Branch     0m00ch to 2m00ch    2027-01-11 01:00 to 04:00
+      Night       Down Main  10m00ch to 12m00ch  2027-01-11 23:00 to 05:30 next day  Relay
+      {night_heading}
+      Worksite  Mileage             To entry  To far  To previous  To next
+      Relay     10m20ch to 10m40ch      440y   2640y  -            -
+      Trains enter at 10m00ch in this order:
+        1. Crane at Relay
+
+      """
   })
 }
 
-const confirm_monday = "{start_monday("15m00ch")}\nworksite Relay 11m 12m\nconfirm\nyes"
-
-// Replaces the plan with one that has just this possession on Down Main, with one worksite.
-fn replace_plan(name: Str, date: Str, start: Str, site: Str, mile: Int, is_amended: Bool) {
-  hours = "\{\"date\":\"{date}\",\"start\":\"{start}:00\",\"end\":\"05:30:00\"}"
-  stretch = "\{\"low\":{mile * 1760},\"high\":{(mile + 1) * 1760}}"
-  write_file(
-    "week/plan.json",
-    """
-      \{"bookings":[[[[0,0],\{
-        "possession":\{"name":"{name}","line":"Down Main","limits":\{"entry":17600,"far":26400},
-          "hours":{hours},"protection":220},
-        "worksites":[[[[0,0],\{"name":"{site}","stretch":{stretch}}]],[]],"trains":[]}]],[]],
-      "past_order":[],"amended_at":[{if is_amended { `[[0,0],["main"]]` } else { "" }}]}
-      """,
-  )
-}
-
-const relay_at_11m = """
-  Worksite  Mileage             To entry  To far  To previous  To next
-  Relay     11m00ch to 12m00ch     1760y   5280y  -            -
-  """
-
-const relay_at_13m = """
-  Worksite  Mileage             To entry  To far  To previous  To next
-  Relay     13m00ch to 14m00ch     5280y   1760y  -            -
-  """
-
-const only_friday = """
-  Possession  Line       Mileage             Hours                               Worksites
-  Friday      Down Main  10m00ch to 15m00ch  2027-01-15 23:00 to 05:30 next day  Fence
-  """
-
-const relay_has_no_original = "Rejected: Relay is reused from a worksite that isn't in the plan"
-
-test "a worksite isn't linked to another that a replaced plan has in its original's place"
-    with scenarios {
+test "without a yes, nothing is written and the booking stays open" with scenarios {
   with_week(() => {
-    write_network(railway_line())
-    expect type_lines([confirm_monday, start_tuesday, "reuse Monday Relay"]).exit_code == 0
-    replace_plan("Friday", "2027-01-15", "23:00", "Fence", 13, is_amended: true)
-    expect_session(1, """
-      Tuesday is still open from last time
-      > show
-      {tuesday_heading}
-      {relay_at_11m}
-      No trains
-      > confirm
-      {relay_has_no_original}
-      > move Relay 13m 14m
-      {tuesday_heading}
-      {relay_at_13m}
-      No trains
-      > confirm
-      {relay_has_no_original}
-      > plan
-      {only_friday}
-      """)
-
-    replace_plan("Friday", "2027-01-15", "23:00", "Fence", 11, is_amended: false)
-    expect_session(1, """
-      Tuesday is still open from last time
-      > move Relay 11m 12m
-      {tuesday_heading}
-      {relay_at_11m}
-      No trains
-      > confirm
-      {relay_has_no_original}
-      > remove worksite Relay
-      Removed worksite Relay
-      > worksite Relay 11m 12m
-      {relay_at_11m}
-      """)
-    carry_on_after_a_change_of_case()
+    (answer, reply) = each(
+      ("no", "Night isn't confirmed, and is still open\nDiscarded Night"),
+      ("", "Night isn't confirmed, and is still open\nDiscarded Night"),
+      ("yes please", "Rejected: the line after `confirm` has to be yes or no\n{stopped}"),
+    )
+    expect type_lines([start_night, "confirm", answer, "discard", start_night, "confirm"]).stdout
+      .contains("[y/N]\n{reply}\n")
+    expect read_file("week/plan.json") is none
+    expect type_lines([]).stdout == "Night is still open from last time\n"
   })
 }
 
-test "a yes doesn't link a worksite to a stranger in a plan that was replaced meanwhile"
-    with scenarios {
+test "a possession on track that's taken is rejected as soon as it's named" with scenarios {
   with_week(() => {
-    write_network(railway_line())
-    expect type_lines([confirm_monday, start_tuesday, "reuse Monday Relay"]).exit_code == 0
-    desk = start_command("week")
-    send(desk, "confirm", "[y/N]")
-    saved = read_file("week/plan.json") else panic("Monday is in the plan")
-    replace_plan("Friday", "2027-01-15", "23:00", "Fence", 11, is_amended: false)
-    send(desk, "yes", relay_has_no_original)
-
-    // The link is still good in the plan that it was made in.
-    write_file("week/plan.json", saved)
-    send(desk, "confirm\nyes\nplan Tuesday", "Relay reuses Relay from Monday\nNo trains")
-    expect read_file("week/plan.json") is some(written) and not written.contains("originals")
-  })
-}
-
-const monday_amendment = """
-  Amending Monday
-  {monday_heading("15m00ch")}
-  {relay_at_13m}
-  Trains enter at 10m00ch in this order:
-    1. Crane at Relay
-  """
-
-test "an amendment stays open when a replaced plan has some other amendment from this desk"
-    with scenarios {
-  with_week(() => {
-    write_network(railway_line())
-    lines: [Str] = [confirm_monday, "amend Monday", "move Relay 13m 14m", "train Crane Relay"]
-    expect type_lines(lines).exit_code == 0
-    replace_plan("Monday", "2027-01-11", "22:00", "Relay", 11, is_amended: true)
-    expect_session(1, """
-      Monday is still open from last time
-      > plan Monday
-      Possession Monday on "Down Main", 2027-01-11 22:00 to 05:30 next day
-      Entry limit 10m00ch, far limit 15m00ch, protection distance 220y
-      {relay_at_11m}
-      No trains
-      > confirm
-      Rejected: Monday has been amended or cancelled since it was shown
-      > show
-      {monday_amendment}
-      """)
-
-    replace_plan("Friday", "2027-01-15", "23:00", "Fence", 13, is_amended: true)
-    expect_session(1, """
-      Monday is still open from last time
-      > plan
-      {only_friday}
-      > confirm
-      Rejected: Monday has been amended or cancelled since it was shown
-      > show
-      {monday_amendment}
-      """)
-  })
-}
-
-test "a kept booking stays open when the plan has one like it, but for its link" with scenarios {
-  with_week(() => {
-    write_network(railway_line())
-    expect type_lines([confirm_monday, start_tuesday, "reuse Monday Relay"]).exit_code == 0
-    moved: [Str] = ["amend Monday", "move Relay 13m 14m", "confirm", "yes"]
-    rival: [Str] = [start_tuesday, "worksite Relay 11m 12m", "confirm", "yes"]
-    expect type_lines(moved + rival, "week --desk other").exit_code == 0
-    expect type_lines([]).stdout == "Tuesday is still open from last time\n"
+    _ = type_lines([start_night, "confirm", "y"])
+    expect type_lines([`possession Dawn "down main" Dishley 11m 2027-01-12 05:00 08:00`]).stdout
+      == "Rejected: Night already has 10m00ch to 12m00ch, 2027-01-11 23:00 to 05:30 next day\n"
   })
 }
