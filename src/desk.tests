@@ -1,3 +1,4 @@
+import ./desk_helpers { book, lines_with, links_in, links_of, run_with_yes, said }
 import ./samples { network_text, start_night }
 
 fn desk_after(lines: [Str]) -> Desk {
@@ -105,8 +106,8 @@ test "a train is rejected with the reason" {
 
 test "a new worksite can be given to a train that's already booked" {
   var desk = desk_with_trains()
-  expect desk.run("worksite Far 11m40ch 11m60ch tamper Tamper") is :say(text)
-    and text.ends_with("  1. Tamper at Middle and Far\n  2. Crane at Near")
+  expect said(edit desk, "worksite Far 11m40ch 11m60ch tamper Tamper")
+    .ends_with("  1. Tamper at Middle and Far\n  2. Crane at Near")
 }
 
 test "two trains can be sent to a worksite between theirs, in whichever order they're named" {
@@ -143,8 +144,7 @@ test "trains and unused worksites can be removed" {
 // Returns a desk whose plan has Night, with the worksites Near and Middle, and starts this booking.
 fn next_night(line_and_limits: Str) -> Desk {
   var desk = desk_with_trains()
-  desk.plan.add(desk.ready_booking())
-  desk.booking = none
+  book(edit desk)
   _ = desk.run("possession Next {line_and_limits} 2027-01-12 23:00 05:30")
   desk
 }
@@ -293,85 +293,68 @@ test "new limits go by the line's current distance, which the booking takes on" 
   expect desk.open_booking().possession.protection == 441
 }
 
-// Runs the lines, and then confirms the booking as a yes would.
-fn Desk.book(edit self, lines: [Str]) {
-  for line in lines { _ = @run(line) }
-  ready = @ready_booking()
-  if ready.amends is none { @plan.add(ready) } else { @plan.amend(ready, "main") }
-  @booking = none
-}
-
-// Cancels the possession as a yes would, and returns what the planner was shown first.
-fn Desk.cancel(edit self, name: Str) -> Text {
-  :cancel(shown, preview) = @run("cancel {name}") else panic("the command asks first")
-  @plan.cancel(shown)
-  preview
-}
-
-fn Desk.links(self, name: Str) -> List<Text> {
-  text = @confirmed_text(@plan.bookings.at(@plan.find(name)))
-  text.lines().filter(line => line.contains(" reuses ")).map(line => "{line}")
-}
-
 // Night's worksites are reused by Next and by "Day before", and one of Next's by Last.
 fn desk_with_links() -> Desk {
   var desk = next_night(`"Down Main" Dishley Ashby`)
-  desk.book(["reuse Night Near", "reuse Night Middle Welding", "train Crane Near"])
-  desk.book([
+  book(edit desk, ["reuse Night Near", "reuse Night Middle Welding", "train Crane Near"])
+  book(edit desk, [
     `possession "Day before" "Down Main" Ashby Cotes 2027-01-10 09:00 17:00`,
     "reuse Night Middle",
     `reuse Night Near "Near end"`,
   ])
-  desk.book([`possession Last "Down Main" Ashby Cotes 2027-01-13 23:00 05:30`, "reuse Next Near"])
+  book(edit desk, [
+    `possession Last "Down Main" Ashby Cotes 2027-01-13 23:00 05:30`,
+    "reuse Next Near",
+  ])
   desk
 }
 
 test "a cancellation names the links that it ends, by start and then from the entry" {
   var desk = desk_with_links()
-  :say(night) = desk.run("plan Night") else panic("the command has a reply")
-  :say(next) = desk.run("plan Next") else panic("the command has a reply")
-  expect desk.cancel("night") == """
+  night = said(edit desk, "plan Night")
+  next = said(edit desk, "plan Next")
+  expect run_with_yes(edit desk, "cancel night") == """
     {night}
     "Day before" will keep "Near end" as its own
     "Day before" will keep Middle as its own
     Next will keep Welding as its own
     Next will keep Near as its own
     """
-  expect desk.run("plan Next")
-    == :say(next.lines().filter(line => not line.contains(" reuses ")).join("\n"))
-  expect desk.links("Last") == ["Near reuses Near from Next"]
+  expect said(edit desk, "plan Next")
+    == next.lines().filter(line => links_in(line).is_empty()).join("\n")
+  expect links_of(edit desk, "Last") == ["Near reuses Near from Next"]
 }
 
 test "a link doesn't come back when a cancelled possession is booked again" {
   var desk = next_night(`"Down Main" Dishley Ashby`)
   _ = desk.run("reuse Night Near")
-  _ = desk.cancel("Night")
+  _ = run_with_yes(edit desk, "cancel Night")
   desk.plan.add(desk_with_trains().ready_booking())
   expect desk.shown() is some(text) and not text.contains("reuses")
-  desk.book([])
-  expect desk.links("Next").is_empty()
+  book(edit desk)
+  expect links_of(edit desk, "Next").is_empty()
 }
 
 test "a kept booking is known to be in the plan, though it has lost a link there" {
   var desk = next_night(`"Down Main" Dishley Ashby`)
   _ = desk.run("reuse Night Near")
   kept = copy desk.open_booking()
-  desk.book([])
-  _ = desk.cancel("Night")
+  book(edit desk)
+  _ = run_with_yes(edit desk, "cancel Night")
   expect desk.resume(kept, "main") == "Next is in the plan" and desk.booking is none
 }
 
 test "a possession that no longer fits is shown with its warning, and can be cancelled" {
   var desk = desk_with_links()
   desk.network = network.parse(network_text.replace("220y", "441y"))
-  expect desk.cancel("Next")
+  expect run_with_yes(edit desk, "cancel Next")
     .ends_with("nearer than that to a limit\nLast will keep Near as its own")
 }
 
 test "an amendment is a copy, whose old version holds its track until it's confirmed" {
   var desk = desk_with_trains()
-  desk.book([])
-  :say(night) = desk.run("plan Night") else panic("the command has a reply")
+  book(edit desk)
+  night = said(edit desk, "plan Night")
   desk.expect_rejected(
     "amend Nig",
     "there's no confirmed possession called Nig (did you mean Night?)",
@@ -388,7 +371,7 @@ test "an amendment is a copy, whose old version holds its track until it's confi
     rival,
     "Night already has 10m00ch to 12m00ch, 2027-01-11 23:00 to 05:30 next day",
   )
-  desk.book([])
+  book(edit desk)
   expect desk.run(rival) is :say(_)
 }
 
@@ -408,29 +391,30 @@ test "an amendment ends just the links to the worksites that it removes, even if
     "Day before" will keep "Near end" as its own
     Next will keep Near as its own
     """)
-  desk.book([])
-  expect desk.links("Next") == ["Welding reuses Middle from Night"]
-  expect desk.links("Last") == ["Near reuses Near from Next"]
+  book(edit desk)
+  expect links_of(edit desk, "Next") == ["Welding reuses Middle from Night"]
+  expect links_of(edit desk, "Last") == ["Near reuses Near from Next"]
 }
 
 test "an amendment can be confirmed after its possession has lost a link" {
   var desk = desk_with_links(), other = copy desk
   _ = desk.run("amend Next")
   if each(true, false) {
-    _ = other.cancel("Night")
+    _ = run_with_yes(edit other, "cancel Night")
   } else {
-    other.book(["amend Night", "remove train Crane", "remove worksite Near"])
+    book(edit other, ["amend Night", "remove train Crane", "remove worksite Near"])
   }
 
   desk.plan = other.plan
-  desk.book([])
-  expect desk.links("Next") == other.links("Next") and desk.links("Next").size < 2
+  book(edit desk)
+  expect links_of(edit desk, "Next") == links_of(edit other, "Next")
+    and links_of(edit desk, "Next").size < 2
 }
 
 test "an amendment takes on the line's new distance as it's opened" {
   var desk = desk_with_links()
   desk.network = network.parse(network_text.replace("220y", "440y"))
-  expect desk.run("amend Night") is :say(text) and text.contains("protection distance 440y")
+  expect said(edit desk, "amend Night").contains("protection distance 440y")
 }
 
 test "a worksite that's moved past another keeps its name and its trains, which are reordered" {
@@ -486,7 +470,7 @@ test "a reused worksite can't be moved off its original's track" {
   var desk = next_night(`"Down Main" Dishley Ashby`)
   _ = desk.run("reuse Night Middle Welding")
   if each(true, false) {
-    desk.book([])
+    book(edit desk)
     _ = desk.run("amend Next")
   }
 
@@ -494,46 +478,49 @@ test "a reused worksite can't be moved off its original's track" {
     "move Welding {each("11m 11m9ch", "11m 11m11ch", "13m 13m10ch")}",
     "Welding reuses Middle from Night, so it has to be at 11m00ch to 11m10ch",
   )
-  desk.book(["move Welding 11m10ch 11m"])
-  expect desk.links("Next") == ["Welding reuses Middle from Night"]
+  book(edit desk, ["move Welding 11m10ch 11m"])
+  expect links_of(edit desk, "Next") == ["Welding reuses Middle from Night"]
 }
 
 test "a worksite can't be moved while the plan reuses it, though its neighbor can" {
   var desk = next_night(`"Down Main" Dishley Ashby`)
-  desk.book(["reuse Night Middle Welding"])
+  book(edit desk, ["reuse Night Middle Welding"])
   _ = desk.run("amend Night")
   desk.expect_rejected(
     "move Middle 11m 11m11ch",
     "Middle is reused by Next, so it has to be at 11m00ch to 11m10ch",
   )
-  desk.book(["move Middle 11m 11m10ch", "move Near 11m20ch 11m30ch"])
-  expect desk.links("Next") == ["Welding reuses Middle from Night"]
+  book(edit desk, ["move Middle 11m 11m10ch", "move Near 11m20ch 11m30ch"])
+  expect links_of(edit desk, "Next") == ["Welding reuses Middle from Night"]
 }
 
 test "a worksite can be moved once the other end of its link has gone" {
   var desk = next_night(`"Down Main" Dishley Ashby`)
   _ = desk.run("reuse Night Near")
   if each(true, false) {
-    _ = desk.cancel("Night")
+    _ = run_with_yes(edit desk, "cancel Night")
   } else {
-    desk.book([])
+    book(edit desk)
     _ = desk.run("amend Night")
-    _ = desk.cancel("Next")
+    _ = run_with_yes(edit desk, "cancel Next")
   }
 
-  desk.book(["move Near 11m20ch 11m30ch"])
-  booked = desk.plan.bookings.values[0]
-  expect desk.confirmed_text(booked).contains("\nNear      11m20ch to 11m30ch")
-  expect desk.links(booked.possession.name).is_empty()
+  book(edit desk, ["move Near 11m20ch 11m30ch"])
+  name = copy desk.plan.bookings.values[0].possession.name
+  expect said(edit desk, "plan {name}").contains("\nNear      11m20ch to 11m30ch")
+  expect links_of(edit desk, name).is_empty()
 }
 
 test "a link to another desk's new worksite doesn't hold one in an overtaken amendment" {
   var desk = desk_with_trains()
-  desk.book([])
+  book(edit desk)
   var other = copy desk
   for line in ["amend Night", "worksite Mine 11m20ch 11m30ch"] { _ = desk.run(line) }
-  other.book(["amend Night", "worksite Theirs 11m40ch 11m50ch"])
-  other.book([`possession Next "Down Main" 10m 12m 2027-01-12 23:00 05:30`, "reuse Night Theirs"])
+  book(edit other, ["amend Night", "worksite Theirs 11m40ch 11m50ch"])
+  book(edit other, [
+    `possession Next "Down Main" 10m 12m 2027-01-12 23:00 05:30`,
+    "reuse Night Theirs",
+  ])
   desk.plan = other.plan
   expect desk.run("move Mine 11m20ch 11m31ch") is :say(_)
 }
@@ -542,15 +529,15 @@ test "a kept amendment is cleared only while the plan has it as this desk wrote 
   var desk = desk_with_links()
   for line in ["amend Next", "hours 2027-01-12 22:00 05:30"] { _ = desk.run(line) }
   kept = copy desk.open_booking()
-  desk.book([])
+  book(edit desk)
 
   (later, desk_name, is_cleared) = each(
     ("show", "main", true),
     ("show", "other", false),
     ("hours 2027-01-12 21:00 05:30", "main", false),
   )
-  desk.book(["amend Next", later])
-  if each(true, false) { _ = desk.cancel("Night") }
+  book(edit desk, ["amend Next", later])
+  if each(true, false) { _ = run_with_yes(edit desk, "cancel Night") }
   expect desk.resume(kept, desk_name)
     == if is_cleared { "Next is amended" } else { "Next is still open from last time" }
   expect (desk.booking is none) == is_cleared

@@ -122,7 +122,7 @@ pub fn Folder.write_to_plan(self, confirmed: Booking, network: Network) {
   @update_plan((edit plan) => {
     plan.check_up_to_date(confirmed)
     plan.check_lines_known(network)
-    if confirmed.amends is none { plan.add(confirmed) } else { plan.amend(confirmed, @desk_name) }
+    plan.add_or_amend(confirmed, @desk_name)
   })
 }
 

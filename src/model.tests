@@ -1,10 +1,10 @@
 // Compares the desk with a slow model that's written from the spec. The model walks the track a
 // yard at a time, and tries every order of the trains.
 import ./desk { Desk }
+import ./desk_helpers { book, lines_with, links_in, links_of, run_with_yes, said }
 import ./mileage { Stretch }
 import ./network { Network }
 import ./plan { Plan }
-import ./report
 import ./words { Rejection }
 
 // The possession runs from yard 2 to yard 14, and worksites have to keep 2 yards from its limits.
@@ -272,11 +272,6 @@ fn Revised.text(self, name: Str) -> Text {
   "line {name} {@protection}y\nmarker A {@low}y\nmarker B {@high}y\n"
 }
 
-fn Desk.said(edit self, line: Str) -> Text {
-  :say(text) = @run(line) else panic("the command has a reply")
-  text
-}
-
 test "a possession has a warning exactly when it doesn't fit the network" (
   week: Week,
   up: Revised,
@@ -303,17 +298,16 @@ test "a possession has a warning exactly when it doesn't fit the network" (
     fits = booked.fits(if booked.is_up { up } else { down })
     warning = if fits { "" } else { "\nWarning: P{at} no longer fits the network: {reason}" }
     warnings.push((booked.day, "P{at}", warning))
-    desk.plan.add(desk.ready_booking())
-    desk.booking = none
+    book(edit desk)
   }
 
-  var later = Desk { ..desk, network: after }, listed = desk.said("plan")
+  var later = Desk { ..desk, network: after }, listed = said(edit desk, "plan")
   for (_, name, warning) in warnings.sorted_by(warning => warning.0) {
-    expect later.said("plan {name}") == desk.said("plan {name}") + warning
+    expect said(edit later, "plan {name}") == said(edit desk, "plan {name}") + warning
     listed.add(warning)
   }
 
-  expect later.said("plan") == listed and not desk.said("plan").contains("Warning")
+  expect said(edit later, "plan") == listed and not said(edit desk, "plan").contains("Warning")
 }
 
 // A model of two desks that change one plan. It has no ids: each worksite that's typed and each
@@ -461,11 +455,7 @@ fn Office.expect_shown(self, entry: Entry, text: Str) {
     if @is_at_original(site) { link } else { "{link}, which has moved to {other_place}" }
   })
 
-  expect lines_with(text, " reuses ") == links
-}
-
-fn lines_with(text: Str, part: Str) -> List<Text> {
-  text.lines().filter(line => line.contains(part)).map(line => "{line}")
+  expect links_in(text) == links
 }
 
 fn stretch_of(name: Name, is_shifted: Bool) -> Stretch {
@@ -492,24 +482,6 @@ fn Action.line(self) -> Text {
   }
 }
 
-// Runs the line, and says yes to any question. Returns what was printed before that.
-fn Desk.carry_out(edit self, line: Str) -> Text {
-  match @run(line) {
-    :cancel(shown, preview) => {
-      @plan.cancel(shown)
-      preview
-    }
-    :confirm => {
-      ready = @ready_booking()
-      preview = report.preview(ready, @plan)
-      if ready.amends is none { @plan.add(ready) } else { @plan.amend(ready, "main") }
-      @booking = none
-      preview
-    }
-    else => ""
-  }
-}
-
 fn office_network(is_capital: Bool) -> Network {
   network.parse("line {if is_capital { "L" } else { "l" }} 2y\nmarker A 0y\nmarker B 20y")
 }
@@ -531,7 +503,7 @@ fn compare_office(actions: [(Seat, Action)], capitals: [Bool] = []) {
       desks[seat].booking?.replaces() is some(id) and not desks[seat].plan.bookings.has(id)
     if is_orphan and action is :hours(_) | :reuse(_, _) { continue }
 
-    printed: Text? = desks[seat].carry_out(action.line()) catch _ { none }
+    printed: Text? = run_with_yes(edit desks[seat], action.line()) catch _ { none }
     expected = office.after(seat, action)
     expect printed.map(text => lines_with(text, " will keep "))
       == expected.map(next => office.notices(next))
@@ -540,12 +512,12 @@ fn compare_office(actions: [(Seat, Action)], capitals: [Bool] = []) {
     desks[1 - seat].plan = desks[seat].plan
     expect desks[seat].plan.bookings.size() == office.plan.size
     for entry in office.plan {
-      office.expect_shown(entry, desks[seat].said("plan {entry.name}"))
+      office.expect_shown(entry, said(edit desks[seat], "plan {entry.name}"))
     }
 
     for at, open in office.open {
       expect (desks[at].booking is none) == (open is none)
-      if open is some(entry) { office.expect_shown(entry, desks[at].said("show")) }
+      if open is some(entry) { office.expect_shown(entry, said(edit desks[at], "show")) }
     }
   }
 }
@@ -647,15 +619,11 @@ type Amendments = Int where 0 <= it <= 2
 
 fn Listed.has_site(self) -> Bool { not @is_emptied or @amendments == 0 }
 
-fn Desk.book(edit self, lines: [Text]) {
-  for line in lines + ["confirm"] { _ = @carry_out(line) }
-}
-
 const start_later = "possession Later L 0y 20y 2027-01-20 09:00 17:00"
 
 fn desk_with(listed: Listed) -> Desk {
   var desk = Desk { network: office_network(true) }
-  desk.book([
+  book(edit desk, [
     "possession P{listed.name} L 0y 20y 2027-01-1{listed.day} 09:00 17:00",
     "worksite W{listed.site} {places(:a, listed.is_shifted)}",
   ])
@@ -667,7 +635,7 @@ fn desk_with(listed: Listed) -> Desk {
       "show"
     }
 
-    desk.book(["amend P{listed.name}", edit_line])
+    book(edit desk, ["amend P{listed.name}", edit_line])
   }
 
   desk
@@ -683,8 +651,8 @@ test "in whatever plan replaces this one, a link leads only to the worksite that
   reuse: List<Text> = [start_later, "reuse P{named.name} W{named.site} Mine"]
   if is_amendment {
     // The other plan has the same Later, but for the link.
-    desk.book(reuse)
-    rival.book([start_later, "worksite Mine {places(:a, named.is_shifted)}"])
+    book(edit desk, reuse)
+    book(edit rival, [start_later, "worksite Mine {places(:a, named.is_shifted)}"])
     _ = desk.run("amend Later")
   } else {
     for line in reuse { _ = desk.run(line) }
@@ -705,14 +673,14 @@ test "in whatever plan replaces this one, a link leads only to the worksite that
   is_lost = may_be_later and not other.has_site()
 
   link = "Mine reuses W{named.site} from P{named.name}"
-  links = lines_with(desk.said("show"), " reuses ")
+  links = links_in(said(edit desk, "show"))
   expect links.size == Int(is_linked) and links.all(line => line.starts_with(link))
   if not is_linked and not is_lost {
     expect desk.ready_booking() fails Rejection {
       reason: "Mine is reused from a worksite that isn't in the plan",
     }
   } else if is_lost or is_moved or other.is_shifted == named.is_shifted {
-    desk.book([])
-    expect lines_with(desk.said("plan Later"), " reuses ") == if is_lost { [] } else { [link] }
+    book(edit desk)
+    expect links_of(edit desk, "Later") == if is_lost { [] } else { [link] }
   }
 }

@@ -490,6 +490,10 @@ pub fn Plan.origin_of(
   (earlier.possession, original)
 }
 
+pub fn Plan.add_or_amend(edit self, confirmed: Booking, desk_name: Str) {
+  if confirmed.amends is none { @add(confirmed) } else { @amend(confirmed, desk_name) }
+}
+
 pub fn Plan.add(edit self, confirmed: Booking) {
   require confirmed.amends is none
 
