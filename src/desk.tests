@@ -1,4 +1,4 @@
-import ./desk_helpers { book, lines_with, links_in, links_of, run_with_yes, said }
+import ./desk_helpers { book, links_in, links_of, run_with_yes, said }
 import ./samples { network_text, start_night }
 
 fn desk_after(lines: [Str]) -> Desk {

@@ -1,11 +1,9 @@
 // Compares the plan's warnings with a model that walks each possession and its revised line a yard
 // at a time.
 import ../desk { Desk }
-import ../desk_helpers { book, lines_with, links_in, links_of, run_with_yes, said }
-import ../mileage { Stretch }
-import ../network { Network }
+import ../desk_helpers { book, said }
+import ../network
 import ../plan { Plan }
-import ../words { Rejection }
 
 // A few yards, or one of a few days.
 type Few = Int where 1 <= it <= 3
