@@ -138,8 +138,7 @@ fn blocks(limits: Limits, worksites: IdMap<Worksite>, earlier: Train, later: Tra
 
 pub fn Booking.new(take possession: Possession) -> Booking { Booking { possession } }
 
-// The two are the same in everything but their protection distance.
-pub spec fn Booking.same_work_as(self, other: Booking) -> Bool {
+pub spec fn Booking.is_same_but_for_protection(self, other: Booking) -> Bool {
   identical(@worksites, other.worksites)
     and @trains == other.trains
     and @amends == other.amends
@@ -147,7 +146,8 @@ pub spec fn Booking.same_work_as(self, other: Booking) -> Bool {
     and @possession == Possession { ..other.possession, protection: @possession.protection }
 }
 
-pub fn Booking.is_same_as(self, other: Booking) -> Bool {
+// The notes are what an open booking remembers of its links, which the plan doesn't keep.
+pub fn Booking.is_same_but_for_notes(self, other: Booking) -> Bool {
   claim if result {
     every id: Id<Worksite> { @worksites.get(id) == other.worksites.get(id) }
   }

@@ -30,7 +30,7 @@ pub fn Desk.resume(edit self, kept: Booking, desk_name: Str) -> Text {
   // Harm: kept work leaves the desk only if the plan has all of it.
   claim @plan.has_all_of(kept)
     or (@booking is some(open)
-      and open.as_confirmed().same_work_as(kept.as_confirmed())
+      and open.as_confirmed().is_same_but_for_protection(kept.as_confirmed())
       and open.amends == kept.amends)
 
   name = quote(kept.possession.name)
@@ -59,7 +59,9 @@ fn Desk.line_of(self, possession: Possession) -> read Line {
 // Gives the open booking its line's current protection distance. If the line has gone or a worksite
 // is too near, the booking keeps the distance that it has, and `fitted_to_network` says why.
 pub fn Desk.update_protection(edit self) {
-  claim if old @booking is some(was) { @booking is some(now) and now.same_work_as(was) }
+  claim if old @booking is some(was) {
+    @booking is some(now) and now.is_same_but_for_protection(was)
+  }
 
   protection = @line_of(@open_booking().possession).protection catch _ { return }
   @open_booking().set_protection(protection) catch _ {}
@@ -228,7 +230,7 @@ fn Desk.start_amendment(edit self, name: Str) -> Text {
       and open.amends is some(shown)
       and names.are_same(shown.possession.name, name)
       and @plan.is_current(shown)
-      and open.as_confirmed().same_work_as(@plan.bookings.at(shown.id).as_confirmed())
+      and open.as_confirmed().is_same_but_for_protection(@plan.bookings.at(shown.id).as_confirmed())
   }
 
   @check_none_open()
@@ -257,7 +259,7 @@ fn Desk.start_booking(
     protection: line.protection,
   }
 
-  @plan.check_free(possession)
+  @plan.check_name_and_track_free(possession)
   @booking = Booking.new(possession)
   report.heading(possession)
 }
@@ -385,7 +387,10 @@ pub fn Desk.ready_booking(self) -> Booking {
     any line in @network.lines { fits_line(result, line) }
   }
 
-  claim if succeeds { @booking is some(open) and result.same_work_as(open) }
+  claim if succeeds {
+    @booking is some(open) and result.is_same_but_for_protection(open)
+  }
+
   claim if succeeds { @plan.has_room_for(result) }
 
   // Nothing else stands in the way of confirming it.
@@ -402,7 +407,7 @@ pub fn Desk.ready_booking(self) -> Booking {
 
   open = @fitted_to_network(@open_booking())
   @plan.check_lines_known(@network)
-  @plan.check_fits(open)
+  @plan.check_name_track_and_links(open)
   open
 }
 

@@ -120,7 +120,7 @@ pub fn Folder.catch_up(edit self, edit plan: Plan, edit in_use: Network) {
 // of.
 pub fn Folder.write_to_plan(self, confirmed: Booking, network: Network) {
   @update_plan((edit plan) => {
-    plan.check_up_to_date(confirmed)
+    plan.check_amendment_current(confirmed)
     plan.check_lines_known(network)
     plan.add_or_amend(confirmed, @desk_name)
   })

@@ -145,9 +145,9 @@ fn Session.answer(edit self, typed: [u8]) {
 
 fn Session.confirm(edit self) {
   // The booking leaves the desk only once it's in the plan, and a yes is never ignored.
-  claim has_same_work(@desk.booking, old @desk.booking) or Folder.write_to_plan returned _
+  claim is_left_open(@desk.booking, old @desk.booking) or Folder.write_to_plan returned _
   claim before Folder.keep_booking(_, kept) {
-    has_same_work(kept, old @desk.booking) or Folder.write_to_plan returned _
+    is_left_open(kept, old @desk.booking) or Folder.write_to_plan returned _
   }
 
   claim if succeeds {
@@ -155,7 +155,7 @@ fn Session.confirm(edit self) {
   }
 
   // It's checked twice, and what's written is still the work that the planner was asked about.
-  claim before Folder.write_to_plan(_, confirmed, _) { has_same_work(confirmed, old @desk.booking) }
+  claim before Folder.write_to_plan(_, confirmed, _) { is_left_open(confirmed, old @desk.booking) }
 
   name = quote(@desk.open_booking().possession.name)
   Console.print(report.preview(@recheck_booking(), @desk.plan))
@@ -188,15 +188,20 @@ fn Session.cancel(edit self, shown: Version, preview: Str) {
   Console.print("{name} is cancelled")
 }
 
-// Nothing has changed but the protection distance.
-spec fn has_same_work(now: Booking?, before: Booking?) -> Bool {
-  if before is some(was) { now is some(open) and open.same_work_as(was) } else { now is none }
+// Any booking that was open still is, with at most a new protection distance, and no other has been
+// opened.
+spec fn is_left_open(now: Booking?, before: Booking?) -> Bool {
+  if before is some(was) {
+    now is some(open) and open.is_same_but_for_protection(was)
+  } else {
+    now is none
+  }
 }
 
 // Reads the plan and the network file again, and returns the open booking if it still fits them.
 fn Session.recheck_booking(edit self) -> Booking {
   @folder.refresh(edit @desk.plan)
-  @desk.plan.check_up_to_date(@desk.open_booking())
+  @desk.plan.check_amendment_current(@desk.open_booking())
   @folder.refresh_network(edit @desk.network, @desk.plan) catch e {
     match e {
       Damaged(damaged) => fail Rejection { reason: damaged.message() }

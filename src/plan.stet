@@ -203,7 +203,8 @@ pub spec fn Plan.is_current(self, shown: Version) -> Bool {
   @bookings.has(shown.id) and @version(shown.id) == shown
 }
 
-pub fn Plan.check_unchanged(self, shown: Version) {
+// Fails if the possession has been amended or cancelled since this version of it was shown.
+pub fn Plan.check_version_current(self, shown: Version) {
   if not @bookings.has(shown.id) or @version(shown.id) != shown {
     fail Rejection {
       reason: "{quote(shown.possession.name)} has been amended or cancelled since it was shown",
@@ -211,9 +212,9 @@ pub fn Plan.check_unchanged(self, shown: Version) {
   }
 }
 
-// Fails if the booking is an amendment that another change has got ahead of.
-pub fn Plan.check_up_to_date(self, open: Booking) {
-  if open.amends is some(shown) { @check_unchanged(shown) }
+// The same for the version that an amendment would replace. A new booking always passes.
+pub fn Plan.check_amendment_current(self, open: Booking) {
+  if open.amends is some(shown) { @check_version_current(shown) }
 }
 
 // The plan has this work just as it was kept, except for links whose originals have left.
@@ -231,9 +232,9 @@ pub fn Plan.was_written(self, kept: Booking, desk_name: Str) -> Bool {
   if not kept.worksites.ids().all(id => @knows_origin(kept, id)) { return false }
   var work = kept.as_confirmed()
   drop_lost_links(edit work, @bookings)
-  shown = kept.amends else return @bookings.values.any(booked => booked.is_same_as(work))
+  shown = kept.amends else return @bookings.values.any(booked => booked.is_same_but_for_notes(work))
   @bookings.get(shown.id) is some(booked)
-    and booked.is_same_as(work)
+    and booked.is_same_but_for_notes(work)
     and @amended_at.get(shown.id)?.get(shown.times_amended) is some(winner)
     and winner == desk_name
 }
@@ -364,7 +365,7 @@ fn Plan.ids_except(self, replaced: Id<Booking>?) -> List<Id<Booking>> {
   @ids().filter(id => id != replaced)
 }
 
-pub fn Plan.check_free(self, possession: Possession, replaced: Id<Booking>? = none) {
+pub fn Plan.check_name_and_track_free(self, possession: Possession, replaced: Id<Booking>? = none) {
   claim succeeds == @is_free(possession, replaced)
 
   taken = @ids_except(replaced).map(id => @bookings.at(id).possession.name)
@@ -388,11 +389,13 @@ pub fn Plan.check_track_free(self, possession: Possession, replaced: Id<Booking>
   }
 }
 
-// An origin can only be unknown if the plan's file has been replaced.
-pub fn Plan.check_fits(self, open: Booking) {
+// Fails unless the booking could go into the plan now. In order, this checks that its name and its
+// track are free, that each worksite that it reuses is in place or lost, and that it moves no
+// worksite that the plan reuses.
+pub fn Plan.check_name_track_and_links(self, open: Booking) {
   claim succeeds == @has_room_for(open)
 
-  @check_free(open.possession, open.replaces())
+  @check_name_and_track_free(open.possession, open.replaces())
   for id in open.worksites.ids() {
     site = open.worksites.at(id)
     @check_at_original(open, id, site.stretch)
@@ -427,7 +430,7 @@ pub fn Plan.check_move(self, open: Booking, moved: Booking, id: Id<Worksite>) {
   @check_at_original(open, id, stretch)
 
   // An amendment that's out of date will never be written, and its ids may mean other worksites.
-  @check_up_to_date(open) catch _ { return }
+  @check_amendment_current(open) catch _ { return }
   @check_at_reusers(moved, [id])
 }
 
@@ -513,7 +516,7 @@ pub fn Plan.add(edit self, confirmed: Booking) {
 
   claim if fails { identical(self, old self) }
 
-  @check_fits(confirmed)
+  @check_name_track_and_links(confirmed)
   var booking = confirmed.as_confirmed()
   drop_lost_links(edit booking, @bookings)
   prove are_apart(@bookings)
@@ -555,8 +558,8 @@ pub fn Plan.amend(edit self, amendment: Booking, desk_name: Str) {
   claim if fails { identical(self, old self) }
 
   shown = amendment.amends else panic("a new booking is added, and replaces nothing")
-  @check_unchanged(shown)
-  @check_fits(amendment)
+  @check_version_current(shown)
+  @check_name_track_and_links(amendment)
   var changed = copy @bookings
   changed.at(shown.id) = amendment.as_confirmed()
   @bookings = without_lost_links(changed)
@@ -585,7 +588,7 @@ pub fn Plan.cancel(edit self, shown: Version) {
 
   claim if fails { identical(self, old self) }
 
-  @check_unchanged(shown)
+  @check_version_current(shown)
   var rest = copy @bookings
   _ = rest.remove(shown.id)
   prove are_apart(rest)
