@@ -10,13 +10,14 @@ pub data Limits { entry: Yards, far: Yards } where entry != far
 
 pub data Possession { name: Text, line: LineName, limits: Limits, hours: Hours, protection: Yards }
 
-// `origin` is the worksite in the plan that this one was booked from, if there is one.
+// A reused worksite has a link to its original, which is the worksite in the plan that it was
+// booked from. `origin` has that one's ids, and links.stet says where they lead.
 pub data Worksite { name: Text, stretch: Stretch, origin: Origin? = none }
 pub data Origin { booking: Id<Booking>, worksite: Id<Worksite> }
 
-// A worksite in the plan, as it was when an open booking was linked to it. Every plan gives out the
-// same ids, so an Origin alone could find a stranger once the plan's file has been replaced.
-pub data Original {
+// What an open booking remembers of an original, from when the link was made. Every plan gives out
+// the same ids, so an Origin alone could find a stranger once the plan's file has been replaced.
+pub data LinkNote {
   name: Text,
   stretch: Stretch,
   possession_name: Text,
@@ -38,14 +39,14 @@ pub data Version {
 }
 
 // The trains are in the order in which they enter. An open amendment has the version that it would
-// replace in `amends`. An open booking has what each of its worksites reuses in `originals`. In the
+// replace in `amends`. An open booking has a note of each of its links in `originals`. In the
 // plan both are none, so neither is saved there.
 pub type Booking {
   pub readonly possession: Possession,
   pub readonly worksites: IdMap<Worksite> = IdMap.new(),
   pub readonly trains: List<Train> = [],
   pub readonly amends: Version? = none,
-  pub readonly originals: Map<Id<Worksite>, Original>? = none,
+  pub readonly originals: Map<Id<Worksite>, LinkNote>? = none,
 }
   // Every worksite is inside the possession, and the protection distance from each limit.
   claim every site in @worksites.values { @possession.protects(site.stretch) }
@@ -146,7 +147,7 @@ pub spec fn Booking.is_same_but_for_protection(self, other: Booking) -> Bool {
     and @possession == Possession { ..other.possession, protection: @possession.protection }
 }
 
-// The notes are what an open booking remembers of its links, which the plan doesn't keep.
+// This leaves out `originals`, which the plan doesn't keep.
 pub fn Booking.is_same_but_for_notes(self, other: Booking) -> Bool {
   claim if result {
     every id: Id<Worksite> { @worksites.get(id) == other.worksites.get(id) }
@@ -386,9 +387,9 @@ pub fn Booking.layout_after_move(self, id: Id<Worksite>, stretch: Stretch) -> Bo
   Booking { ..self, worksites, trains: [] }
 }
 
-pub fn Booking.note_original(edit self, id: Id<Worksite>, take original: Original) {
-  var noted = @originals.take() else Map<Id<Worksite>, Original>()
-  noted[id] = original
+pub fn Booking.note_link(edit self, id: Id<Worksite>, take note: LinkNote) {
+  var noted = @originals.take() else Map<Id<Worksite>, LinkNote>()
+  noted[id] = note
   @originals = noted
 }
 

@@ -39,7 +39,7 @@ pub fn Desk.resume(edit self, kept: Booking, desk_name: Str) -> Text {
   if @plan.was_written(kept, desk_name) { return report.written(kept) }
 
   @booking = kept
-  @plan.note_originals(edit @open_booking())  // An older release kept only the ids.
+  @plan.note_links(edit @open_booking())  // An older release kept only the ids.
   @update_protection()
   message = "{name} is still open from last time"
   _ = @fitted_to_network(kept) catch problem {
@@ -236,7 +236,7 @@ fn Desk.start_amendment(edit self, name: Str) -> Text {
   @check_none_open()
   id = @plan.find(name)
   @booking = @plan.bookings.at(id).as_amendment_of(@plan.version(id))
-  @plan.note_originals(edit @open_booking())
+  @plan.note_links(edit @open_booking())
   @update_protection()
   report.booking_text(@open_booking(), @plan)
 }
@@ -362,7 +362,7 @@ fn Desk.reuse(edit self, possession_name: Str, worksite_name: Str, new_name: Str
   }
 
   @book_worksite(site, [])
-  @plan.note_originals(edit @open_booking())
+  @plan.note_links(edit @open_booking())
   report.one_worksite(@open_booking(), site)
 }
 

@@ -1,7 +1,9 @@
 // The week's plan: the bookings that have been confirmed.
+part links
+
 import idmap { Id, IdMap }
 import json { Json }
-import ./booking { Booking, Origin, Original, Possession, Version, Worksite }
+import ./booking { Booking, LinkNote, Origin, Possession, Version, Worksite }
 import ./mileage { Stretch }
 import ./names { LineName }
 import ./network { Network }
@@ -35,113 +37,6 @@ fn clash(one: Possession, other: Possession) -> Bool {
   one.limits.stretch().overlaps(other.limits.stretch())
     and one.hours.overlaps(other.hours)
     and one.line.matches(other.line)
-}
-
-fn finds_origin(bookings: IdMap<Booking>, possession: Possession, site: Worksite) -> Bool {
-  origin = site.origin else return true
-  earlier = bookings.get(origin.booking) else return false
-  original = earlier.worksites.get(origin.worksite) else return false
-  earlier.possession.line.matches(possession.line) and original.stretch == site.stretch
-}
-
-// `now` is `was`, except that it has lost just those links that don't lead to one of `bookings`.
-pub spec fn keeps_all_but_lost_links(now: Booking, was: Booking, bookings: IdMap<Booking>) -> Bool {
-  now.possession == was.possession
-    and now.trains == was.trains
-    and now.amends == was.amends
-    and every id: Id<Worksite> {
-      now.worksites.get(id)
-        == was.worksites.get(id).map(site => mended(site, was.possession, bookings))
-    }
-}
-
-spec fn mended(site: Worksite, possession: Possession, bookings: IdMap<Booking>) -> Worksite {
-  if site.origin is some(origin) and leads_to(bookings, origin, possession.line, site.stretch) {
-    site
-  } else {
-    Worksite { ..site, origin: none }
-  }
-}
-
-// Each reused worksite whose original isn't among `bookings` becomes the booking's own. An id is
-// never given out twice, so the link can't come back.
-fn drop_lost_links(edit booking: Booking, bookings: IdMap<Booking>) {
-  claim keeps_all_but_lost_links(booking, old booking, bookings)
-
-  ids = booking.worksites.ids()
-  for at, id in ids {
-    invariant every other: Id<Worksite> {
-      was = (old booking).worksites.get(other)
-      booking.worksites.get(other)
-        == if ids[..at].has(other) {
-          was.map(site => mended(site, booking.possession, bookings))
-        } else {
-          was
-        }
-    }
-
-    if not finds_origin(bookings, booking.possession, booking.worksites.at(id)) {
-      booking.drop_link(id)
-    }
-  }
-}
-
-fn without_lost_links(bookings: IdMap<Booking>) -> IdMap<Booking> {
-  claim every id: Id<Booking> {
-    result.has(id) == bookings.has(id)
-      and if bookings.has(id) {
-        keeps_all_but_lost_links(result.at(id), bookings.at(id), result)
-      }
-  }
-
-  claim every booked in result.values {
-    every site in booked.worksites.values { finds_origin(result, booked.possession, site) }
-  }
-
-  var rest = copy bookings
-  ids = bookings.ids()
-  for at, id in ids {
-    invariant every other: Id<Booking> { rest.has(other) == bookings.has(other) }
-    invariant every other in ids[..at] {
-      keeps_all_but_lost_links(rest.at(other), bookings.at(other), bookings)
-    }
-
-    invariant every other in ids[at..] { identical(rest.at(other), bookings.at(other)) }
-
-    drop_lost_links(edit rest.at(id), bookings)
-  }
-
-  proof same_originals(rest, bookings)
-  prove every at in 0..rest.values.size {
-    every site in rest.values[at].worksites.values {
-      finds_origin(rest, rest.values[at].possession, site)
-    }
-  } by {
-    none_is_lost(rest.at(rest.id_at(at)), bookings.at(rest.id_at(at)), rest)
-  }
-
-  rest
-}
-
-// Dropping links moves no worksite, so the links that were kept still lead where they did.
-proof fn same_originals(now: IdMap<Booking>, was: IdMap<Booking>) {
-  require every id: Id<Booking> {
-    now.has(id) == was.has(id)
-      and if was.has(id) { keeps_all_but_lost_links(now.at(id), was.at(id), was) }
-  }
-
-  claim every id: Id<Booking> {
-    if was.has(id) { keeps_all_but_lost_links(now.at(id), was.at(id), now) }
-  }
-}
-
-proof fn none_is_lost(now: Booking, was: Booking, bookings: IdMap<Booking>) {
-  require keeps_all_but_lost_links(now, was, bookings)
-  claim every site in now.worksites.values { finds_origin(bookings, now.possession, site) }
-
-  prove every at in 0..now.worksites.values.size {
-    now.worksites.get(now.worksites.id_at(at)) == now.worksites.values[at]
-  }
 }
 
 pub fn Plan.new() -> Plan { Plan {} }
@@ -280,87 +175,6 @@ pub spec fn Plan.has_room_for(self, booking: Booking) -> Bool {
     and @accounts_for_links(booking)
 }
 
-// Each worksite that the booking reuses is the one that was named, and is on the same track in the
-// plan, or has left it.
-spec fn Plan.accounts_for_links(self, booking: Booking) -> Bool {
-  (every id in booking.worksites.ids() { not @finds_stranger(booking, id) })
-    and every site in booking.worksites.values {
-      if site.origin is some(origin) {
-        leads_to(@bookings, origin, booking.possession.line, site.stretch) or @has_lost(origin)
-      }
-    }
-}
-
-spec fn Plan.is_at_reusers(self, booking: Booking) -> Bool {
-  every booked in @bookings.values {
-    every site in booked.worksites.values {
-      if site.origin is some(origin)
-          and origin.booking == booking.replaces()
-          and booking.worksites.get(origin.worksite) is some(original) {
-        original.stretch == site.stretch
-      }
-    }
-  }
-}
-
-spec fn leads_to(
-  bookings: IdMap<Booking>,
-  origin: Origin,
-  line: LineName,
-  stretch: Stretch,
-) -> Bool {
-  bookings.get(origin.booking) is some(earlier)
-    and earlier.possession.line.matches(line)
-    and earlier.worksites.get(origin.worksite) is some(original)
-    and original.stretch == stretch
-}
-
-// The worksite has left the plan, because its possession was cancelled or amended.
-fn Plan.has_lost(self, origin: Origin) -> Bool {
-  earlier = @bookings.get(origin.booking) else return @past_order.has(origin.booking)
-  not earlier.worksites.has(origin.worksite) and @amended_at.has(origin.booking)
-}
-
-// Has the open booking remember what its links lead to now, unless it has already.
-pub fn Plan.note_originals(self, edit open: Booking) {
-  claim identical(open.as_confirmed(), (old open).as_confirmed()) and open.amends == old open.amends
-
-  for id in open.worksites.ids() {
-    if open.originals?.get(id) is not none { continue }
-    origin = open.worksites.at(id).origin else continue
-    (earlier, original) = @origin_of(open, id) else continue
-    open.note_original(id, Original {
-      name: original.name,
-      stretch: original.stretch,
-      possession_name: earlier.name,
-      hours: earlier.hours,
-      times_amended: @times_amended(origin.booking),
-    })
-  }
-}
-
-// True if this worksite's link finds a possession that can't be the one that it was made to, or a
-// worksite that can't be. That happens only if the plan's file has been replaced.
-fn Plan.finds_stranger(self, open: Booking, id: Id<Worksite>) -> Bool {
-  named = open.originals?.get(id) else return false
-  origin = open.worksites.get(id)?.origin else return false
-  earlier = @bookings.get(origin.booking) else return false
-  found = earlier.worksites.get(origin.worksite)
-
-  // No amendment changes a name or a line.
-  if not names.are_same(earlier.possession.name, named.possession_name)
-      or not earlier.possession.line.matches(open.possession.line)
-      or (found is some(site) and not names.are_same(site.name, named.name)) {
-    return true
-  }
-
-  // A later version may differ in anything else, and one from a backup may have had other hours.
-  times_amended = @times_amended(origin.booking)
-  if times_amended > named.times_amended { return false }
-  found?.stretch != named.stretch
-    or (times_amended == named.times_amended and earlier.possession.hours != named.hours)
-}
-
 fn Plan.ids_except(self, replaced: Id<Booking>?) -> List<Id<Booking>> {
   @ids().filter(id => id != replaced)
 }
@@ -407,90 +221,6 @@ pub fn Plan.check_name_track_and_links(self, open: Booking) {
   }
 
   @check_at_reusers(open, open.worksites.ids())
-}
-
-// True if the worksite has no link, or its original is on the same track in the plan or has left
-// it.
-fn Plan.knows_origin(self, open: Booking, id: Id<Worksite>) -> Bool {
-  require open.worksites.has(id)
-
-  site = open.worksites.at(id)
-  origin = site.origin else return true
-  not @finds_stranger(open, id)
-    and (finds_origin(@bookings, open.possession, site) or @has_lost(origin))
-}
-
-// A link joins two worksites on the same track, and a move can't end one. So this fails if the
-// worksite that has just been moved is apart from its original, or from one that reuses it.
-pub fn Plan.check_move(self, open: Booking, moved: Booking, id: Id<Worksite>) {
-  require open.worksites.has(id) and moved.worksites.has(id)
-
-  stretch = moved.worksites.at(id).stretch
-  if stretch == open.worksites.at(id).stretch { return }
-  @check_at_original(open, id, stretch)
-
-  // An amendment that's out of date will never be written, and its ids may mean other worksites.
-  @check_amendment_current(open) catch _ { return }
-  @check_at_reusers(moved, [id])
-}
-
-fn Plan.check_at_original(self, open: Booking, id: Id<Worksite>, stretch: Stretch) {
-  (earlier, original) = @origin_of(open, id) else return
-  if original.stretch != stretch {
-    site = open.worksites.at(id)
-    fail Rejection {
-      reason: "{quote(site.name)} reuses {quote(original.name)} from {quote(earlier.name)}, "
-        + "so it has to be at {original.stretch.text()}",
-    }
-  }
-}
-
-// Fails if the plan reuses one of these worksites of an amendment, and has it somewhere else.
-fn Plan.check_at_reusers(self, open: Booking, ids: [Id<Worksite>]) {
-  claim if @is_at_reusers(open) { succeeds }
-  claim if succeeds and every id: Id<Worksite> {
-    if open.worksites.has(id) { ids.has(id) }
-  } {
-    @is_at_reusers(open)
-  }
-
-  replaced = open.replaces() else return
-  for booked in @bookings.values {
-    for site in booked.worksites.values {
-      origin = site.origin else continue
-      if origin.booking != replaced { continue }
-      original = open.worksites.get(origin.worksite) else continue
-      if original.stretch != site.stretch and ids.has(origin.worksite) {
-        fail Rejection {
-          reason: "{quote(original.name)} is reused by {quote(booked.possession.name)}, "
-            + "so it has to be at {site.stretch.text()}",
-        }
-      }
-    }
-  }
-}
-
-// Returns the possession and the worksite that this worksite was booked from. If this one is in an
-// open booking, an amendment may have moved the other since.
-pub fn Plan.origin_of(
-  self,
-  booking: Booking,
-  id: Id<Worksite>,
-) -> (read Possession, read Worksite)? {
-  if @finds_stranger(booking, id) { return none }
-
-  site = try booking.worksites.get(id)
-  origin = try site.origin
-  earlier = try @bookings.get(origin.booking)
-  original = try earlier.worksites.get(origin.worksite)
-
-  // If they differ for any other reason, the plan's file has been replaced.
-  may_be_original = original.stretch == site.stretch or @amended_at.has(origin.booking)
-  if not earlier.possession.line.matches(booking.possession.line) or not may_be_original {
-    return none
-  }
-
-  (earlier.possession, original)
 }
 
 pub fn Plan.add_or_amend(edit self, confirmed: Booking, desk_name: Str) {
@@ -645,32 +375,4 @@ pub proof fn only_real_clashes_count(one: Possession, other: Possession) {
 spec fn holds(possession: Possession, yard: Int, ms: Int) -> Bool {
   (possession.limits.entry <= yard) != (possession.limits.far <= yard)
     and possession.hours.start_ms() <= ms < possession.hours.end_ms()
-}
-
-// Harm: a gang that follows a reused worksite back never finds nothing, or some other place.
-pub proof fn origins_lead_to_the_same_track(plan: Plan) {
-  claim every booked in plan.bookings.values {
-    every site in booked.worksites.values {
-      if site.origin is some(origin) {
-        plan.bookings.get(origin.booking) is some(earlier)
-          and earlier.possession.line.matches(booked.possession.line)
-          and earlier.worksites.get(origin.worksite) is some(original)
-          and original.stretch == site.stretch
-      }
-    }
-  }
-}
-
-// Harm: whatever plan a booking is accepted into, none of its links leads to a worksite or a
-// possession with a name other than the one that the planner gave.
-pub proof fn origins_have_their_names(plan: Plan, open: Booking, id: Id<Worksite>) {
-  require plan.has_room_for(open)
-
-  claim if open.originals?.get(id) is some(named)
-      and open.worksites.get(id)?.origin is some(origin)
-      and plan.bookings.get(origin.booking) is some(earlier)
-      and earlier.worksites.get(origin.worksite) is some(original) {
-    names.are_same(earlier.possession.name, named.possession_name)
-      and names.are_same(original.name, named.name)
-  }
 }
