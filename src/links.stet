@@ -2,52 +2,58 @@
 // ends.
 part of plan
 
-// Returns the possession and the worksite that this worksite was booked from. If this one is in an
-// open booking, an amendment may have moved the other since.
-pub fn Plan.origin_of(
-  self,
-  booking: Booking,
-  id: Id<Worksite>,
-) -> (read Possession, read Worksite)? {
-  if @finds_stranger(booking, id) { return none }
+// Where a worksite's link leads, in the plan as it stands. A worksite that's in the plan is always
+// `own` or `in_place`. The other three arise when the plan changes under an open booking.
+pub type Link =
+  // The worksite isn't reused.
+  | own
+  // Its original is on the same track.
+  | in_place(earlier: read Possession, original: read Worksite)
+  // An amendment has moved its original, and the worksite has to follow before it's confirmed.
+  | moved(earlier: read Possession, original: read Worksite)
+  // Its original has been removed or cancelled, so it'll be confirmed as the booking's own.
+  | lost
+  // The plan's file has been replaced by one without its original, so it can't be confirmed.
+  | unknown
 
-  site = try booking.worksites.get(id)
-  origin = try site.origin
-  earlier = try @bookings.get(origin.booking)
-  original = try earlier.worksites.get(origin.worksite)
+pub fn Plan.follow_link(self, booking: Booking, id: Id<Worksite>) -> Link {
+  require booking.worksites.has(id)
 
-  // If they differ for any other reason, the plan's file has been replaced.
-  may_be_original = original.stretch == site.stretch or @amended_at.has(origin.booking)
-  if not earlier.possession.line.matches(booking.possession.line) or not may_be_original {
-    return none
+  site = booking.worksites.at(id)
+  origin = site.origin else return :own
+  if @finds_stranger(booking, id) { return :unknown }
+  if @has_lost(origin) { return :lost }
+
+  earlier = @bookings.get(origin.booking) else return :unknown
+  original = earlier.worksites.get(origin.worksite) else return :unknown
+  if original.stretch == site.stretch {
+    :in_place(earlier.possession, original)
+  } else {
+    :moved(earlier.possession, original)
   }
-
-  (earlier.possession, original)
 }
 
-// True if the worksite has no link, or its original is on the same track in the plan or has left
-// it.
-fn Plan.knows_origin(self, open: Booking, id: Id<Worksite>) -> Bool {
-  require open.worksites.has(id)
-
-  site = open.worksites.at(id)
-  origin = site.origin else return true
-  not @finds_stranger(open, id)
-    and (finds_origin(@bookings, open.possession, site) or @has_lost(origin))
-}
-
-// True if this worksite's link finds a possession that can't be the one that it was made to, or a
-// worksite that can't be. That happens only if the plan's file has been replaced.
-fn Plan.finds_stranger(self, open: Booking, id: Id<Worksite>) -> Bool {
-  note = open.originals?.get(id) else return false
-  origin = open.worksites.get(id)?.origin else return false
+// True if the link's ids find a possession or a worksite that can't be the one that it was made to.
+// That happens only if the plan's file has been replaced.
+fn Plan.finds_stranger(self, booking: Booking, id: Id<Worksite>) -> Bool {
+  site = booking.worksites.get(id) else return false
+  origin = site.origin else return false
   earlier = @bookings.get(origin.booking) else return false
   found = earlier.worksites.get(origin.worksite)
 
-  // No amendment changes a name or a line.
-  if not names.are_same(earlier.possession.name, note.possession_name)
-      or not earlier.possession.line.matches(open.possession.line)
-      or (found is some(site) and not names.are_same(site.name, note.name)) {
+  // Nothing changes a possession's line, and only an amendment moves a worksite.
+  is_other_line = not earlier.possession.line.matches(booking.possession.line)
+  if found is some(original)
+      and (is_other_line
+        or (original.stretch != site.stretch and not @amended_at.has(origin.booking))) {
+    return true
+  }
+
+  // The rest goes by the link's note. No amendment changes a name.
+  note = booking.originals?.get(id) else return false
+  if is_other_line
+      or not names.are_same(earlier.possession.name, note.possession_name)
+      or (found is some(original) and not names.are_same(original.name, note.name)) {
     return true
   }
 
@@ -64,6 +70,8 @@ fn Plan.has_lost(self, origin: Origin) -> Bool {
   not earlier.worksites.has(origin.worksite) and @amended_at.has(origin.booking)
 }
 
+// The plan's own rule, that a worksite is `own` or `in_place`. A worksite in the plan has no note,
+// and this is asked of `bookings` while they're being changed, so it goes by the ids alone.
 fn finds_origin(bookings: IdMap<Booking>, possession: Possession, site: Worksite) -> Bool {
   origin = site.origin else return true
   earlier = bookings.get(origin.booking) else return false
@@ -71,6 +79,7 @@ fn finds_origin(bookings: IdMap<Booking>, possession: Possession, site: Worksite
   earlier.possession.line.matches(possession.line) and original.stretch == site.stretch
 }
 
+// `in_place`, as the claims state it.
 spec fn leads_to(
   bookings: IdMap<Booking>,
   origin: Origin,
@@ -90,7 +99,8 @@ pub fn Plan.note_links(self, edit open: Booking) {
   for id in open.worksites.ids() {
     if open.originals?.get(id) is not none { continue }
     origin = open.worksites.at(id).origin else continue
-    (earlier, original) = @origin_of(open, id) else continue
+    (:in_place(earlier, original) | :moved(earlier, original)) =
+      @follow_link(open, id) else continue
     open.note_link(id, LinkNote {
       name: original.name,
       stretch: original.stretch,
@@ -112,6 +122,22 @@ spec fn Plan.accounts_for_links(self, booking: Booking) -> Bool {
     }
 }
 
+// Fails if one of the booking's links stops it from being confirmed.
+fn Plan.check_links(self, open: Booking) {
+  claim succeeds == @accounts_for_links(open)
+
+  for id in open.worksites.ids() {
+    site = open.worksites.at(id)
+    match @follow_link(open, id) {
+      :own | :in_place(_, _) | :lost => {}
+      :moved(earlier, original) => fail has_to_follow(site, earlier, original)
+      :unknown => fail Rejection {
+        reason: "{quote(site.name)} is reused from a worksite that isn't in the plan",
+      }
+    }
+  }
+}
+
 // A link joins two worksites on the same track, and a move can't end one. So this fails if the
 // worksite that has just been moved is apart from its original, or from one that reuses it.
 pub fn Plan.check_move(self, open: Booking, moved: Booking, id: Id<Worksite>) {
@@ -119,21 +145,20 @@ pub fn Plan.check_move(self, open: Booking, moved: Booking, id: Id<Worksite>) {
 
   stretch = moved.worksites.at(id).stretch
   if stretch == open.worksites.at(id).stretch { return }
-  @check_at_original(open, id, stretch)
+  if @follow_link(open, id) is :in_place(earlier, original) | :moved(earlier, original)
+      and original.stretch != stretch {
+    fail has_to_follow(open.worksites.at(id), earlier, original)
+  }
 
   // An amendment that's out of date will never be written, and its ids may mean other worksites.
   @check_amendment_current(open) catch _ { return }
   @check_at_reusers(moved, [id])
 }
 
-fn Plan.check_at_original(self, open: Booking, id: Id<Worksite>, stretch: Stretch) {
-  (earlier, original) = @origin_of(open, id) else return
-  if original.stretch != stretch {
-    site = open.worksites.at(id)
-    fail Rejection {
-      reason: "{quote(site.name)} reuses {quote(original.name)} from {quote(earlier.name)}, "
-        + "so it has to be at {original.stretch.text()}",
-    }
+fn has_to_follow(site: Worksite, earlier: Possession, original: Worksite) -> Rejection {
+  Rejection {
+    reason: "{quote(site.name)} reuses {quote(original.name)} from {quote(earlier.name)}, "
+      + "so it has to be at {original.stretch.text()}",
   }
 }
 

@@ -124,7 +124,7 @@ pub spec fn Plan.has_all_of(self, kept: Booking) -> Bool {
 pub fn Plan.was_written(self, kept: Booking, desk_name: Str) -> Bool {
   claim if result { @has_all_of(kept) }
 
-  if not kept.worksites.ids().all(id => @knows_origin(kept, id)) { return false }
+  @check_links(kept) catch _ { return false }
   var work = kept.as_confirmed()
   drop_lost_links(edit work, @bookings)
   shown = kept.amends else return @bookings.values.any(booked => booked.is_same_but_for_notes(work))
@@ -210,16 +210,7 @@ pub fn Plan.check_name_track_and_links(self, open: Booking) {
   claim succeeds == @has_room_for(open)
 
   @check_name_and_track_free(open.possession, open.replaces())
-  for id in open.worksites.ids() {
-    site = open.worksites.at(id)
-    @check_at_original(open, id, site.stretch)
-    if not @knows_origin(open, id) {
-      fail Rejection {
-        reason: "{quote(site.name)} is reused from a worksite that isn't in the plan",
-      }
-    }
-  }
-
+  @check_links(open)
   @check_at_reusers(open, open.worksites.ids())
 }
 

@@ -4,7 +4,7 @@ import unicode
 import ./booking { Booking, Possession, Train, Worksite }
 import ./distances { Neighbor, from_entry }
 import ./mileage
-import ./plan { Plan }
+import ./plan { Link, Plan }
 import ./words { quote }
 
 pub fn booking_text(booking: Booking, plan: Plan) -> Text {
@@ -13,18 +13,24 @@ pub fn booking_text(booking: Booking, plan: Plan) -> Text {
   sites = booking.worksites
   for id in sites.ids()
       .sorted_by(id => booking.possession.limits.distance_from_entry(sites.at(id).stretch)) {
-    site = sites.at(id)
-    if plan.origin_of(booking, id) is some((earlier, original)) {
-      link = "{quote(site.name)} reuses {quote(original.name)} from {quote(earlier.name)}"
-      has_moved = original.stretch != site.stretch
-      parts.push(
-        if has_moved { "{link}, which has moved to {original.stretch.text()}" } else { link }
-      )
-    }
+    if link_text(sites.at(id), plan.follow_link(booking, id)) is some(link) { parts.push(link) }
   }
 
   parts.push(entry_order(booking))
   parts.join("\n")
+}
+
+fn link_text(site: Worksite, link: Link) -> Text? {
+  match link {
+    :in_place(earlier, original) => reuse_text(site, earlier, original)
+    :moved(earlier, original) =>
+      "{reuse_text(site, earlier, original)}, which has moved to {original.stretch.text()}"
+    :own | :lost | :unknown => none
+  }
+}
+
+fn reuse_text(site: Worksite, earlier: Possession, original: Worksite) -> Text {
+  "{quote(site.name)} reuses {quote(original.name)} from {quote(earlier.name)}"
 }
 
 // Returns what the planner is shown before being asked to confirm the booking.
