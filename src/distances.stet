@@ -1,4 +1,5 @@
 // Measures how far each worksite is from its possession's limits and from its neighbors.
+import idmap { Id }
 import ./booking { Booking, Worksite, lies_between }
 import ./mileage { Stretch, Yards }
 
@@ -6,52 +7,57 @@ import ./mileage { Stretch, Yards }
 pub data Distances { to_entry: Int, to_far: Int, previous: Neighbor?, next: Neighbor? }
 pub data Neighbor { site: Worksite, gap: Int }
 
-// Returns the worksites in the order in which a train comes to them.
-pub fn from_entry(booking: Booking) -> List<Worksite> {
+// Returns the worksites' ids in the order in which a train comes to them.
+pub fn from_entry(booking: Booking) -> List<Id<Worksite>> {
   claim are_from_entry(booking, result)
 
-  booking.worksites.values.sorted_by(
-    site => booking.possession.limits.distance_from_entry(site.stretch)
+  booking.worksites.ids().sorted_by(
+    id => booking.possession.limits.distance_from_entry(booking.worksites.at(id).stretch)
   )
 }
 
-pub spec fn are_from_entry(booking: Booking, sites: [Worksite]) -> Bool {
-  is_permutation(sites, booking.worksites.values) and every later in 0..sites.size {
+pub spec fn are_from_entry(booking: Booking, order: [Id<Worksite>]) -> Bool {
+  is_permutation(order, booking.worksites.ids()) and every later in 0..order.size {
     every earlier in 0..later {
-      lies_between(sites[earlier].stretch, booking.possession.limits.entry, sites[later].stretch)
+      lies_between(
+        booking.worksites.at(order[earlier]).stretch,
+        booking.possession.limits.entry,
+        booking.worksites.at(order[later]).stretch,
+      )
     }
   }
 }
 
 // Returns the distances for the worksite at this position in `from_entry`'s list.
-pub fn measure(booking: Booking, sites: [Worksite], at: Size) -> Distances {
-  require at < sites.size
-  proved require are_from_entry(booking, sites)
+pub fn measure(booking: Booking, order: [Id<Worksite>], at: Size) -> Distances {
+  require at < order.size
+  proved require are_from_entry(booking, order)
 
+  spec measured = booking.worksites.at(order[at]).stretch
   spec ends = booking.possession.limits
-  claim result.to_entry == yards_to(ends.entry, sites[at].stretch)
-  claim result.to_far == yards_to(ends.far, sites[at].stretch)
-  claim is_nearest_toward(ends.entry, booking, sites[at].stretch, result.previous)
-  claim is_nearest_toward(ends.far, booking, sites[at].stretch, result.next)
+  claim result.to_entry == yards_to(ends.entry, measured)
+  claim result.to_far == yards_to(ends.far, measured)
+  claim is_nearest_toward(ends.entry, booking, measured, result.previous)
+  claim is_nearest_toward(ends.far, booking, measured, result.next)
 
   // Harm: a gang is never told that it has more room to a limit than it has, or too little.
   claim result.to_entry >= booking.possession.protection
     and result.to_far >= booking.possession.protection
-  claim result.to_entry + (sites[at].stretch.high - sites[at].stretch.low) + result.to_far
+  claim result.to_entry + (measured.high - measured.low) + result.to_far
     == (ends.far - ends.entry).abs()
 
   limits = booking.possession.limits
-  stretch = sites[at].stretch
+  stretch = booking.worksites.at(order[at]).stretch
   Distances {
     to_entry: limits.distance_from_entry(stretch),
     to_far: limits.distance_from_far(stretch),
-    previous: neighbor(stretch, sites.get(at - 1)),
-    next: neighbor(stretch, sites.get(at + 1)),
+    previous: neighbor(booking, stretch, order.get(at - 1)),
+    next: neighbor(booking, stretch, order.get(at + 1)),
   }
 }
 
-fn neighbor(stretch: Stretch, site: read Worksite?) -> Neighbor? {
-  other = try site
+fn neighbor(booking: Booking, stretch: Stretch, id: Id<Worksite>?) -> Neighbor? {
+  other = booking.worksites.at(try id)
   gap = max(other.stretch.low - stretch.high, stretch.low - other.stretch.high)
   Neighbor { site: other, gap }
 }

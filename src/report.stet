@@ -8,14 +8,18 @@ import ./plan { Link, Plan }
 import ./words { quote }
 
 pub fn booking_text(booking: Booking, plan: Plan) -> Text {
-  var parts: List<Text> = [heading(booking.possession), worksite_table(booking)]
-  if booking.amends is not none { parts.insert(0, "Amending {quote(booking.possession.name)}") }
-  sites = booking.worksites
-  for id in sites.ids()
-      .sorted_by(id => booking.possession.limits.distance_from_entry(sites.at(id).stretch)) {
-    if link_text(sites.at(id), plan.follow_link(booking, id)) is some(link) { parts.push(link) }
+  order = from_entry(booking)
+  rows = if order.is_empty() {
+    "No worksites"
+  } else {
+    worksite_rows(booking, order, 0, order.size)
   }
 
+  var parts: List<Text> = [heading(booking.possession), rows]
+  if booking.amends is not none { parts.insert(0, "Amending {quote(booking.possession.name)}") }
+  parts.append(
+    order.filter_map(id => link_text(booking.worksites.at(id), plan.follow_link(booking, id)))
+  )
   parts.push(entry_order(booking))
   parts.join("\n")
 }
@@ -45,7 +49,8 @@ pub fn preview(booking: Booking, plan: Plan) -> Text {
 pub fn lost_links(plan: Plan, changing: Id<Booking>, remaining: [Id<Worksite>]) -> List<Text> {
   var lines = List<Text>()
   for booked in plan.by_start() {
-    for site in from_entry(booked) {
+    for id in from_entry(booked) {
+      site = booked.worksites.at(id)
       origin = site.origin else continue
       if origin.booking == changing and not remaining.has(origin.worksite) {
         lines.push("{quote(booked.possession.name)} will keep {quote(site.name)} as its own")
@@ -73,29 +78,26 @@ pub fn heading(possession: Possession) -> Text {
     """
 }
 
-fn worksite_table(booking: Booking) -> Text {
-  sites = from_entry(booking)
-  if sites.is_empty() { "No worksites" } else { worksite_rows(booking, sites, 0, sites.size) }
-}
-
 // Returns the table of worksites with just the row for this one.
 pub fn one_worksite(booking: Booking, site: Worksite) -> Text {
-  sites = from_entry(booking)
-  at = sites.find(site) else panic("the worksite is one of the booking's")
-  worksite_rows(booking, sites, at, at + 1)
+  order = from_entry(booking)
+  at = order.find_where(id => booking.worksites.at(id) == site)
+    else panic("the worksite is one of the booking's")
+  worksite_rows(booking, order, at, at + 1)
 }
 
-fn worksite_rows(booking: Booking, sites: [Worksite], first: Size, end: Size) -> Text {
-  proved require distances.are_from_entry(booking, sites)
+fn worksite_rows(booking: Booking, order: [Id<Worksite>], first: Size, end: Size) -> Text {
+  proved require distances.are_from_entry(booking, order)
 
   var rows: List<List<Text>> = [
     ["Worksite", "Mileage", "To entry", "To far", "To previous", "To next"],
   ]
   for at in first..end {
-    measured = distances.measure(booking, sites, at)
+    site = booking.worksites.at(order[at])
+    measured = distances.measure(booking, order, at)
     rows.push([
-      sites[at].name,
-      sites[at].stretch.text(),
+      site.name,
+      site.stretch.text(),
       "{measured.to_entry}y",
       "{measured.to_far}y",
       neighbor_text(measured.previous),
@@ -134,7 +136,7 @@ pub fn plan_text(plan: Plan) -> Text {
       booked.possession.line.text,
       booked.possession.limits.stretch().text(),
       booked.possession.hours.text(),
-      from_entry(booked).map(site => site.name).join(", "),
+      from_entry(booked).map(id => booked.worksites.at(id).name).join(", "),
     ])
   }
 
