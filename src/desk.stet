@@ -1,6 +1,5 @@
 // What each command does. This module reads and writes nothing itself.
 import idmap { Id }
-import printf
 import ./booking { Booking, Limits, Origin, Possession, Version, Worksite }
 import ./commands { Verb }
 import ./edits
@@ -10,7 +9,7 @@ import ./names
 import ./network { Line, Network }
 import ./plan { Plan }
 import ./report
-import ./words { Rejection, quote }
+import ./words { Rejected, Rejection, quote }
 
 // `booking` is the one that's being worked on, which isn't in the plan yet.
 pub data Desk {
@@ -19,8 +18,6 @@ pub data Desk {
   booking: Booking? = none,
   rejected: List<Rejected> = [],
 }
-
-pub data Rejected { line: Text, reason: Text }
 
 // After `confirm` or `cancel`, the caller asks the planner, and then changes the plan.
 pub type Reply = nothing | say(Text) | confirm | cancel(Version, preview: Text) | quit
@@ -33,20 +30,13 @@ pub fn Desk.resume(edit self, kept: Booking, desk_name: Str) -> Text {
       and open.as_confirmed().is_same_but_for_protection(kept.as_confirmed())
       and open.amends == kept.amends)
 
-  name = quote(kept.possession.name)
-
   // That session was stopped after it wrote the plan, and before it cleared the desk.
   if @plan.was_written(kept, desk_name) { return report.written(kept) }
 
   @booking = kept
   @plan.note_links(edit @open_booking())  // An older release kept only the ids.
   @update_protection()
-  message = "{name} is still open from last time"
-  _ = @fitted_to_network(kept) catch problem {
-    return "{message}, but can't be confirmed as it is: {problem.reason}"
-  }
-
-  message
+  report.still_open(kept, @misfit(kept))
 }
 
 fn Desk.line_of(self, possession: Possession) -> read Line {
@@ -126,24 +116,14 @@ fn Desk.obey(edit self, line: Str) -> Reply {
     (:worksite, [name, from, to, ..]) => :say(@add_worksite(name, from, to, operands[3..]))
     (:reuse, [possession, worksite]) => :say(@reuse(possession, worksite, none))
     (:reuse, [possession, worksite, name]) => :say(@reuse(possession, worksite, name))
-    (:train, [name, _, ..]) => {
-      edits.add_train(edit @open_booking(), name, operands[1..])
-      :say(report.entry_order(@open_booking()))
-    }
+    (:train, [name, _, ..]) => :say(@add_train(name, operands[1..]))
     (:move, [name, from, to]) => :say(@move_worksite(name, from, to))
-    (:remove, [kind, name]) if names.are_same(kind, "worksite") => {
-      edits.remove_worksite(edit @open_booking(), name)
-      @update_protection()
-      :say("Removed worksite {quote(name)}")
-    }
-    (:remove, [kind, name]) if names.are_same(kind, "train") => {
-      edits.remove_train(edit @open_booking(), name)
-      :say("Removed train {quote(name)}")
-    }
+    (:remove, [kind, name]) if names.are_same(kind, "worksite") => :say(@remove_worksite(name))
+    (:remove, [kind, name]) if names.are_same(kind, "train") => :say(@remove_train(name))
     (:limits, [entry, far]) => :say(@change_limits(entry, far))
     (:hours, [date, start, end]) => :say(@change_hours(date, start, end))
     (:show, []) => :say(report.booking_text(@open_booking(), @plan))
-    (:rejected, []) => :say(@rejected_text())
+    (:rejected, []) => :say(report.rejections(@rejected))
     (:confirm, []) => :confirm
     (:plan, []) => :say(@with_warnings(report.plan_text(@plan), @plan.by_start()))
     (:plan, [name]) => :say(@confirmed_text(@plan.bookings.at(@plan.find(name))))
@@ -161,18 +141,7 @@ pub fn Desk.reject(edit self, line: Str, rejection: Rejection) -> Text {
   claim identical(@booking, old @booking)
 
   @rejected.push(Rejected { line: line.trim(), reason: rejection.reason })
-  "Rejected: {rejection.reason}"
-}
-
-fn Desk.rejected_text(self) -> Text {
-  if @rejected.is_empty() { return "Nothing has been rejected" }
-
-  var rows = List<Text>()
-  for at, entry in @rejected {
-    rows.push("{at + 1}. {printf.replace_control_chars(entry.line)}\n   {entry.reason}")
-  }
-
-  rows.join("\n")
+  report.rejection(rejection)
 }
 
 fn Desk.confirmed_text(self, booked: Booking) -> Text {
@@ -193,12 +162,13 @@ fn Desk.propose_cancelling(self, name: Str) -> Reply {
 
 fn Desk.with_warnings(self, text: Str, shown: [Booking]) -> Text {
   var lines: List<Text> = [text]
-  lines.append(shown.filter_map(booked => @warning(booked)))
+  lines.append(shown.filter_map(booked => report.warning(booked, try @misfit(booked))))
   lines.join("\n")
 }
 
-fn Desk.warning(self, booked: Booking) -> Text? {
-  // There's no warning exactly when the network has the line, and the possession is safe on it.
+// Returns why the booking no longer fits the network, which is what a warning is about.
+fn Desk.misfit(self, booked: Booking) -> Rejection? {
+  // There's no reason exactly when the network has the line, and the possession is safe on it.
   claim (result is none)
     == (@network.lines.first_where(line => line.name.matches(booked.possession.line)) is some(line)
       and is_on(line, booked.possession.limits.stretch())
@@ -206,10 +176,7 @@ fn Desk.warning(self, booked: Booking) -> Text? {
         booked.possession.limits.clear_by(site.stretch, line.protection)
       })
 
-  _ = @fitted_to_network(booked) catch problem {
-    return "Warning: {quote(booked.possession.name)} no longer fits the network: {problem.reason}"
-  }
-
+  _ = @fitted_to_network(booked) catch problem { return problem }
   none
 }
 
@@ -381,6 +348,24 @@ fn Desk.book_worksite(edit self, site: Worksite, trains: [Text]) {
   edits.add_worksite(edit @open_booking(), site, trains, protection)
 }
 
+fn Desk.add_train(edit self, name: Str, worksite_names: [Text]) -> Text {
+  require worksite_names.size > 0
+
+  edits.add_train(edit @open_booking(), name, worksite_names)
+  report.entry_order(@open_booking())
+}
+
+fn Desk.remove_worksite(edit self, name: Str) -> Text {
+  edits.remove_worksite(edit @open_booking(), name)
+  @update_protection()
+  report.removed("worksite", name)
+}
+
+fn Desk.remove_train(edit self, name: Str) -> Text {
+  edits.remove_train(edit @open_booking(), name)
+  report.removed("train", name)
+}
+
 // Returns the open booking, unless a change to the plan or the network has ruled it out.
 pub fn Desk.ready_booking(self) -> Booking {
   claim if succeeds {
@@ -425,9 +410,7 @@ spec fn is_on(line: Line, stretch: Stretch) -> Bool {
 }
 
 fn Desk.discard(edit self) -> Text {
-  open = @open_booking()
-  name = quote(open.possession.name)
-  message = if open.amends is none { "Discarded {name}" } else { "Discarded the changes to {name}" }
+  message = report.discarded(@open_booking())
   @booking = none
   message
 }

@@ -1,11 +1,12 @@
-// What the desk prints about a booking and about the plan.
+// What the desk prints about a booking, the plan and the lines that it has rejected.
 import idmap { Id }
+import printf
 import unicode
 import ./booking { Booking, Possession, Train, Worksite }
 import ./distances { Neighbor, from_entry }
 import ./mileage
 import ./plan { Link, Plan }
-import ./words { quote }
+import ./words { Rejected, Rejection, quote }
 
 pub fn booking_text(booking: Booking, plan: Plan) -> Text {
   order = from_entry(booking)
@@ -70,6 +71,21 @@ pub fn written(booking: Booking) -> Text {
   name = quote(booking.possession.name)
   if booking.amends is none { "{name} is in the plan" } else { "{name} is amended" }
 }
+
+// `misfit` is why the booking no longer fits the network, if it doesn't.
+pub fn still_open(kept: Booking, misfit: Rejection?) -> Text {
+  message = "{quote(kept.possession.name)} is still open from last time"
+  problem = misfit else return message
+  "{message}, but can't be confirmed as it is: {problem.reason}"
+}
+
+pub fn discarded(booking: Booking) -> Text {
+  name = quote(booking.possession.name)
+  if booking.amends is none { "Discarded {name}" } else { "Discarded the changes to {name}" }
+}
+
+// `kind` is "worksite" or "train".
+pub fn removed(kind: Str, name: Str) -> Text { "Removed {kind} {quote(name)}" }
 
 pub fn heading(possession: Possession) -> Text {
   """
@@ -141,4 +157,21 @@ pub fn plan_text(plan: Plan) -> Text {
   }
 
   unicode.format_table(rows, []).trim_end()
+}
+
+pub fn warning(booked: Booking, misfit: Rejection) -> Text {
+  "Warning: {quote(booked.possession.name)} no longer fits the network: {misfit.reason}"
+}
+
+pub fn rejection(why: Rejection) -> Text { "Rejected: {why.reason}" }
+
+pub fn rejections(rejected: [Rejected]) -> Text {
+  if rejected.is_empty() { return "Nothing has been rejected" }
+
+  var rows = List<Text>()
+  for at, entry in rejected {
+    rows.push("{at + 1}. {printf.replace_control_chars(entry.line)}\n   {entry.reason}")
+  }
+
+  rows.join("\n")
 }

@@ -4,6 +4,9 @@
 // Why a line wasn't accepted, in words for the person who wrote it.
 pub data Rejection { reason: Text }
 
+// A line that was typed at the desk and wasn't accepted.
+pub data Rejected { line: Text, reason: Text }
+
 // `start` is the word's byte offset in its line, and `text` has no quotes.
 pub data Word { start: Size, text: Text }
 pub data Scanned { words: List<Word>, ends_in_word: Bool, ends_in_quotes: Bool }
