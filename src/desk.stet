@@ -22,6 +22,47 @@ pub data Desk {
 // After `confirm` or `cancel`, the caller asks the planner, and then changes the plan.
 pub type Reply = nothing | say(Text) | confirm | cancel(Version, preview: Text) | quit
 
+// A command works on this copy of the open booking, which is kept unless the command is rejected.
+data Draft { booking: Booking? }
+
+// What the planner is shown once a command has been carried out. The whole booking is worded last,
+// since it may yet take on a new protection distance.
+type Answer = whole_booking | text(Text)
+
+pub fn Desk.run(edit self, line: Str) -> Reply {
+  // A rejected line leaves the booking, and all the rest of the desk, exactly as it was.
+  claim if fails { identical(self, old self) }
+
+  // So does one that asks a question, since it may yet be rejected.
+  claim if succeeds and result is not :say(_) { identical(self, old self) }
+
+  // No line changes the plan by itself, not even `confirm` or `cancel`.
+  claim identical(@plan, old @plan) and identical(@network, old @network)
+
+  typed = words.split(line)
+  verb = commands.find(typed.first() else return :nothing)
+  match (verb, typed[1..]) {
+    (:confirm, []) => :confirm
+    (:cancel, [name]) => @propose_cancelling(name)
+    (:quit, []) => :quit
+    (_, operands) => :say(@carry_out(verb, operands))
+  }
+}
+
+// Gives the booking its line's current protection distance. If the line has gone or a worksite is
+// too near, the booking keeps the distance that it has, and `fitted_to_network` says why.
+//
+// The three functions below are the only times when this happens: as a desk opens, with a command
+// that's carried out, and when `confirm` has read the network file. So a rejected command, `cancel`
+// and `quit` leave the distance alone. (`possession` and `limits` start from the current one.)
+fn take_on_protection(edit booking: Booking?, network: Network) {
+  claim if old booking is some(was) { booking is some(now) and now.is_same_but_for_protection(was) }
+
+  edit open = booking else return
+  protection = line_of(network, open.possession).protection catch _ { return }
+  open.set_protection(protection) catch _ {}
+}
+
 // Takes up the booking that an earlier session left, and returns what to tell the planner.
 pub fn Desk.resume(edit self, kept: Booking, desk_name: Str) -> Text {
   // Harm: kept work leaves the desk only if the plan has all of it.
@@ -35,103 +76,56 @@ pub fn Desk.resume(edit self, kept: Booking, desk_name: Str) -> Text {
 
   @booking = kept
   @plan.note_links(edit @open_booking())  // An older release kept only the ids.
-  @update_protection()
+  take_on_protection(edit @booking, @network)
   report.still_open(kept, @misfit(kept))
 }
 
-fn Desk.line_of(self, possession: Possession) -> read Line {
-  claim succeeds == any line in @network.lines { line.name.matches(possession.line) }
-
-  @network.lines.first_where(line => line.name.matches(possession.line))
-    else fail Rejection { reason: "the network no longer has {quote(possession.line.text)}" }
-}
-
-// Gives the open booking its line's current protection distance. If the line has gone or a worksite
-// is too near, the booking keeps the distance that it has, and `fitted_to_network` says why.
-pub fn Desk.update_protection(edit self) {
-  claim if old @booking is some(was) {
-    @booking is some(now) and now.is_same_but_for_protection(was)
-  }
-
-  protection = @line_of(@open_booking().possession).protection catch _ { return }
-  @open_booking().set_protection(protection) catch _ {}
-}
-
-// The network file may have been changed since the booking was made.
-fn Desk.fitted_to_network(self, take kept: Booking) -> Booking {
-  line = @line_of(kept.possession)
-
-  // The worksites are between the limits, so they're on the line if the limits are.
-  for limit in [kept.possession.limits.entry, kept.possession.limits.far] {
-    if not line.reaches(limit) {
-      fail Rejection {
-        reason: "its limit at {mileage.format(limit)} is now beyond the end of {quote(line.name.text)}",
-      }
-    }
-  }
-
-  var current = kept
-  current.set_protection(line.protection) catch unprotected {
-    fail Rejection {
-      reason: "the protection distance is now {line.protection}y, "
-        + "and {quote(unprotected.site.name)} is nearer than that to a limit",
-    }
-  }
-
-  current
-}
-
-pub fn Desk.run(edit self, line: Str) -> Reply {
-  // A rejected line leaves the booking, and all the rest of the desk, exactly as it was.
-  claim if fails { identical(self, old self) }
-
-  // So does one that asks a question, since it may yet be rejected.
-  claim if succeeds and result is not :say(_) { identical(self, old self) }
-
-  // No line changes the plan by itself, not even `confirm` or `cancel`.
-  claim identical(@plan, old @plan) and identical(@network, old @network)
-
-  // The network may have changed since the last line, and this one goes by its current distance.
-  before = copy @booking
-  @update_protection()
-  reply = @obey(line) catch rejection {
-    @booking = before
-    fail rejection
-  }
-
-  if reply is not :say(_) { @booking = before }
-  reply
-}
-
-fn Desk.obey(edit self, line: Str) -> Reply {
+fn Desk.carry_out(edit self, verb: Verb, operands: [Text]) -> Text {
   claim identical(self, Desk { ..old self, booking: @booking })
 
-  typed = words.split(line)
-  verb = commands.find(typed.first() else return :nothing)
-  operands = typed[1..]
+  // The network may have changed since the last line, and this one goes by its current distance.
+  var draft = Draft { booking: @booking }
+  take_on_protection(edit draft.booking, @network)
+  answer = @obey(edit draft, verb, operands)
+
+  // The command may have opened an amendment, or dealt with the last worksite that was too near.
+  take_on_protection(edit draft.booking, @network)
+  message = match take answer {
+    :whole_booking => report.booking_text(draft.open(), @plan)
+    :text(text) => text
+  }
+
+  @booking = draft.booking
+  message
+}
+
+// The caller saves the booking before it asks for `ready_booking`. After a crash, a kept booking is
+// known to be in the plan only if it has the distance that was written.
+pub fn Desk.prepare_to_confirm(edit self) { take_on_protection(edit @booking, @network) }
+
+fn Desk.obey(self, edit draft: Draft, verb: Verb, operands: [Text]) -> Answer {
   match (verb, operands) {
-    (:possession, [name, line_name, entry, far, date, start, end]) => {
-      :say(@start_booking(name, line_name, entry, far, hours.parse(date, start, end)))
-    }
-    (:worksite, [name, from, to, ..]) => :say(@add_worksite(name, from, to, operands[3..]))
-    (:reuse, [possession, worksite]) => :say(@reuse(possession, worksite, none))
-    (:reuse, [possession, worksite, name]) => :say(@reuse(possession, worksite, name))
-    (:train, [name, _, ..]) => :say(@add_train(name, operands[1..]))
-    (:move, [name, from, to]) => :say(@move_worksite(name, from, to))
-    (:remove, [kind, name]) if names.are_same(kind, "worksite") => :say(@remove_worksite(name))
-    (:remove, [kind, name]) if names.are_same(kind, "train") => :say(@remove_train(name))
-    (:limits, [entry, far]) => :say(@change_limits(entry, far))
-    (:hours, [date, start, end]) => :say(@change_hours(date, start, end))
-    (:show, []) => :say(report.booking_text(@open_booking(), @plan))
-    (:rejected, []) => :say(report.rejections(@rejected))
-    (:confirm, []) => :confirm
-    (:plan, []) => :say(@with_warnings(report.plan_text(@plan), @plan.by_start()))
-    (:plan, [name]) => :say(@confirmed_text(@plan.bookings.at(@plan.find(name))))
-    (:amend, [name]) => :say(@start_amendment(name))
-    (:cancel, [name]) => @propose_cancelling(name)
-    (:discard, []) => :say(@discard())
-    (:help, []) => :say(commands.help())
-    (:quit, []) => :quit
+    (:possession, [name, line_name, entry, far, date, start, end]) =>
+      @start_booking(edit draft, name, line_name, entry, far, hours.parse(date, start, end))
+    (:worksite, [name, from, to, ..]) =>
+      @add_worksite(edit draft.open(), name, from, to, operands[3..])
+    (:reuse, [possession, worksite]) => @reuse(edit draft, possession, worksite, none)
+    (:reuse, [possession, worksite, name]) => @reuse(edit draft, possession, worksite, name)
+    (:train, [name, _, ..]) => add_train(edit draft.open(), name, operands[1..])
+    (:move, [name, from, to]) => @move_worksite(edit draft.open(), name, from, to)
+    (:remove, [kind, name]) if names.are_same(kind, "worksite") =>
+      remove_worksite(edit draft.open(), name)
+    (:remove, [kind, name]) if names.are_same(kind, "train") =>
+      remove_train(edit draft.open(), name)
+    (:limits, [entry, far]) => @change_limits(edit draft.open(), entry, far)
+    (:hours, [date, start, end]) => @change_hours(edit draft.open(), date, start, end)
+    (:show, []) => :whole_booking
+    (:rejected, []) => :text(report.rejections(@rejected))
+    (:plan, []) => :text(@with_warnings(report.plan_text(@plan), @plan.by_start()))
+    (:plan, [name]) => :text(@confirmed_text(@plan.bookings.at(@plan.find(name))))
+    (:amend, [name]) => @start_amendment(edit draft, name)
+    (:discard, []) => discard(edit draft)
+    (:help, []) => :text(commands.help())
     else => fail verb.misused()
   }
 }
@@ -180,43 +174,47 @@ fn Desk.misfit(self, booked: Booking) -> Rejection? {
   none
 }
 
-pub fn Desk.open_booking(self) -> edit Booking fails Rejection {
-  @booking else fail Rejection { reason: "no booking is open; start one with `possession`" }
+pub fn Desk.open_booking(self) -> edit Booking fails Rejection { @booking else fail none_is_open() }
+
+fn Draft.open(self) -> edit Booking fails Rejection { @booking else fail none_is_open() }
+
+fn none_is_open() -> Rejection {
+  Rejection { reason: "no booking is open; start one with `possession`" }
 }
 
-fn Desk.check_none_open(self) {
+fn Draft.check_none_open(self) {
   if @booking is some(open) {
     fail Rejection { reason: "{quote(open.possession.name)} is still open; confirm or discard it" }
   }
 }
 
-fn Desk.start_amendment(edit self, name: Str) -> Text {
+fn Desk.start_amendment(self, edit draft: Draft, name: Str) -> Answer {
   // What's opened is a copy of the possession with that name, and can replace only that version.
   claim if succeeds {
-    @booking is some(open)
+    draft.booking is some(open)
       and open.amends is some(shown)
       and names.are_same(shown.possession.name, name)
       and @plan.is_current(shown)
       and open.as_confirmed().is_same_but_for_protection(@plan.bookings.at(shown.id).as_confirmed())
   }
 
-  @check_none_open()
+  draft.check_none_open()
   id = @plan.find(name)
-  @booking = @plan.bookings.at(id).as_amendment_of(@plan.version(id))
-  @plan.note_links(edit @open_booking())
-  @update_protection()
-  report.booking_text(@open_booking(), @plan)
+  draft.booking = @plan.bookings.at(id).as_amendment_of(@plan.version(id))
+  @plan.note_links(edit draft.open())
+  :whole_booking
 }
 
 fn Desk.start_booking(
-  edit self,
+  self,
+  edit draft: Draft,
   name: Str,
   line_name: Str,
   entry_place: Str,
   far_place: Str,
   hours: Hours,
-) -> Text {
-  @check_none_open()
+) -> Answer {
+  draft.check_none_open()
   line = @network.line(line_name)
   possession = Possession {
     name,
@@ -227,8 +225,8 @@ fn Desk.start_booking(
   }
 
   @plan.check_name_and_track_free(possession)
-  @booking = Booking.new(possession)
-  report.heading(possession)
+  draft.booking = Booking.new(possession)
+  :text(report.heading(possession))
 }
 
 fn locate_limits(line: Line, entry_place: Str, far_place: Str) -> Limits {
@@ -241,27 +239,24 @@ fn locate_limits(line: Line, entry_place: Str, far_place: Str) -> Limits {
   Limits { entry, far }
 }
 
-fn Desk.change_limits(edit self, entry_place: Str, far_place: Str) -> Text {
+fn Desk.change_limits(self, edit open: Booking, entry_place: Str, far_place: Str) -> Answer {
   // The booking ends up on its line, with the distance that the network gives now.
   claim if succeeds {
-    @booking is some(open) and any line in @network.lines { fits_line(open, line) }
+    any line in @network.lines { fits_line(open, line) }
   }
 
-  line = @line_of(@open_booking().possession)
+  line = line_of(@network, open.possession)
   limits = locate_limits(line, entry_place, far_place)
-  @plan.check_track_free(
-    Possession { ..@open_booking().possession, limits },
-    @open_booking().replaces(),
-  )
-  edits.set_limits(edit @open_booking(), limits, line.protection)
-  report.booking_text(@open_booking(), @plan)
+  @plan.check_track_free(Possession { ..open.possession, limits }, open.replaces())
+  edits.set_limits(edit open, limits, line.protection)
+  :whole_booking
 }
 
-fn Desk.change_hours(edit self, date: Str, start: Str, end: Str) -> Text {
-  wanted = Possession { ..@open_booking().possession, hours: hours.parse(date, start, end) }
-  @plan.check_track_free(wanted, @open_booking().replaces())
-  @open_booking().set_hours(wanted.hours)
-  report.booking_text(@open_booking(), @plan)
+fn Desk.change_hours(self, edit open: Booking, date: Str, start: Str, end: Str) -> Answer {
+  wanted = Possession { ..open.possession, hours: hours.parse(date, start, end) }
+  @plan.check_track_free(wanted, open.replaces())
+  open.set_hours(wanted.hours)
+  :whole_booking
 }
 
 fn locate_stretch(line: Line, from: Str, to: Str) -> Stretch {
@@ -269,54 +264,66 @@ fn locate_stretch(line: Line, from: Str, to: Str) -> Stretch {
     else fail Rejection { reason: "its two ends are at the same mileage" }
 }
 
-fn Desk.add_worksite(edit self, name: Str, from: Str, to: Str, trains: [Text]) -> Text {
-  claim if fails { identical(self, old self) }
+fn Desk.add_worksite(
+  self,
+  edit open: Booking,
+  name: Str,
+  from: Str,
+  to: Str,
+  trains: [Text],
+) -> Answer {
+  claim if fails { identical(open, old open) }
 
-  line = @line_of(@open_booking().possession)
+  line = line_of(@network, open.possession)
   site = Worksite { name, stretch: locate_stretch(line, from, to) }
-  @book_worksite(site, trains)
-  open = @open_booking()
+  @book_worksite(edit open, site, trains)
   row = report.one_worksite(open, site)
-  if trains.is_empty() { row } else { "{row}\n{report.entry_order(open)}" }
+  :text(if trains.is_empty() { row } else { "{row}\n{report.entry_order(open)}" })
 }
 
-fn Desk.move_worksite(edit self, name: Str, from: Str, to: Str) -> Text {
+fn Desk.move_worksite(self, edit open: Booking, name: Str, from: Str, to: Str) -> Answer {
   // The worksite that was named is all that moves, and it keeps the distance that the network
   // gives.
   claim if succeeds {
-    old @booking is some(was) and @booking is some(now) and any id: Id<Worksite> {
-      edits.is_called(was, id, name)
-        and now.worksites.get(id) is some(site)
-        and now.is_after_move(was, id, site.stretch)
+    any id: Id<Worksite> {
+      edits.is_called(old open, id, name)
+        and open.worksites.get(id) is some(site)
+        and open.is_after_move(old open, id, site.stretch)
         and any line in @network.lines {
-          line.name.matches(now.possession.line)
-            and now.possession.limits.clear_by(site.stretch, line.protection)
+          line.name.matches(open.possession.line)
+            and open.possession.limits.clear_by(site.stretch, line.protection)
         }
     }
   }
 
-  claim if fails { identical(self, old self) }
+  claim if fails { identical(open, old open) }
 
-  id = edits.find_worksite(@open_booking(), name)
-  line = @line_of(@open_booking().possession)
-  var moved = copy @open_booking()
+  id = edits.find_worksite(open, name)
+  line = line_of(@network, open.possession)
+  var moved = copy open
   edits.move_worksite(edit moved, id, locate_stretch(line, from, to), line.protection)
-  @plan.check_move(@open_booking(), moved, id)
-  @booking = moved
-  @update_protection()
-  report.booking_text(@open_booking(), @plan)
+  @plan.check_move(open, moved, id)
+  open = moved
+  :whole_booking
 }
 
-fn Desk.reuse(edit self, possession_name: Str, worksite_name: Str, new_name: Str?) -> Text {
+fn Desk.reuse(
+  self,
+  edit draft: Draft,
+  possession_name: Str,
+  worksite_name: Str,
+  new_name: Str?,
+) -> Answer {
   booking_id = @plan.find(possession_name)
   earlier = @plan.bookings.at(booking_id)
-  if @booking is some(open) and open.replaces() == booking_id {
+  if draft.booking?.replaces() == booking_id {
     fail Rejection { reason: "{quote(earlier.possession.name)} can't reuse its own worksites" }
   }
 
   worksite_id = edits.find_worksite(earlier, worksite_name)
   original = earlier.worksites.at(worksite_id)
-  if not earlier.possession.line.matches(@open_booking().possession.line) {
+  edit open = draft.open()
+  if not earlier.possession.line.matches(open.possession.line) {
     fail Rejection {
       reason: "{quote(original.name)} is on another line, {quote(earlier.possession.line.text)}",
     }
@@ -328,42 +335,78 @@ fn Desk.reuse(edit self, possession_name: Str, worksite_name: Str, new_name: Str
     origin: Origin { booking: booking_id, worksite: worksite_id },
   }
 
-  @book_worksite(site, [])
-  @plan.note_links(edit @open_booking())
-  report.one_worksite(@open_booking(), site)
+  @book_worksite(edit open, site, [])
+  @plan.note_links(edit open)
+  :text(report.one_worksite(open, site))
 }
 
-fn Desk.book_worksite(edit self, site: Worksite, trains: [Text]) {
+fn Desk.book_worksite(self, edit open: Booking, site: Worksite, trains: [Text]) {
   // A new worksite keeps the distance that the network gives now, whatever the booking began with.
   claim if succeeds {
-    @booking is some(open) and any line in @network.lines {
+    any line in @network.lines {
       line.name.matches(open.possession.line)
         and open.possession.limits.clear_by(site.stretch, line.protection)
     }
   }
 
-  claim if fails { identical(self, old self) }
+  claim if fails { identical(open, old open) }
 
-  protection = @line_of(@open_booking().possession).protection
-  edits.add_worksite(edit @open_booking(), site, trains, protection)
+  protection = line_of(@network, open.possession).protection
+  edits.add_worksite(edit open, site, trains, protection)
 }
 
-fn Desk.add_train(edit self, name: Str, worksite_names: [Text]) -> Text {
+fn add_train(edit open: Booking, name: Str, worksite_names: [Text]) -> Answer {
   require worksite_names.size > 0
 
-  edits.add_train(edit @open_booking(), name, worksite_names)
-  report.entry_order(@open_booking())
+  edits.add_train(edit open, name, worksite_names)
+  :text(report.entry_order(open))
 }
 
-fn Desk.remove_worksite(edit self, name: Str) -> Text {
-  edits.remove_worksite(edit @open_booking(), name)
-  @update_protection()
-  report.removed("worksite", name)
+fn remove_worksite(edit open: Booking, name: Str) -> Answer {
+  edits.remove_worksite(edit open, name)
+  :text(report.removed("worksite", name))
 }
 
-fn Desk.remove_train(edit self, name: Str) -> Text {
-  edits.remove_train(edit @open_booking(), name)
-  report.removed("train", name)
+fn remove_train(edit open: Booking, name: Str) -> Answer {
+  edits.remove_train(edit open, name)
+  :text(report.removed("train", name))
+}
+
+fn discard(edit draft: Draft) -> Answer {
+  message = report.discarded(draft.open())
+  draft.booking = none
+  :text(message)
+}
+
+fn line_of(network: Network, possession: Possession) -> read Line {
+  claim succeeds == any line in network.lines { line.name.matches(possession.line) }
+
+  network.lines.first_where(line => line.name.matches(possession.line))
+    else fail Rejection { reason: "the network no longer has {quote(possession.line.text)}" }
+}
+
+// The network file may have been changed since the booking was made.
+fn Desk.fitted_to_network(self, take kept: Booking) -> Booking {
+  line = line_of(@network, kept.possession)
+
+  // The worksites are between the limits, so they're on the line if the limits are.
+  for limit in [kept.possession.limits.entry, kept.possession.limits.far] {
+    if not line.reaches(limit) {
+      fail Rejection {
+        reason: "its limit at {mileage.format(limit)} is now beyond the end of {quote(line.name.text)}",
+      }
+    }
+  }
+
+  var current = kept
+  current.set_protection(line.protection) catch unprotected {
+    fail Rejection {
+      reason: "the protection distance is now {line.protection}y, "
+        + "and {quote(unprotected.site.name)} is nearer than that to a limit",
+    }
+  }
+
+  current
 }
 
 // Returns the open booking, unless a change to the plan or the network has ruled it out.
@@ -380,7 +423,7 @@ pub fn Desk.ready_booking(self) -> Booking {
 
   // Nothing else stands in the way of confirming it.
   claim if @booking is some(open)
-      and @line_of(open.possession) returns line
+      and line_of(@network, open.possession) returns line
       and is_on(line, open.possession.limits.stretch())
       and (every site in open.worksites.values {
         open.possession.limits.clear_by(site.stretch, line.protection)
@@ -407,10 +450,4 @@ pub spec fn fits_line(booking: Booking, line: Line) -> Bool {
 spec fn is_on(line: Line, stretch: Stretch) -> Bool {
   (any marker in line.markers { marker.position <= stretch.low })
     and any marker in line.markers { stretch.high <= marker.position }
-}
-
-fn Desk.discard(edit self) -> Text {
-  message = report.discarded(@open_booking())
-  @booking = none
-  message
 }

@@ -210,9 +210,7 @@ fn Session.recheck_booking(edit self) -> Booking {
     }
   }
 
-  @desk.update_protection()
-
-  // After a crash, the kept booking is known to be in the plan only if it has the same distance.
+  @desk.prepare_to_confirm()
   @folder.keep_booking(@desk.booking)
   @desk.ready_booking()
 }
