@@ -38,9 +38,24 @@ pub unique type Folder {
   refused_network: Refused? = none,
 }
 
+// Opens the named desk, and returns its folder with the plan and the network that are there.
+pub fn open_week(path: Path, desk_name: Str) -> (Folder, Plan, Network) {
+  claim if succeeds {
+    last io.read_text returned contents and result.2.source == contents
+  }
+
+  // The text is parsed first, so that no desk is added to a folder without a good network file.
+  text = read_network_file(path)
+  var in_use = parse_network(text), plan = Plan.new()
+  var week = Folder.open(path, desk_name)
+  week.refresh_plan(edit plan)
+  week.load_network(text, edit in_use, plan)
+  (week, plan, in_use)
+}
+
 // Takes the named desk for as long as the result is kept, so that two planners can't write over
 // each other's open booking.
-pub fn Folder.open(path: Path, desk_name: Str) -> Folder {
+fn Folder.open(path: Path, desk_name: Str) -> Folder {
   desk = io.Folder.open_or_create(desk_path(path, desk_name))
   lock = desk.lock(0s) catch io.Error { reason: :busy, .. } { fail DeskInUse {} }
   Folder { path, desk_name, week: io.Folder.open_to_edit(path), desk, _desk_lock: lock }
@@ -50,29 +65,29 @@ fn desk_path(path: Path, desk_name: Str) -> Path { "{path}/desks/{desk_name}" }
 
 // The desk's folder counts too, since a week can be rolled over by moving all that's in its folder.
 fn Folder.check_in_place(self) {
-  if not leads_to(@path, @week) or not leads_to(desk_path(@path, @desk_name), @desk) {
+  if not is_same_folder(@path, @week) or not is_same_folder(desk_path(@path, @desk_name), @desk) {
     fail Swapped {}
   }
 }
 
-fn leads_to(path: Path, opened: io.Folder) -> Bool {
+fn is_same_folder(path: Path, opened: io.Folder) -> Bool {
   io.stat(path) is some(found) and opened.stat() is some(held) and found.is_same_file(held)
 }
 
-pub fn read_network(path: Path) -> Network {
-  claim if succeeds { last io.read_text returned text and result.source == text }
-
-  parse_network(io.read_text("{path}/network.txt"))
-}
-
 // Brings `in_use` up to date with the network file. If the file can't be used, this fails and
-// leaves it as it was. A large network is slow to parse, so that's done only when the text is new.
+// leaves it as it was.
 pub fn Folder.refresh_network(edit self, edit in_use: Network, plan: Plan) {
   claim if succeeds { last io.read_text returned text and in_use.source == text }
   claim if fails { identical(in_use, old in_use) }
 
-  text = io.read_text("{@path}/network.txt")
+  text = read_network_file(@path)
   @check_in_place()
+  @load_network(text, edit in_use, plan)
+}
+
+// Every network that a desk uses has come through here. A large one is slow to parse, so that's
+// done only when the text is new.
+fn Folder.load_network(edit self, text: Str, edit in_use: Network, plan: Plan) {
   if text == in_use.source { return check_network_covers(in_use, plan) }
   if @refused_network is some(refused) and refused.text == text { fail refused.damaged }
 
@@ -86,31 +101,35 @@ pub fn Folder.refresh_network(edit self, edit in_use: Network, plan: Plan) {
   }
 }
 
+fn read_network_file(path: Path) -> Text { io.read_text("{path}/network.txt") }
+
 fn parse_network(text: Str) -> Network {
   network.parse(text) catch e { fail Damaged { file: "network.txt", reason: e.reason } }
 }
 
-pub fn check_network_covers(network: Network, plan: Plan) {
+fn check_network_covers(network: Network, plan: Plan) {
   if plan.unknown_line(network) is some(line) {
     fail Damaged { file: "network.txt", reason: "it lacks {quote(line)}, which the plan uses" }
   }
 }
 
 // Brings `plan` up to date with what any desk has done to it since the last call.
-pub fn Folder.refresh(edit self, edit plan: Plan) {
+pub fn Folder.refresh_plan(edit self, edit plan: Plan) {
   saved: List<u8>? = io.read("{@path}/plan.json") catch io.Error { reason: :missing, .. } { none }
   @check_in_place()
   if saved == @plan_bytes { return }
 
   plan = decode_plan(saved)
   @plan_bytes = saved
+
+  // A network file that was refused for lacking a line may do now, if the plan no longer uses it.
   @refused_network = none
 }
 
 // Reads the plan and the network file again. If the network file can't be used, `in_use` stays as
 // the last good one, and it's left to `confirm` to say why.
 pub fn Folder.catch_up(edit self, edit plan: Plan, edit in_use: Network) {
-  @refresh(edit plan)
+  @refresh_plan(edit plan)
   @refresh_network(edit in_use, plan) catch e {
     if e is Swapped(_) { fail Swapped {} }
   }

@@ -60,14 +60,10 @@ unique type Session {
 }
 
 fn Session.open(options: Options) -> Session {
-  var desk = Desk { network: folder.read_network(options.folder.path()) }
-  var week = Folder.open(options.folder.path(), options.desk)
-  week.refresh(edit desk.plan)
-  folder.check_network_covers(desk.network, desk.plan)
-
+  (week, plan, network) = folder.open_week(options.folder.path(), options.desk)
   is_at_terminal = Terminal.is_terminal(:input)
   keyboard = if is_at_terminal { Keyboard.with_editor(week.history()) } else { Keyboard.plain() }
-  Session { desk, folder: week, keyboard, is_at_terminal }
+  Session { desk: Desk { network, plan }, folder: week, keyboard, is_at_terminal }
 }
 
 // The booking is saved first, so that whatever the planner has been told survives a crash.
@@ -200,7 +196,7 @@ spec fn is_left_open(now: Booking?, before: Booking?) -> Bool {
 
 // Reads the plan and the network file again, and returns the open booking if it still fits them.
 fn Session.recheck_booking(edit self) -> Booking {
-  @folder.refresh(edit @desk.plan)
+  @folder.refresh_plan(edit @desk.plan)
   @desk.plan.check_amendment_current(@desk.open_booking())
   @folder.refresh_network(edit @desk.network, @desk.plan) catch e {
     match e {
