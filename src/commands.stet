@@ -27,16 +27,6 @@ pub fn verb_names() -> List<Text> { Verb.all.map(verb => "{verb.name}") }
 
 pub fn find(word: Str) -> Verb { Verb.all[names.find(verb_names(), word, "command")] }
 
-// True if the line may have been meant to open a booking, whatever is wrong with it. An unknown
-// command may be a misspelling of one that does.
-pub fn may_open_booking(line: Str) -> Bool {
-  if words.is_comment(line) { return false }
-
-  word = words.scan(line).words.first() else return false
-  verb = find(word.text) catch _ { return true }
-  verb is :possession | :amend
-}
-
 fn Verb.usage(self) -> Text { "{@name} {@operands}".trim_end() }
 
 pub fn Verb.misused(self) -> Rejection { Rejection { reason: "expected `{@usage()}`" } }

@@ -1,4 +1,6 @@
 // The possession booking desk: reads commands a line at a time, and prints the replies.
+part rejecting
+
 import cli
 import io
 import system
@@ -80,40 +82,15 @@ fn Session.run(edit self) {
   if @folder.kept_booking() is some(kept) { @say(@desk.resume(kept, @folder.desk_name)) }
 
   while not @is_over and @next_line() is some(line) {
-    text = line.utf8_lossy()
-    if @is_at_terminal { @folder.add_to_history(text) }
+    if @is_at_terminal { @folder.add_to_history(line.utf8_lossy()) }
     @folder.catch_up(edit @desk.plan, edit @desk.network)
     @answer(line) catch e {
       match e {
-        Rejection(rejection) => {
-          Console.print(@desk.reject(text, rejection))
-
-          // A yes or no is left over whenever the line that would have asked for it is rejected.
-          is_stray_answer = keyboard.read_yes_or_no(line) is not none
-          if @desk.booking is not none and commands.may_open_booking(text) and not is_stray_answer {
-            @stop_script()
-          }
-        }
-        NotAnAnswer(unclear) => {
-          rejection = Rejection {
-            reason: "the line after `{unclear.asker.name}` has to be yes or no",
-          }
-
-          Console.print(@desk.reject(text, rejection))
-          @stop_script()
-        }
+        Rejection(rejection) => @reject_command(line, rejection)
+        NotAnAnswer(unclear) => @reject_answer(line, unclear)
         else => fail e
       }
     }
-  }
-}
-
-// Ends a pipe or a paste whose other lines weren't meant for the booking that's open. A planner who
-// is typing has seen the rejection, and carries on.
-fn Session.stop_script(edit self) {
-  if not @is_at_terminal { @is_over = true }
-  if @is_over or @keyboard.drop_paste() {
-    Console.print("Stopped: the rest of the input wasn't run")
   }
 }
 
